@@ -1,0 +1,88 @@
+// The sample office policy, which decides what to do about one depth on one chart.
+must not panic
+
+import ./depth { Depth, Metres }
+
+// These go from the least urgent to the most.
+pub table Action | label: Str {
+  next_edition   | "Next edition"
+  correction     | "Correction"
+  warning        | "Urgent warning"
+}
+
+pub fn Action.urgency(self) -> Int { Int(self) }
+
+// The first rule that applies decides, in the order of this table.
+pub table Rule       | action: Action {
+  already_shown      | :next_edition
+  danger_resurveyed  | :correction
+  danger_on_overview | :correction
+  danger             | :warning
+  resurveyed         | :next_edition
+  deep_water         | :next_edition
+  significant        | :correction
+  slight             | :next_edition
+}
+
+pub fn Rule.number(self) -> Int { Int(self) + 1 }
+
+// All that the policy needs to know, apart from the new depth.
+pub data Setting {
+  // The depth that the chart leads a mariner to expect.
+  charted: Depth,
+  // How much shallower the spot could be than it was measured.
+  doubt: Depth,
+  // The water that the deepest ships there need, with their clearance.
+  needed: Depth,
+  // The chart's own survey is later than the reading.
+  is_resurveyed: Bool,
+  // The chart is only for planning here, since there's one at a larger scale.
+  is_overview: Bool,
+}
+
+pub const deep_water: Metres = 30
+
+// How much shallower than charted a harmless depth has to be to earn a correction.
+pub fn significant_change(charted: Depth) -> Metres {
+  if charted <= 10 { 0.5 } else if charted <= 30 { 1 } else { 2 }
+}
+
+pub fn rule_for(depth: Depth, setting: Setting) -> Rule {
+  spec is_news = depth < setting.charted
+  spec could_touch = depth - setting.doubt < setting.needed
+  claim (result.action == :warning)
+    == (is_news and could_touch and not setting.is_resurveyed and not setting.is_overview)
+
+  // A danger that a chart hides is never left for years, whatever else is true.
+  claim if is_news and could_touch { result.action != :next_edition }
+
+  // No notice ever tells mariners that there's more water than they thought.
+  claim if not is_news { result.action == :next_edition }
+
+  if depth >= setting.charted { return :already_shown }
+  if depth - setting.doubt < setting.needed {
+    if setting.is_resurveyed { return :danger_resurveyed }
+    return if setting.is_overview { :danger_on_overview } else { :danger }
+  }
+
+  if setting.is_resurveyed { return :resurveyed }
+  if depth >= deep_water { return :deep_water }
+  if setting.charted - depth >= significant_change(setting.charted) {
+    :significant
+  } else {
+    :slight
+  }
+}
+
+// A shallower depth, more doubt or deeper ships can only make a matter more urgent.
+pub proof fn worse_is_never_less_urgent(
+  depth: Depth,
+  setting: Setting,
+  shallower: Depth,
+  doubt: Depth,
+  needed: Depth,
+) {
+  require shallower <= depth and doubt >= setting.doubt and needed >= setting.needed
+  claim rule_for(shallower, Setting { ..setting, doubt, needed }).action.urgency()
+    >= rule_for(depth, setting).action.urgency()
+}

@@ -1,0 +1,42 @@
+fn charted_at(charted: Depth) -> Setting {
+  Setting { charted, doubt: 0.5, needed: 7.5, is_resurveyed: false, is_overview: false }
+}
+
+expect Action.warning.urgency() > Action.correction.urgency() > Action.next_edition.urgency()
+
+test "a depth that the chart already shows waits, even if ships could touch it" {
+  expect rule_for(6, charted_at(6)) == :already_shown
+  expect rule_for(5.99, charted_at(6)) == :danger
+}
+
+test "ships are in danger once the depth, less its doubt, is under what they need" {
+  expect rule_for(8, charted_at(12)) == :significant
+  expect rule_for(7.99, charted_at(12)) == :danger
+}
+
+test "a later survey lowers a warning to a correction, and a correction to the next edition" {
+  resurveyed = Setting { ..charted_at(12), is_resurveyed: true }
+  expect rule_for(7, resurveyed) == :danger_resurveyed
+  expect rule_for(9, resurveyed) == :resurveyed
+}
+
+test "an overview chart is corrected for a danger, but isn't named in the warning" {
+  overview = Setting { ..charted_at(12), is_overview: true }
+  expect rule_for(7, overview) == :danger_on_overview
+  expect rule_for(9, overview) == :significant
+}
+
+test "a harmless change has to be larger in deeper water" {
+  expect rule_for(9.5, charted_at(10)) == :significant
+  expect rule_for(9.51, charted_at(10)) == :slight
+  expect rule_for(9.11, charted_at(10.1)) == :slight
+  expect rule_for(29, charted_at(30)) == :significant
+  expect rule_for(29.01, charted_at(30)) == :slight
+  expect rule_for(29, charted_at(31)) == :significant
+  expect rule_for(29.01, charted_at(31)) == :slight
+}
+
+test "nothing at 30 m or deeper needs a notice" {
+  expect rule_for(30, charted_at(60)) == :deep_water
+  expect rule_for(29.99, charted_at(60)) == :significant
+}
