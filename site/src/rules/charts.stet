@@ -33,6 +33,14 @@ pub fn Chart.covers(self, position: Position) -> Bool {
   limits(self).contain(position)
 }
 
+pub fn covering(position: Position) -> List<Chart> {
+  claim every chart: Chart {
+    result.count(other => other == chart) == if chart.covers(position) { 1 } else { 0 }
+  }
+
+  Chart.all.filter(chart => chart.covers(position))
+}
+
 // Mariners steer by the largest scale that there is, so they leave an overview for that.
 pub fn Chart.is_overview_at(self, position: Position) -> Bool {
   @scale >= overview_scale

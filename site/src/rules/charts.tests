@@ -1,19 +1,19 @@
-fn covering(north: Minutes, west: Minutes) -> List<Int> {
-  Chart.all.filter(chart => chart.covers(Position { north, west })).map(chart => chart.number)
+fn numbers_at(north: Minutes, west: Minutes) -> List<Int> {
+  covering(Position { north, west }).map(chart => chart.number)
 }
 
 test "the charts overlap" {
-  expect covering(7.5, 18) == [701, 712, 713, 724]
-  expect covering(10, 10) == [701, 712, 724, 735]
-  expect covering(1, 1) == [701]
+  expect numbers_at(7.5, 18) == [701, 712, 713, 724]
+  expect numbers_at(10, 10) == [701, 712, 724, 735]
+  expect numbers_at(1, 1) == [701]
 }
 
 test "a chart covers its own edges, and nothing beyond them" {
-  expect covering(11.75, 7) == [701, 712, 735]
-  expect covering(11.76, 7) == [701, 712]
-  expect covering(11.75, 6.99) == [701, 712]
-  expect covering(15, 40) == [701]
-  expect covering(15, 40.01) == []
+  expect numbers_at(11.75, 7) == [701, 712, 735]
+  expect numbers_at(11.76, 7) == [701, 712]
+  expect numbers_at(11.75, 6.99) == [701, 712]
+  expect numbers_at(15, 40) == [701]
+  expect numbers_at(15, 40.01) == []
 }
 
 test "the small-scale chart is an overview only where there's a better one" {

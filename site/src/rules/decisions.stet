@@ -1,0 +1,99 @@
+// Puts a report to each chart that covers it.
+import ./charted { Charted }
+import ./charts { Chart }
+import ./depth { Reading, Tide }
+import ./policy { Action, Rule, Setting }
+import ./report { Method, Report, Ships }
+import ./rounding { Figure }
+
+// `figure` is the new depth as this chart would print it.
+pub data Decision { chart: Chart, charted: Charted, figure: Figure, rule: Rule }
+
+pub fn Decision.action(self) -> Action { @rule.action }
+
+pub fn decide(report: Report) -> List<Decision> {
+  // Every chart that covers the position gets exactly one decision, and no other chart gets any.
+  claim every chart: Chart {
+    result.count(decision => decision.chart == chart)
+      == if chart.covers(report.position) { 1 } else { 0 }
+  }
+
+  claim every decision in result { decision == decide_for(decision.chart, report) }
+
+  charts.covering(report.position).map(chart => decide_for(chart, report))
+}
+
+pub fn decide_for(chart: Chart, report: Report) -> Decision {
+  spec printed = rounding.meaning(result.figure)
+  spec is_hidden_danger =
+    report.depth() < result.charted.depth and report.depth() < report.ships.draught
+  claim result.chart == chart and result.figure.style == chart.style
+
+  // The depth that's printed is never deeper than the one that was found.
+  claim printed <= report.depth().units
+
+  // A notice only ever makes a chart shallower.
+  claim if result.action() != :next_edition { printed < result.charted.depth.units }
+
+  // If a ship that trusted this chart could ground, mariners are told before the next edition.
+  claim if is_hidden_danger { result.action() != :next_edition }
+
+  // They're told by radio if it's a chart to steer by, unless its own survey is more recent.
+  claim if is_hidden_danger and chart.scale < 150_000 and chart.survey_year <= report.day.year {
+    result.action() == :warning
+  }
+
+  shown = charted.on(chart, report.position)
+  Decision {
+    chart,
+    charted: shown,
+    figure: rounding.figure(report.depth(), chart.style),
+    rule: policy.rule_for(report.depth(), setting(chart, report, shown)),
+  }
+}
+
+pub fn setting(chart: Chart, report: Report, shown: Charted) -> Setting {
+  Setting {
+    charted: shown.depth,
+    doubt: report.method.doubt,
+    needed: report.ships.needed(),
+    is_resurveyed: chart.was_surveyed_after(report.day),
+    is_overview: chart.is_overview_at(report.position),
+  }
+}
+
+// The office's answer as a whole. It's none if no chart covers the position.
+pub fn most_urgent(decisions: [Decision]) -> Action? {
+  claim (result is none) == decisions.is_empty()
+  claim if result is some(action) {
+    (any decision in decisions { decision.action() == action })
+      and every decision in decisions { decision.action().urgency() <= action.urgency() }
+  }
+
+  decisions.max_by(decision => decision.action().urgency())?.action()
+}
+
+spec fn is_at_least_as_urgent(worse: [Decision], before: [Decision]) -> Bool {
+  worse.size == before.size and every i in 0..before.size {
+    worse[i].chart == before[i].chart
+      and worse[i].action().urgency() >= before[i].action().urgency()
+  }
+}
+
+pub proof fn shallower_reading_is_never_less_urgent(report: Report, reading: Reading) {
+  require reading <= report.reading
+  claim is_at_least_as_urgent(decide(Report { ..report, reading }), decide(report))
+}
+
+// The same goes for a higher tide, a less reliable method and deeper ships.
+pub proof fn worse_answers_are_never_less_urgent(
+  report: Report,
+  tide: Tide,
+  method: Method,
+  ships: Ships,
+) {
+  require tide >= report.tide
+    and Int(method) >= Int(report.method)
+    and Int(ships) >= Int(report.ships)
+  claim is_at_least_as_urgent(decide(Report { ..report, tide, method, ships }), decide(report))
+}

@@ -1,0 +1,53 @@
+import time { Date, TimeOfDay }
+import ./position { Position }
+
+// Here charts 701, 712, 713 and 724 show 17 m, 20.6 m, the 10-fathom line and 18.8 m.
+pub const in_the_channel = Report {
+  position: Position { north: 7.7, west: 17.2 },
+  day: Date { year: 2026, month: 9, day: 14 },
+  time: TimeOfDay { hour: 10, minute: 40, second: 0, ms: 0 },
+  reading: 9.8,
+  unit: :metres,
+  feature: :rock,
+  tide: 2.35,
+  method: :single_beam,
+  reporter: "Petrel",
+  ships: :ferries,
+}
+
+fn rules(report: Report) -> List<Rule> { decide(report).map(decision => decision.rule) }
+
+test "each chart prints the new depth in its own way" {
+  expect decide(in_the_channel).map(decision => (decision.chart.number, decision.figure.text()))
+    == [(701, "7 m"), (712, "7.4 m"), (713, "4 fm"), (724, "7.4 m")]
+}
+
+test "each chart is compared with its own depth" {
+  expect decide(in_the_channel).map(decision => decision.charted.depth) == [17, 20.6, 18.288, 18.8]
+  expect rules(Report { ..in_the_channel, reading: 20.35 })
+    == [:already_shown, :significant, :slight, :slight]
+}
+
+test "the method's doubt and the ships' clearance both count toward a danger" {
+  expect rules(Report { ..in_the_channel, reading: 10.34 })
+    == [:danger_on_overview, :danger, :danger, :danger]
+  expect rules(Report { ..in_the_channel, reading: 10.35 }).all(rule => rule == :significant)
+}
+
+test "an old reading is overruled only on the charts that were surveyed since" {
+  expect rules(Report { ..in_the_channel, day: Date { year: 2015, month: 1, day: 1 } })
+    == [:danger_on_overview, :danger, :danger, :danger_resurveyed]
+}
+
+test "where the small-scale chart is the only one, it gets the warning" {
+  expect rules(Report { ..in_the_channel, position: Position { north: 1, west: 10 } }) == [:danger]
+}
+
+test "off the charts there's nothing to decide" {
+  decisions = decide(Report { ..in_the_channel, position: Position { north: 30, west: 10 } })
+  expect decisions == [] and most_urgent(decisions) is none
+}
+
+test "any report can be decided" (report: Report) {
+  expect decide(report).size == charts.covering(report.position).size
+}
