@@ -10,9 +10,9 @@ pub table Place | title: Str       | kind: Kind | x: F64 | y: F64 | scale: Int {
   port_ansey    | "Port Ansey"     | :town      | 15.3   | 3.38   | 200_000
   inner_roads   | "Inner Roads"    | :water     | 15.5   | 3.85   | 30_000
   kirk_point    | "Kirk Point"     | :land      | 15.95  | 4.8    | 60_000
-  gull_head     | "Gull Head"      | :land      | 12.6   | 4.55   | 120_000
+  gull_head     | "Gull Head"      | :land      | 12.65  | 4.65   | 120_000
   south_ness    | "South Ness"     | :land      | 15.9   | 6.85   | 120_000
-  the_calf      | "The Calf"       | :land      | 10.35  | 6.0    | 120_000
+  the_calf      | "The Calf"       | :land      | 10.45  | 5.93   | 120_000
   great_tern    | "Great Tern"     | :land      | 5.2    | 8.6    | 200_000
   little_tern   | "Little Tern"    | :land      | 8.2    | 11.45  | 120_000
   selkie        | "Selkie Channel" | :water     | 13.0   | 6.3    | 120_000
