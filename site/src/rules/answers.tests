@@ -1,0 +1,62 @@
+import ./fixtures { in_the_channel }
+
+const now = Date { year: 2027, month: 1, day: 8 }.start_of_day()
+
+const complete = Answers {
+  north: "07.70",
+  west: "17,2",
+  day: "2026-09-14",
+  time: "10:40",
+  reading: " 9.8 ",
+  feature: :rock,
+  tide: "2.35",
+  method: :single_beam,
+  reporter: " Petrel ",
+  ships: :ferries,
+}
+
+test "complete answers make a report" {
+  expect complete.report(now) == in_the_channel
+  expect complete.open_questions(now) == []
+}
+
+test "a blank interview has every question open" {
+  expect Answers {}.open_questions(now) == Question.all[..]
+}
+
+test "numbers are read as people type them" {
+  expect number(".5") == 0.5 and number("5.") == 5 and number("+1,25") == 1.25
+  expect number("-.5") == -0.5 and number("−0.05") == -0.05
+}
+
+test "what could be misread is refused" {
+  for typed in [
+    "1,000", "7.456", "7 m", "1e2", "-", ".", "--1", "1.-2", "1.2.3", "1 2", "99999999999999999999",
+  ] {
+    expect number(typed) fails Problem.not_a_number
+  }
+}
+
+test "any number reads back from its own text" (reading: Reading, tide: Tide) {
+  expect number("{reading}") == reading and number("{tide}") == tide
+}
+
+test "each answer has to be in its range" {
+  expect Answers { ..complete, north: "60" }.problem_with(:position, now) == Problem.bad_minutes
+  expect Answers { west: "-1" }.problem_with(:position, now) == Problem.bad_minutes
+  expect Answers { west: "1" }.problem_with(:position, now) == Problem.blank
+  expect Answers { reading: "-0.01" }.problem_with(:reading, now) == Problem.bad_reading
+  expect Answers { tide: "20.01" }.problem_with(:tide, now) == Problem.bad_tide
+  expect Answers { day: "2026-02-30", time: "10:00" }.problem_with(:moment, now)
+    == Problem.bad_moment
+}
+
+test "a reading can't come from the future" {
+  expect Answers { day: "2027-01-08", time: "00:00" }.problem_with(:moment, now) is none
+  expect Answers { day: "2027-01-08", time: "00:01" }.problem_with(:moment, now)
+    == Problem.in_the_future
+}
+
+test "no answers can make the reading panic" (answers: Answers) {
+  expect (answers.report(now) is none) == not answers.open_questions(now).is_empty()
+}
