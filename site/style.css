@@ -4,6 +4,7 @@
 
 :root {
   --radius: 6px;
+  --lift: 0 1px 2px #0000000d, 0 4px 14px #0000000d;
   --font-heading: "Iowan Old Style", "Palatino Linotype", Palatino, Georgia, "Liberation Serif", serif;
 
   /* These follow a paper chart by day, and a ship's dimmed screen by night. */

@@ -1,0 +1,58 @@
+import test_tabs { css, open_tab, role, wait }
+import ../steps { answer_reading, ask, report_the_rock }
+
+with test_tabs
+
+test "each question shows its answer" {
+  tab = open_tab("/")
+  report_the_rock(tab)
+  expect tab.texts(css(".answer")) == [
+    "60°07.70′N 021°17.20′W", "14 September 2026, 10:40 UTC", "Rock, 9.80 m", "2.35 m",
+    "Single-beam survey", "Ferries",
+  ]
+}
+
+test "Enter moves on, and puts the focus in the next question" {
+  tab = open_tab("/")
+  answer_reading(tab, "9.8")
+  tab.press_in("Reading", "enter")
+  expect tab.is_focused("Height above chart datum")
+}
+
+test "a blank is only pointed out when someone tries to go past it" {
+  tab = open_tab("/")
+  tab.type("Latitude", "7.7")
+  expect tab.count(role(:alert)) == 0
+  tab.click("Next")
+  expect tab.texts(role(:alert)) == ["This needs an answer before the office can decide."]
+  expect tab.value("Latitude") == "7.7"
+}
+
+test "a mistake is explained, and is kept and marked when its question is closed" {
+  tab = open_tab("/")
+  answer_reading(tab, "9.8m")
+  expect tab.texts(role(:alert)) == ["Write a number with at most two decimals, such as 7.45."]
+  ask(tab, "tide")
+  expect tab.texts(css("#ask-reading .answer")) == ["Needs another look"]
+  ask(tab, "reading")
+  expect tab.value("Reading") == "9.8m"
+}
+
+test "the last question leads back to one that was skipped" {
+  tab = open_tab("/")
+  ask(tab, "traffic")
+  tab.click("Tankers")
+  tab.click("See the decisions")
+  expect tab.is_focused("Latitude")
+}
+
+test "a time in the future is refused until it has come" {
+  tab = open_tab("/")
+  soon = Clock.now() + 5m
+  ask(tab, "moment")
+  tab.type("Date", "{time.date(soon)}")
+  tab.type("Time in UTC", phrases.clock(time.time_of_day(soon)))
+  expect tab.has_text(role(:alert), "That time hasn't come yet.")
+  wait(6m)
+  expect tab.count(role(:alert)) == 0
+}

@@ -1,0 +1,38 @@
+// Steps that the page tests share.
+import test_tabs { BrowserTab, css }
+
+// Opens a question by its name, such as "tide", unless it's open already.
+pub fn ask(tab: BrowserTab, question: Str) {
+  heading = css("#ask-{question}")
+  if tab.attribute(heading, "aria-expanded") != "true" { tab.click(heading) }
+}
+
+pub fn answer_position(tab: BrowserTab, north: Str, west: Str) {
+  ask(tab, "position")
+  tab.type("Latitude", north)
+  tab.type("Longitude", west)
+}
+
+pub fn answer_reading(tab: BrowserTab, reading: Str) {
+  ask(tab, "reading")
+  tab.type("Reading", reading)
+}
+
+// Reports a rock that's 7.45 m below datum, where charts 701, 712, 713 and 724 show 17 m, 20.6 m,
+// the 10-fathom line and 18.8 m.
+pub fn report_the_rock(tab: BrowserTab) {
+  answer_position(tab, "7.7", "17.2")
+  tab.click("Next")
+  tab.type("Date", "2026-09-14")
+  tab.type("Time in UTC", "10:40")
+  tab.click("Next")
+  tab.type("Reading", "9.8")
+  tab.type("What's down there", "Rock")
+  tab.click("Next")
+  tab.type("Height above chart datum", "2.35")
+  tab.click("Next")
+  tab.click("Single-beam survey")
+  tab.type("Reported by (optional)", "Petrel")
+  tab.click("Next")
+  tab.click("Ferries")
+}
