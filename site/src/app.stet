@@ -2,9 +2,11 @@
 import ./chart/chart_table { ChartTable }
 import ./interview/interview { Interview }
 import ./rules/answers { Answers, Question }
+import ./rules/charts { Chart }
 
 var answers = Answers {}
 var asking: Question? = Question.position
+var viewed = Chart.sea
 var now = Clock.now()
 
 // The time is kept fresh so that a reading taken this minute isn't refused as being in the future.
@@ -28,7 +30,11 @@ view Page() {
     </header>
     <div class="desk">
       <Interview answers={edit @answers} asking={edit @asking} now={@now} on.finish={}/>
-      <ChartTable/>
+      <ChartTable
+        viewed={edit @viewed}
+        position={@answers.given_position()}
+        on.place={@answers.move_to(value)}
+      />
     </div>
   </main>
 }

@@ -1,16 +1,24 @@
 // The charts, one at a time, as they'd be spread on a chart table.
+import extra/zoomable { Zoomable }
 import widgets/tabs
 import ../rules/charts { Chart }
-import ../sea/plane { sheet_height, sheet_width }
+import ../rules/position { Position }
+import ../sea/plane { at, point_of, sheet_height, sheet_width }
 import ./frame { margin }
 import ./sheet
 
 const paper_width = sheet_width + margin * 2.0
 const paper_height = sheet_height + margin * 2.0
 
-var viewed = Chart.sea
+pub view ChartTable(edit viewed: Chart, position: Position?, on.place: Position) {
+  // A position that's typed may be off this sheet, so turn to the best one that has it.
+  task follow_position {
+    restart on position
 
-pub view ChartTable() {
+    place = position else return
+    if not @viewed.covers(place) { @viewed = charts.covering(place).last() else @viewed }
+  }
+
   <section class="chart-table" aria-label="Charts">
     <tabs.Tabs
       id="charts"
@@ -21,16 +29,41 @@ pub view ChartTable() {
     >
       view label(chart) { "Chart {chart.number}" }
     </tabs.Tabs>
-    <tabs.Panel id="charts"><Paper chart={@viewed} key={@viewed}/></tabs.Panel>
+    <tabs.Panel id="charts">
+      <Zoomable label="Chart {@viewed.number}" most={5.0} key={@viewed}>
+        <Paper chart={@viewed} position={position} on.place={on.place(value)}/>
+      </Zoomable>
+    </tabs.Panel>
+    <p class="caption">
+      if position is some(place) and not @viewed.covers(place) {
+        "The reported position is off this sheet. Click to move it here."
+      } else {
+        "Click to set the position. "
+        if @viewed.style == :fathoms { "Depths are in fathoms, and 4₂ is 4 fathoms 2 feet." }
+        if @viewed.style == :decimetres { "Depths are in metres, and 7₄ is 7.4 m." }
+        if @viewed.style == :whole_metres { "Depths are in whole metres." }
+        " Underlined figures dry at low water."
+      }
+    </p>
   </section>
 }
 
-view Paper(chart: Chart) {
+view Paper(chart: Chart, position: Position?, on.place: Position) {
+  fn place(click: PointerEvent) {
+    spot = at(
+      click.x / click.width * paper_width - margin,
+      click.y / click.height * paper_height - margin,
+    )
+    clicked = spot.off_sheet(chart).position()
+    if 0.0 <= spot.x <= sheet_width and 0.0 <= spot.y <= sheet_height { on.place(clicked) }
+  }
+
   <svg
     class="chart"
     viewBox="{-margin} {-margin} {paper_width} {paper_height}"
     role="img"
     aria-label="Chart {chart.number}, {chart.title}"
+    on.click={place(event)}
   >
     <sheet.Ground chart={chart}/>
     <frame.Rose chart={chart}/>
@@ -38,5 +71,13 @@ view Paper(chart: Chart) {
     <sheet.Soundings chart={chart}/>
     <sheet.Names chart={chart}/>
     <frame.Border chart={chart}/>
+    if position is some(place) and chart.covers(place) {
+      spot = point_of(place).on_sheet(chart)
+      <g class="pin" transform="translate({spot.x.to_fixed(1)} {spot.y.to_fixed(1)})">
+        <circle class="halo" r="19"/>
+        <circle r="9"/>
+        <path d="M0 -19v14M0 19v-14M-19 0h14M19 0h-14"/>
+      </g>
+    }
   </svg>
 }

@@ -1,0 +1,69 @@
+import test_tabs { BrowserTab, css, open_tab, wait }
+import ../steps { answer_position }
+
+with test_tabs
+
+test "each chart has its own names and grid" {
+  tab = open_tab("/")
+  expect tab.texts(css(".chart .name")) == ["Port Ansey", "Great Tern", "Cod Bank", "West Bank"]
+  tab.click("Chart 735")
+  expect tab.texts(css(".chart .name")) == ["Port Ansey", "Inner Roads", "Kirk Point"]
+  expect tab.texts(css(".degrees")) == ["60°10′N", "60°11′N", "21°08′W", "21°10′W", "21°12′W"]
+}
+
+fn click_sheet(tab: BrowserTab, x: F64, y: F64) {
+  tab.point_at(css(".chart"), x, y)
+  tab.pointer_down()
+  tab.pointer_up()
+  wait(1s)
+}
+
+// A pixel of chart 735 is about 0.01′, and a click lands on a whole pixel.
+fn is_placed_near(tab: BrowserTab, north: F64, west: F64) -> Bool {
+  typed = ["Latitude", "Longitude"].map(field => tab.value(field).to_float() else 0.0)
+  (typed[0] - north).abs() < 0.015 and (typed[1] - west).abs() < 0.015
+}
+
+test "a click on a chart fills in the position, and one on its margin doesn't" {
+  tab = open_tab("/")
+  tab.click("Chart 735")
+  click_sheet(tab, 200.0, 400.0)
+  expect is_placed_near(tab, 10.25, 11.5)
+  click_sheet(tab, -12.0, 100.0)
+  expect is_placed_near(tab, 10.25, 11.5)
+}
+
+test "a click lands in the right place when zoomed in, and panning doesn't move the position" {
+  tab = open_tab("/")
+  tab.click("Chart 735")
+  tab.click("Zoom in")
+  wait(1s)
+  click_sheet(tab, 320.0, 360.0)
+  expect is_placed_near(tab, 10.4, 10.6)
+
+  tab.point_at(css(".chart"), 450.0, 250.0)
+  tab.pointer_down()
+  tab.point_at(css(".chart"), 400.0, 300.0)
+  tab.pointer_up()
+  expect is_placed_near(tab, 10.4, 10.6)
+}
+
+test "a typed position is pinned on each chart that covers it" {
+  tab = open_tab("/")
+  answer_position(tab, "7.5", "18")
+  tab.click("Chart 701")
+  expect tab.attribute(css(".pin"), "transform") == "translate(440.0 300.0)"
+  tab.click("Chart 724")
+  expect tab.attribute(css(".pin"), "transform") == "translate(200.0 400.0)"
+  tab.click("Chart 735")
+  expect tab.count(css(".pin")) == 0
+  expect tab.is_visible("The reported position is off this sheet. Click to move it here.")
+}
+
+test "typing a position off the sheet turns to the largest scale that has it" {
+  tab = open_tab("/")
+  tab.click("Chart 735")
+  tab.type("Longitude", "30")
+  tab.type("Latitude", "3")
+  expect tab.is_visible(css(`.chart[aria-label="Chart 713, The Tern Isles"]`))
+}
