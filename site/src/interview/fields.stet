@@ -3,7 +3,9 @@ import time
 import ../rules/answers { Answers, Question }
 import ../rules/depth { Unit }
 import ../rules/report { Feature, Method, Ships }
+import ../sea/tide_table
 import ../words/phrases { short_metres }
+import ./tide_curve { TideCurve }
 
 // The field that takes the focus when the interview moves on.
 pub const first_id: Literal = "first-field"
@@ -13,7 +15,7 @@ pub view Fields(question: Question, edit answers: Answers, now: Moment) {
     :position => <Where answers={edit @answers}/>
     :moment => <When answers={edit @answers} now={now}/>
     :reading => <HowDeep answers={edit @answers}/>
-    :tide => <HowHigh answers={edit @answers}/>
+    :tide => <HowHigh answers={edit @answers} moment={@answers.given_moment(now)}/>
     :reliability => <HowReliable answers={edit @answers}/>
     :traffic => <WhatShips answers={edit @answers}/>
   }
@@ -85,7 +87,7 @@ view HowDeep(edit answers: Answers) {
   </label>
 }
 
-view HowHigh(edit answers: Answers) {
+view HowHigh(edit answers: Answers, moment: Moment?) {
   <p class="hint">"Charts measure from chart datum, a level that the tide seldom falls below."</p>
   <label>
     "Height above chart datum"
@@ -100,6 +102,18 @@ view HowHigh(edit answers: Answers) {
       <span>"m"</span>
     </span>
   </label>
+  if moment is some(measured) {
+    predicted = tide_table.predicted(measured)
+    <TideCurve moment={measured} given={@answers.given_tide()}/>
+    <p class="hint">
+      "No tide gauge? "
+      <button type="button" class="link" on.click={@answers.tide = "{predicted}"}>
+        "Use the tide table's {predicted} m"
+      </button>
+    </p>
+  } else {
+    <p class="hint">"Say when it was measured to see the tide table for that day."</p>
+  }
 }
 
 view HowReliable(edit answers: Answers) {

@@ -56,3 +56,18 @@ test "a time in the future is refused until it has come" {
   wait(6m)
   expect tab.count(role(:alert)) == 0
 }
+
+test "the tide table is drawn for the day, and can supply the height" {
+  tab = open_tab("/")
+  ask(tab, "tide")
+  expect tab.is_visible("Say when it was measured to see the tide table for that day.")
+  report_the_rock(tab)
+  ask(tab, "tide")
+  tab.click("Use the tide table's 2.59 m")
+  expect tab.value("Height above chart datum") == "2.59"
+
+  // At 10:40 the curve and the marker are both 2.59 m above the datum.
+  expect tab.attribute(css(".tide-curve circle"), "cx") == "160"
+  expect (tab.attribute(css(".tide-curve circle"), "cy") else "").starts_with("38.2")
+  expect (tab.attribute(css(".tide-curve .surface"), "d") else "").contains(" 160 38.2 ")
+}
