@@ -1,6 +1,6 @@
 main { max-width: 78rem; margin-inline: auto; padding: 1.25rem clamp(0.75rem, 3vw, 2rem) 3rem }
 
-.masthead { margin-bottom: 1rem }
+.masthead { margin-bottom: 0.65rem }
 .masthead p { margin: 0 }
 .office { color: var(--magenta); font-size: 0.72rem; font-weight: 700; letter-spacing: 0.16em; text-transform: uppercase }
 h1 { margin: 0.1rem 0 0.2rem; font-size: clamp(1.7rem, 4vw, 2.3rem); line-height: 1.1 }

@@ -1,12 +1,15 @@
 // The page's state, and the order of its parts.
+import widgets/toasts
+import ./interview/in_tray { InTray }
+import ./interview/samples
 import ./chart/chart_table { ChartTable }
 import ./interview/interview { Interview }
 import ./rules/answers { Answers, Question }
 import ./rules/charts { Chart }
 
-var answers = Answers {}
+var answers = samples.answers_of(:rock)
 var asking: Question? = Question.position
-var viewed = Chart.sea
+var viewed = best_chart(@answers)
 var now = Clock.now()
 
 // The time is kept fresh so that a reading taken this minute isn't refused as being in the future.
@@ -19,6 +22,27 @@ task keep_time {
   }
 }
 
+fn best_chart(given: Answers) -> Chart {
+  position = given.given_position() else return :sea
+  charts.covering(position).last() else :sea
+}
+
+fn show(given: Answers) {
+  @answers = given
+  @asking = Question.position
+  @viewed = best_chart(given)
+}
+
+// Replaces the answers, and offers to bring back any that someone had typed.
+action open_report(given: Answers) {
+  overlap if running
+
+  before = copy @answers
+  show(given)
+  if not samples.is_own_work(before) { return }
+  if await toasts.show_with_button("Your answers were replaced.", "Undo") { show(before) }
+}
+
 view Page() {
   <main>
     <header class="masthead">
@@ -28,6 +52,7 @@ view Page() {
         "A boat has found a shallow spot. Answer six questions to see, chart by chart, how quickly mariners must be told."
       </p>
     </header>
+    <InTray current={@answers} on.open={open_report(value)}/>
     <div class="desk">
       <Interview answers={edit @answers} asking={edit @asking} now={@now} on.finish={}/>
       <ChartTable
@@ -36,5 +61,6 @@ view Page() {
         on.place={@answers.move_to(value)}
       />
     </div>
+    <toasts.ToastList/>
   </main>
 }

@@ -1,5 +1,11 @@
 // Steps that the page tests share.
-import test_tabs { BrowserTab, css }
+import test_tabs { BrowserTab, css, open_tab }
+
+pub fn open_blank_report() -> BrowserTab {
+  tab = open_tab("/")
+  tab.click("New report")
+  tab
+}
 
 // Opens a question by its name, such as "tide", unless it's open already.
 pub fn ask(tab: BrowserTab, question: Str) {

@@ -1,10 +1,10 @@
-import test_tabs { BrowserTab, css, open_tab, wait }
-import ../steps { answer_position }
+import test_tabs { BrowserTab, css, wait }
+import ../steps { open_blank_report, answer_position }
 
 with test_tabs
 
 test "each chart has its own names and grid" {
-  tab = open_tab("/")
+  tab = open_blank_report()
   expect tab.texts(css(".chart .name")) == ["Port Ansey", "Great Tern", "Cod Bank", "West Bank"]
   tab.click("Chart 735")
   expect tab.texts(css(".chart .name")) == ["Port Ansey", "Inner Roads", "Kirk Point"]
@@ -25,7 +25,7 @@ fn is_placed_near(tab: BrowserTab, north: F64, west: F64) -> Bool {
 }
 
 test "a click on a chart fills in the position, and one on its margin doesn't" {
-  tab = open_tab("/")
+  tab = open_blank_report()
   tab.click("Chart 735")
   click_sheet(tab, 200.0, 400.0)
   expect is_placed_near(tab, 10.25, 11.5)
@@ -34,7 +34,7 @@ test "a click on a chart fills in the position, and one on its margin doesn't" {
 }
 
 test "a click lands in the right place when zoomed in, and panning doesn't move the position" {
-  tab = open_tab("/")
+  tab = open_blank_report()
   tab.click("Chart 735")
   tab.click("Zoom in")
   wait(1s)
@@ -49,7 +49,7 @@ test "a click lands in the right place when zoomed in, and panning doesn't move 
 }
 
 test "a typed position is pinned on each chart that covers it" {
-  tab = open_tab("/")
+  tab = open_blank_report()
   answer_position(tab, "7.5", "18")
   tab.click("Chart 701")
   expect tab.attribute(css(".pin"), "transform") == "translate(440.0 300.0)"
@@ -61,7 +61,7 @@ test "a typed position is pinned on each chart that covers it" {
 }
 
 test "typing a position off the sheet turns to the largest scale that has it" {
-  tab = open_tab("/")
+  tab = open_blank_report()
   tab.click("Chart 735")
   tab.type("Longitude", "30")
   tab.type("Latitude", "3")

@@ -1,10 +1,10 @@
-import test_tabs { css, open_tab, role, wait }
-import ../steps { answer_reading, ask, report_the_rock }
+import test_tabs { css, role, wait }
+import ../steps { open_blank_report, answer_reading, ask, report_the_rock }
 
 with test_tabs
 
 test "each question shows its answer" {
-  tab = open_tab("/")
+  tab = open_blank_report()
   report_the_rock(tab)
   expect tab.texts(css(".answer")) == [
     "60°07.70′N 021°17.20′W", "14 September 2026, 10:40 UTC", "Rock, 9.80 m", "2.35 m",
@@ -13,14 +13,14 @@ test "each question shows its answer" {
 }
 
 test "Enter moves on, and puts the focus in the next question" {
-  tab = open_tab("/")
+  tab = open_blank_report()
   answer_reading(tab, "9.8")
   tab.press_in("Reading", "enter")
   expect tab.is_focused("Height above chart datum")
 }
 
 test "a blank is only pointed out when someone tries to go past it" {
-  tab = open_tab("/")
+  tab = open_blank_report()
   tab.type("Latitude", "7.7")
   expect tab.count(role(:alert)) == 0
   tab.click("Next")
@@ -29,7 +29,7 @@ test "a blank is only pointed out when someone tries to go past it" {
 }
 
 test "a mistake is explained, and is kept and marked when its question is closed" {
-  tab = open_tab("/")
+  tab = open_blank_report()
   answer_reading(tab, "9.8m")
   expect tab.texts(role(:alert)) == ["Write a number with at most two decimals, such as 7.45."]
   ask(tab, "tide")
@@ -39,7 +39,7 @@ test "a mistake is explained, and is kept and marked when its question is closed
 }
 
 test "the last question leads back to one that was skipped" {
-  tab = open_tab("/")
+  tab = open_blank_report()
   ask(tab, "traffic")
   tab.click("Tankers")
   tab.click("See the decisions")
@@ -47,7 +47,7 @@ test "the last question leads back to one that was skipped" {
 }
 
 test "a time in the future is refused until it has come" {
-  tab = open_tab("/")
+  tab = open_blank_report()
   soon = Clock.now() + 5m
   ask(tab, "moment")
   tab.type("Date", "{time.date(soon)}")
@@ -58,7 +58,7 @@ test "a time in the future is refused until it has come" {
 }
 
 test "the tide table is drawn for the day, and can supply the height" {
-  tab = open_tab("/")
+  tab = open_blank_report()
   ask(tab, "tide")
   expect tab.is_visible("Say when it was measured to see the tide table for that day.")
   report_the_rock(tab)

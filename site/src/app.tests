@@ -1,0 +1,28 @@
+import test_tabs { css, open_tab, wait }
+import ./steps { answer_reading, open_blank_report }
+
+with test_tabs
+
+test "the page opens on a sample, at the largest scale that covers it" {
+  tab = open_tab("/")
+  expect tab.texts(css(".sample[aria-pressed=true]")) == ["Rock on the ferry route"]
+  expect tab.attribute(css(".chart"), "aria-label") == "Chart 724, Selkie Channel"
+  answer_reading(tab, "9")
+  expect tab.count(css(".sample[aria-pressed=true]")) == 0
+}
+
+test "a new report has no answers" {
+  tab = open_blank_report()
+  expect tab.texts(css(".answer")) == List.filled(6, Text("Not answered"))
+}
+
+test "answers that were typed can be brought back, even after trying several samples" {
+  tab = open_blank_report()
+  expect not tab.is_visible("Undo")
+  answer_reading(tab, "4.25")
+  tab.click("Wreck on Cod Bank")
+  tab.click("An old logbook")
+  tab.click("Undo")
+  expect tab.texts(css("#ask-reading .answer")) == ["Shoal, 4.25 m"]
+  expect tab.texts(css("#ask-tide .answer")) == ["Not answered"]
+}
