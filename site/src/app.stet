@@ -1,16 +1,22 @@
 // The page's state, and the order of its parts.
 import widgets/toasts
-import ./interview/in_tray { InTray }
-import ./interview/samples
 import ./chart/chart_table { ChartTable }
+import ./interview/fields
+import ./interview/in_tray { InTray }
 import ./interview/interview { Interview }
+import ./interview/samples
+import ./results/verdict { NoVerdict, Verdict }
 import ./rules/answers { Answers, Question }
 import ./rules/charts { Chart }
+import ./rules/decisions
 
 var answers = samples.answers_of(:rock)
 var asking: Question? = Question.position
 var viewed = best_chart(@answers)
 var now = Clock.now()
+
+live report = @answers.report(@now)
+live decided = if @report is some(complete) { decisions.decide(complete) } else { [] }
 
 // The time is kept fresh so that a reading taken this minute isn't refused as being in the future.
 task keep_time {
@@ -43,6 +49,13 @@ action open_report(given: Answers) {
   if await toasts.show_with_button("Your answers were replaced.", "Undo") { show(before) }
 }
 
+fn ask(question: Question) {
+  @asking = question
+  Window.focus(fields.first_id)
+}
+
+fn show_decisions() { Window.scroll_to("decisions") }
+
 view Page() {
   <main>
     <header class="masthead">
@@ -53,14 +66,31 @@ view Page() {
       </p>
     </header>
     <InTray current={@answers} on.open={open_report(value)}/>
+    <Desk/>
+    <toasts.ToastList/>
+  </main>
+}
+
+view Desk() {
+  <div>
     <div class="desk">
-      <Interview answers={edit @answers} asking={edit @asking} now={@now} on.finish={}/>
+      <Interview
+        answers={edit @answers}
+        asking={edit @asking}
+        now={@now}
+        on.finish={show_decisions()}
+      />
       <ChartTable
         viewed={edit @viewed}
         position={@answers.given_position()}
+        decided={@decided}
         on.place={@answers.move_to(value)}
       />
     </div>
-    <toasts.ToastList/>
-  </main>
+    if @report is some(complete) {
+      <Verdict report={complete} decided={@decided} on.explain={show_decisions()}/>
+    } else {
+      <NoVerdict open={@answers.open_questions(@now)} on.ask={ask(value)}/>
+    }
+  </div>
 }

@@ -1,7 +1,9 @@
 // The charts, one at a time, as they'd be spread on a chart table.
 import extra/zoomable { Zoomable }
 import widgets/tabs
+import ../results/action_marks { ActionIcon }
 import ../rules/charts { Chart }
+import ../rules/decisions { Decision }
 import ../rules/position { Position }
 import ../sea/plane { at, point_of, sheet_height, sheet_width }
 import ./frame { margin }
@@ -10,7 +12,12 @@ import ./sheet
 const paper_width = sheet_width + margin * 2.0
 const paper_height = sheet_height + margin * 2.0
 
-pub view ChartTable(edit viewed: Chart, position: Position?, on.place: Position) {
+pub view ChartTable(
+  edit viewed: Chart,
+  position: Position?,
+  decided: [Decision],
+  on.place: Position,
+) {
   // A position that's typed may be off this sheet, so turn to the best one that has it.
   task follow_position {
     restart on position
@@ -27,7 +34,12 @@ pub view ChartTable(edit viewed: Chart, position: Position?, on.place: Position)
       selected={@viewed}
       on.select={@viewed = value}
     >
-      view label(chart) { "Chart {chart.number}" }
+      view label(chart) {
+        "Chart {chart.number}"
+        for decision in decided if decision.chart == chart key decision.chart {
+          <ActionIcon action={decision.action()}/>
+        }
+      }
     </tabs.Tabs>
     <tabs.Panel id="charts">
       <Zoomable label="Chart {@viewed.number}" most={5.0} key={@viewed}>

@@ -1,0 +1,24 @@
+// Answers that are allowed but look like slips. They're pointed out, and change no decision.
+import ../rules/charts
+import ../rules/report { Report }
+import ../sea/plane
+import ../sea/seabed
+import ../sea/tide_table
+import ./phrases
+
+pub fn about(report: Report) -> List<Text> {
+  var cautions = List<Text>()
+  is_charted = not charts.covering(report.position).is_empty()
+  if is_charted and seabed.is_land(plane.point_of(report.position)) {
+    cautions.push("The charts show land there, so check the position.")
+  }
+
+  moment = report.day.at(report.time)
+  if tide_table.disagrees_with(report.tide, moment) {
+    cautions.push(
+      "The tide table gives {tide_table.predicted(moment)} m and not {phrases.signed(report.tide)} m, so check the tide and the time."
+    )
+  }
+
+  cautions
+}
