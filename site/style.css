@@ -29,3 +29,7 @@ html, body { background: light-dark(#f6f2e8, #12161b) }
 
 /* Whatever takes the focus is scrolled clear of the verdict, which floats at the window's foot. */
 html { scroll-padding-block: 1rem 7rem }
+
+.part { margin-top: 2.5rem; outline: none }
+.part > h2 { margin: 0 0 0.75rem; font: 700 1.5rem var(--font-heading) }
+.part > h2 + p { max-width: 48rem; margin: -0.5rem 0 0.9rem; color: var(--muted-foreground) }

@@ -5,6 +5,7 @@ import ./interview/fields
 import ./interview/in_tray { InTray }
 import ./interview/interview { Interview }
 import ./interview/samples
+import ./results/results { Results }
 import ./results/verdict { NoVerdict, Verdict }
 import ./rules/answers { Answers, Question }
 import ./rules/charts { Chart }
@@ -54,7 +55,10 @@ fn ask(question: Question) {
   Window.focus(fields.first_id)
 }
 
-fn show_decisions() { Window.scroll_to("decisions") }
+fn show_decisions() {
+  Window.focus("decisions")
+  Window.scroll_to("decisions")
+}
 
 view Page() {
   <main>
@@ -67,6 +71,9 @@ view Page() {
     </header>
     <InTray current={@answers} on.open={open_report(value)}/>
     <Desk/>
+    if @report is some(complete) and not @decided.is_empty() {
+      <Results report={complete} decided={@decided}/>
+    }
     <toasts.ToastList/>
   </main>
 }
