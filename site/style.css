@@ -33,3 +33,11 @@ html { scroll-padding-block: 1rem 7rem }
 .part { margin-top: 2.5rem; outline: none }
 .part > h2 { margin: 0 0 0.75rem; font: 700 1.5rem var(--font-heading) }
 .part > h2 + p { max-width: 48rem; margin: -0.5rem 0 0.9rem; color: var(--muted-foreground) }
+
+.panel {
+  overflow: hidden;
+  background: var(--card);
+  border: 1px solid var(--border);
+  border-radius: var(--radius);
+  box-shadow: var(--lift);
+}
