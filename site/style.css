@@ -23,9 +23,23 @@
 
 html, body { background: light-dark(#f6f2e8, #12161b) }
 
-[data-action="warning"] { --action: light-dark(#b3261e, #ff9188); --action-soft: light-dark(#fdeae6, #3b1c1b) }
-[data-action="correction"] { --action: light-dark(#8a5200, #f3bb5c); --action-soft: light-dark(#fdf0d0, #362a12) }
-[data-action="next_edition"] { --action: light-dark(#1d6460, #7fd0c7); --action-soft: light-dark(#e1f2ee, #14302e) }
+[data-action="warning"] {
+  --action: light-dark(#b3261e, #ff9188);
+  --action-soft: light-dark(#fdeae6, #3b1c1b);
+  --action-fill: #d5453a;
+}
+
+[data-action="correction"] {
+  --action: light-dark(#8a5200, #f3bb5c);
+  --action-soft: light-dark(#fdf0d0, #362a12);
+  --action-fill: #eeb43f;
+}
+
+[data-action="next_edition"] {
+  --action: light-dark(#1d6460, #7fd0c7);
+  --action-soft: light-dark(#e1f2ee, #14302e);
+  --action-fill: light-dark(#a5d3cb, #3b7d77);
+}
 
 /* Whatever takes the focus is scrolled clear of the verdict, which floats at the window's foot. */
 html { scroll-padding-block: 1rem 7rem }

@@ -59,8 +59,13 @@ pub view Profile(report: Report, deepest: Metres) {
     <path class="ground" d="M-2 {height - 8.0}H{width + 2.0}v10H-2Z"/>
 
     <path class="datum" d="M0 {@datum}H{width}"/>
-    <text x="8" y={max(@datum, @surface) + 14.0}>"Chart datum"</text>
-    <text x="8" y={min(@datum, @surface) - 6.0}>"Tide at the time"</text>
+    // The higher of the two levels is labeled from above, and the lower from below.
+    <text x="8" y={@datum + if report.tide < 0 { -6.0 } else { 14.0 }}>
+      "Chart datum"
+    </text>
+    <text x="8" y={@surface + if report.tide < 0 { 14.0 } else { -6.0 }}>
+      "Tide at the time"
+    </text>
 
     <path class="reading" d="M{middle - 36.0} {@surface}V{@found}m-5 0h10"/>
     <path

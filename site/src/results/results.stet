@@ -2,8 +2,7 @@
 import ../rules/decisions { Decision }
 import ../rules/report { Report }
 import ./cards { Cards }
-import ./profile { Profile }
-import ./working { Working }
+import ./what_if { WhatIf }
 
 pub view Results(report: Report, decided: [Decision]) {
   <section class="part" id="decisions" tabindex="-1">
@@ -12,9 +11,9 @@ pub view Results(report: Report, decided: [Decision]) {
   </section>
   <section class="part">
     <h2>"How close a call is it?"</h2>
-    <div class="panel">
-      <Profile report={report} deepest={report.depth() + 2}/>
-      <Working report={report}/>
-    </div>
+    <p>
+      "Slide the reading to see where each decision would change. The report and its notices stay as they are."
+    </p>
+    <WhatIf report={report}/>
   </section>
 }

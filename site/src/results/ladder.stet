@@ -1,0 +1,41 @@
+// Each chart's decision at every reading, as a bar that runs from shallow to deep.
+import ../rules/charts { Chart }
+import ../rules/depth { Hundredths, Reading }
+import ../rules/policy { Action }
+import ../rules/report { Report }
+import ../rules/thresholds
+
+// The readings that get one action. Both ends are included.
+pub data Band { action: Action, from: Reading, to: Reading }
+pub data Bar { chart: Chart, bands: List<Band> }
+
+// `end` is a round reading that's past every threshold, and past the report's own reading.
+pub data Ladder { bars: List<Bar>, end: Reading }
+
+const deepest_reading: Reading = 9999.99
+
+pub fn of(report: Report) -> Ladder {
+  covering = charts.covering(report.position)
+  limits = covering.filter_map(chart => thresholds.deepest_reading_for(:correction, chart, report))
+  furthest = max(limits.max() else 0, report.reading)
+  step = if report.unit == :fathoms { 200 } else { 500 }
+  end = Reading.of(Hundredths.units((furthest.units * 11 / 10 / step + 1) * step))
+    else deepest_reading
+  Ladder { bars: covering.map(chart => Bar { chart, bands: bands(chart, report, end) }), end }
+}
+
+fn bands(chart: Chart, report: Report, end: Reading) -> List<Band> {
+  var found = List<Band>(), from: Reading = 0
+  for action in [Action.warning, :correction] {
+    to = thresholds.deepest_reading_for(action, chart, report) else continue
+    if to < from { continue }
+    found.push(Band { action, from, to })
+    from = to + 0.01
+  }
+
+  found.push(Band { action: :next_edition, from, to: end })
+  found
+}
+
+// How far along a bar a reading is, in percent.
+pub fn Ladder.share(self, reading: Reading) -> F64 { F64(reading) / F64(@end) * 100.0 }
