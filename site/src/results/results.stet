@@ -2,12 +2,17 @@
 import ../rules/decisions { Decision }
 import ../rules/report { Report }
 import ./cards { Cards }
+import ./drafts { Drafts }
 import ./what_if { WhatIf }
 
 pub view Results(report: Report, decided: [Decision]) {
   <section class="part" id="decisions" tabindex="-1">
     <h2>"Chart by chart"</h2>
     <Cards report={report} decided={decided}/>
+  </section>
+  <section class="part">
+    <h2>"The drafts"</h2>
+    <Drafts report={report} decided={decided}/>
   </section>
   <section class="part">
     <h2>"How close a call is it?"</h2>

@@ -1,0 +1,51 @@
+// The drafted notices, ready to copy or download.
+import browser
+import icons { Icon }
+import widgets/toasts
+import ../rules/decisions { Decision }
+import ../rules/report { Report }
+import ../words/cautions
+import ../words/notices { Draft }
+import ./action_marks { ActionIcon }
+
+pub view Drafts(report: Report, decided: [Decision]) {
+  for caution in cautions.about(report) { <p class="alert warning">{caution}</p> }
+  <div class="drafts">
+    for draft in notices.draft(report, decided) { <Slip draft={draft}/> }
+  </div>
+}
+
+pub fn copy_text(text: Str, what: Str) {
+  if await Clipboard.write(text) {
+    toasts.show("{what} copied.", kind: :success)
+  } else {
+    toasts.show("This browser wouldn't copy it. Select it and copy it by hand.", kind: :error)
+  }
+}
+
+view Slip(draft: Draft) {
+  live title = notices.title(draft.action)
+
+  <article class="panel slip" data-action={draft.action}>
+    <header>
+      <ActionIcon action={draft.action}/>
+      <h3>{@title}</h3>
+      <button
+        class="small ghost"
+        aria-label="Copy {@title}"
+        on.click={await copy_text(draft.text, @title)}
+      >
+        <Icon name={icons.clipboard}/>"Copy"
+      </button>
+      <button
+        class="small ghost icon"
+        aria-label="Download {@title}"
+        title="Download"
+        on.click={Files.download(File([draft.text, "\n"], "{draft.action.name}.txt"))}
+      >
+        <Icon name={icons.download}/>
+      </button>
+    </header>
+    <pre>{draft.text}</pre>
+  </article>
+}

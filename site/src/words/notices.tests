@@ -1,0 +1,80 @@
+import ../rules/charts { Chart }
+import ../rules/depth { Hundredths }
+import ../rules/fixtures { in_the_channel }
+import ../rules/position { Position }
+
+fn texts(report: Report) -> List<Text> {
+  draft(report, decisions.decide(report)).map(drafted => drafted.text)
+}
+
+test "a warning names its charts, and gives the depth in fathoms too if one needs that" {
+  expect texts(in_the_channel)[0] == """
+    DRAFT NAVIGATIONAL WARNING
+    MERROW SEA. 1.4 MILES NORTH-WEST OF WIDOW SAND.
+    CHARTS 712, 713, 724.
+    1. ROCK, LEAST DEPTH 7.4 METRES, FOUND IN 60-07.70N 021-17.20W AT 141040 UTC SEP 2026.
+    2. ON CHART 713, LEAST DEPTH 4 FATHOMS.
+    3. LESS WATER THAN CHARTED. MARINERS KEEP CLEAR.
+    """
+}
+
+test "a correction gives each chart its own figure, and replaces only a sounding that's close" {
+  expect texts(Report { ..in_the_channel, ships: :small_craft }) == [
+    """
+      Draft Notice to Mariners
+      Rock 1.4 miles north-west of Widow Sand
+      Position: 60°07.70′N 021°17.20′W
+      Source: Petrel, single-beam survey, 14 September 2026
+
+      Chart 701, Merrow Sea
+      Insert depth 7 m marked “R”.
+
+      Chart 712, Approaches to Port Ansey
+      Insert depth 7.4 m marked “R”.
+
+      Chart 713, The Tern Isles
+      Insert depth 4 fm marked “R”.
+
+      Chart 724, Selkie Channel
+      Insert depth 7.4 m marked “R”, replacing 18.8 m close by.
+      """,
+  ]
+}
+
+test "a file note says whether to keep, add or weigh the depth" {
+  day = time.Date { year: 2015, month: 3, day: 2 }
+  note = texts(Report { ..in_the_channel, reading: 20.35, feature: :shoal, reporter: "", day })[1]
+  expect note.lines()[3..] == [
+    "Source: single-beam survey, 2 March 2015",
+    "",
+    "Chart 701, Merrow Sea",
+    "Keep 17 m, and file depth 18 m with the sources.",
+    "",
+    "Chart 713, The Tern Isles",
+    "Add depth 9 fm 5 ft, where it now shows 10 fm.",
+    "",
+    "Chart 724, Selkie Channel",
+    "Weigh depth 18.0 m against the 2019 survey.",
+  ]
+}
+
+test "an unconfirmed wreck that dries is described as one" {
+  drafts = texts(Report { ..in_the_channel, reading: 0.34, feature: :wreck, method: :unconfirmed })
+  expect drafts[0].contains("1. WRECK, DRIES 2.1 METRES, REPORTED, UNCONFIRMED, IN ")
+  expect drafts[0].contains("2. ON CHART 713, DRIES 1 FATHOM 1 FOOT.")
+  expect drafts[1].contains("Insert drying height 3 m marked “Wk Rep (2026)”.")
+}
+
+test "each covering chart is named in one draft" (north: u8, west: u8, reading: u8) {
+  position = Position {
+    north: Hundredths.units(Int(north) * 5),
+    west: Hundredths.units(Int(west) * 15),
+  }
+
+  drafts =
+    texts(Report { ..in_the_channel, position, reading: Hundredths.units(Int(reading) * 10) })
+  for chart in Chart.all {
+    expect drafts.count(text => text.contains(" {chart.number}"))
+      == if chart.covers(position) { 1 } else { 0 }
+  }
+}
