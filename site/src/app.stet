@@ -1,9 +1,13 @@
 // The page's state, and the order of its parts.
+import browser
+import router
 import widgets/toasts
 import ./chart/chart_table { ChartTable }
+import ./copying { copy_text }
 import ./interview/fields
 import ./interview/in_tray { InTray }
 import ./interview/interview { Interview }
+import ./interview/link
 import ./interview/samples
 import ./results/results { Results }
 import ./results/verdict { NoVerdict, Verdict }
@@ -11,7 +15,7 @@ import ./rules/answers { Answers, Question }
 import ./rules/charts { Chart }
 import ./rules/decisions
 
-var answers = samples.answers_of(:rock)
+var answers = answers_in_address()
 var asking: Question? = Question.position
 var viewed = best_chart(@answers)
 var now = Clock.now()
@@ -27,6 +31,23 @@ task keep_time {
     @now = Clock.now()
     await sleep(1m)
   }
+}
+
+// Browsers limit how often the address can change, so this waits for a pause in the typing.
+task keep_address {
+  restart on @answers
+
+  await sleep(300ms)
+  if @answers != answers_in_address() { router.replace(link.to(@answers)) }
+}
+
+fn answers_in_address() -> Answers { link.read() else samples.answers_of(:rock) }
+
+action copy_link() {
+  skip if running
+
+  router.replace(link.to(@answers))
+  await copy_text(window.location.href, "Link")
 }
 
 fn best_chart(given: Answers) -> Chart {
@@ -69,7 +90,7 @@ view Page() {
         "A boat has found a shallow spot. Answer six questions to see, chart by chart, how quickly mariners must be told."
       </p>
     </header>
-    <InTray current={@answers} on.open={open_report(value)}/>
+    <InTray current={@answers} on.open={open_report(value)} on.share={copy_link()}/>
     <Desk/>
     if @report is some(complete) and not @decided.is_empty() {
       <Results report={complete} decided={@decided}/>

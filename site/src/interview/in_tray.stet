@@ -1,10 +1,10 @@
-// The buttons that start a report, from nothing or from a sample.
+// The buttons that start a report, from nothing or from a sample, and the one that shares it.
 import icons { Icon }
 import ../rules/answers { Answers }
 import ./samples { Sample }
 
-pub view InTray(current: Answers, on.open: Answers) {
-  <div class="in-tray" role="group" aria-label="Start a report">
+pub view InTray(current: Answers, on.open: Answers, on.share) {
+  <div class="in-tray" role="group" aria-label="Reports">
     <button class="small" on.click={on.open(Answers {})}>
       <Icon name={icons.plus}/>"New report"
     </button>
@@ -18,5 +18,8 @@ pub view InTray(current: Answers, on.open: Answers) {
         {sample.title}
       </button>
     }
+    <button class="small ghost end" on.click={on.share()}>
+      <Icon name={icons.link}/>"Copy link"
+    </button>
   </div>
 }

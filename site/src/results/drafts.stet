@@ -1,7 +1,7 @@
 // The drafted notices, ready to copy or download.
 import browser
 import icons { Icon }
-import widgets/toasts
+import ../copying { copy_text }
 import ../rules/decisions { Decision }
 import ../rules/report { Report }
 import ../words/cautions
@@ -13,14 +13,6 @@ pub view Drafts(report: Report, decided: [Decision]) {
   <div class="drafts">
     for draft in notices.draft(report, decided) { <Slip draft={draft}/> }
   </div>
-}
-
-pub fn copy_text(text: Str, what: Str) {
-  if await Clipboard.write(text) {
-    toasts.show("{what} copied.", kind: :success)
-  } else {
-    toasts.show("This browser wouldn't copy it. Select it and copy it by hand.", kind: :error)
-  }
 }
 
 view Slip(draft: Draft) {

@@ -1,0 +1,37 @@
+// Keeps the answers in the page's address, so a report outlasts a reload and can be sent to
+// someone.
+import router
+import ../rules/answers { Answers }
+import ../rules/depth { Unit }
+import ../rules/report { Feature, Method, Ships }
+
+pub fn to(given: Answers) -> Href {
+  Answers { north, west, day, time, reading, unit, feature, tide, method, reporter, ships } = given
+  (how, who) = (method?.name else "", ships?.name else "")
+  "?north={north}&west={west}&day={day}&time={time}&reading={reading}&unit={unit.name}&feature={feature.name}&tide={tide}&method={how}&reporter={reporter}&ships={who}"
+}
+
+// The answers in the page's address, if it has any.
+pub fn read() -> Answers? {
+  north = try router.query("north")
+  unit = Unit.from_name(part("unit"))
+  Answers {
+    north,
+    west: part("west"),
+    day: part("day"),
+    time: part("time"),
+    // A reading whose unit was lost is asked for again, since feet could pass for metres.
+    reading: if unit is none { "" } else { part("reading") },
+    unit: unit else :metres,
+    feature: Feature.from_name(part("feature")) else :shoal,
+    tide: part("tide"),
+    method: Method.from_name(part("method")),
+    reporter: part("reporter"),
+    ships: Ships.from_name(part("ships")),
+  }
+}
+
+// No field can hold a line break, and one from a link would add a line of its own to a notice.
+fn part(name: Str) -> Text {
+  (router.query(name) else "").replace("\n", " ").replace("\r", " ")
+}
