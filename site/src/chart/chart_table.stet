@@ -43,7 +43,10 @@ pub view ChartTable(
     </tabs.Tabs>
     <tabs.Panel id="charts">
       <Zoomable label="Chart {@viewed.number}" most={5.0} key={@viewed}>
-        <Paper chart={@viewed} position={position} on.place={on.place(value)}/>
+        // With a keyboard, the position is typed in the interview instead.
+        <div role="presentation" on.click={on.place(position_under(event, @viewed) else return)}>
+          <Paper chart={@viewed} position={position}/>
+        </div>
       </Zoomable>
     </tabs.Panel>
     <p class="caption">
@@ -60,22 +63,20 @@ pub view ChartTable(
   </section>
 }
 
-view Paper(chart: Chart, position: Position?, on.place: Position) {
-  fn place(click: PointerEvent) {
-    spot = at(
-      click.x / click.width * paper_width - margin,
-      click.y / click.height * paper_height - margin,
-    )
-    clicked = spot.off_sheet(chart).position()
-    if 0.0 <= spot.x <= sheet_width and 0.0 <= spot.y <= sheet_height { on.place(clicked) }
-  }
+// The position under a click on the paper. It's none in the margin.
+fn position_under(click: PointerEvent, chart: Chart) -> Position? {
+  x = click.x / click.width * paper_width - margin
+  y = click.y / click.height * paper_height - margin
+  if not (0.0 <= x <= sheet_width and 0.0 <= y <= sheet_height) { return none }
+  at(x, y).off_sheet(chart).position()
+}
 
+view Paper(chart: Chart, position: Position?) {
   <svg
     class="chart"
     viewBox="{-margin} {-margin} {paper_width} {paper_height}"
     role="img"
     aria-label="Chart {chart.number}, {chart.title}"
-    on.click={place(event)}
   >
     <sheet.Ground chart={chart}/>
     <frame.Rose chart={chart}/>
