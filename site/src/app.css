@@ -8,6 +8,8 @@ h1 { margin: 0.1rem 0 0.2rem; font-size: clamp(1.7rem, 4vw, 2.3rem); line-height
 
 .desk { display: grid; grid-template-columns: 27rem minmax(0, 1fr); align-items: start; gap: 1.5rem }
 
+footer { margin-top: 2.5rem; color: var(--muted-foreground); font: italic 0.95rem var(--font-heading); text-align: center }
+
 @media (width < 58rem) {
   .desk { grid-template-columns: minmax(0, 1fr); gap: 1rem }
 }

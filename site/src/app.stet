@@ -4,6 +4,7 @@ import router
 import widgets/toasts
 import ./chart/chart_table { ChartTable }
 import ./copying { copy_text }
+import ./handbook/handbook { Handbook }
 import ./interview/fields
 import ./interview/in_tray { InTray }
 import ./interview/interview { Interview }
@@ -95,6 +96,10 @@ view Page() {
     if @report is some(complete) and not @decided.is_empty() {
       <Results report={complete} decided={@decided}/>
     }
+    <Handbook decided={@decided}/>
+    <footer>
+      "The sea, its charts, its tides and the policy are all made up. Never use this page for navigation."
+    </footer>
     <toasts.ToastList/>
   </main>
 }
