@@ -21,7 +21,7 @@
   --magenta: light-dark(#b5177e, #f582c9);
 }
 
-html, body { background: light-dark(#f6f2e8, #12161b) }
+html, body { background: light-dark(#f6f2e8, #100f0d) }
 
 [data-action="warning"] {
   --action: light-dark(#b3261e, #ff9188);
@@ -43,6 +43,8 @@ html, body { background: light-dark(#f6f2e8, #12161b) }
 
 /* Whatever takes the focus is scrolled clear of the verdict, which floats at the window's foot. */
 html { scroll-padding-block: 1rem 7rem }
+
+.toasts { --toasts-inset: auto 1rem 5.5rem auto }
 
 .part { margin-top: 2.5rem; outline: none }
 .part > h2 { margin: 0 0 0.75rem; font: 700 1.5rem var(--font-heading) }

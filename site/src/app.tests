@@ -26,3 +26,13 @@ test "answers that were typed can be brought back, even after trying several sam
   expect tab.texts(css("#ask-reading .answer")) == ["Shoal, 4.25 m"]
   expect tab.texts(css("#ask-tide .answer")) == ["Not answered"]
 }
+
+test "the chart fills its frame, and nothing spills sideways, on a phone or a wide screen" {
+  tab = open_tab("/")
+  for width in [320, 390, 800, 1280] {
+    tab.resize(width, 800)
+    expect not tab.overflows_horizontally(css("html"))
+    expect not tab.overflows_horizontally(css(".interview"))
+    expect tab.bounding_box(css(".chart")).width > tab.bounding_box(css(".chart-table")).width - 4.0
+  }
+}

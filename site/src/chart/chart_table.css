@@ -8,15 +8,30 @@
 
 .chart-table :global([role="tablist"]) { padding-inline: 1rem }
 .chart-table :global([role="tabpanel"]) { margin: 0; padding: 0 }
-.chart { display: block; width: 100%; cursor: crosshair; user-select: none }
-.caption { margin: 0; padding: 0.2rem 1.25rem 0.6rem; color: var(--muted-foreground); font-size: 0.8125rem }
+.chart { display: block; max-width: 100%; height: auto; cursor: crosshair; user-select: none }
 
 .pin { fill: none; stroke: var(--magenta); stroke-width: 2 }
 .pin .halo { fill: var(--magenta); fill-opacity: 0.16; stroke: none }
+
+.caption {
+  display: flex;
+  align-items: center;
+  min-height: 2.75rem;
+  margin: 0;
+  padding: 0.2rem 8rem 0.4rem 1.25rem;
+  color: var(--muted-foreground);
+  font-size: 0.8125rem;
+}
+
+/* The zoom buttons go beside the caption, where they hide no soundings. */
+.chart-table :global(.zoomable-buttons) { inset: 100% 0.75rem auto auto; margin-top: 0.25rem }
 
 @media (width < 58rem) {
   .chart-table { order: -1 }
 }
 
-/* The zoom buttons are lifted clear of the chart's imprint. */
-.chart-table :global(.zoomable-buttons) { inset: auto 4% 5.5% auto }
+@media (width < 36rem) {
+  .word { display: none }
+  .pin > * { scale: 1.8 }
+  .caption { padding-left: 0.75rem; font-size: 0.75rem }
+}

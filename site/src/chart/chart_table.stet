@@ -35,7 +35,7 @@ pub view ChartTable(
       on.select={@viewed = value}
     >
       view label(chart) {
-        "Chart {chart.number}"
+        <span><span class="word">"Chart "</span>"{chart.number}"</span>
         for decision in decided if decision.chart == chart key decision.chart {
           <ActionIcon action={decision.action()}/>
         }
@@ -72,8 +72,10 @@ fn position_under(click: PointerEvent, chart: Chart) -> Position? {
 }
 
 view Paper(chart: Chart, position: Position?) {
+  // The width is only an upper limit, without which the zooming frame would shrink the chart.
   <svg
     class="chart"
+    width={paper_width * 2.0}
     viewBox="{-margin} {-margin} {paper_width} {paper_height}"
     role="img"
     aria-label="Chart {chart.number}, {chart.title}"

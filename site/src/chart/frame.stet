@@ -61,7 +61,7 @@ pub view LargerCharts(chart: Chart) {
     to = spot(chart, edges.south, edges.east)
     <g class="larger-chart">
       <rect x={from.x} y={from.y} width={to.x - from.x} height={to.y - from.y}/>
-      <text x={from.x + 4.0} y={max(from.y, 0.0) + 12.0}>"{other.number}"</text>
+      <text x={max(from.x, 0.0) + 4.0} y={max(from.y, 0.0) + 12.0}>"{other.number}"</text>
     </g>
   }
 }

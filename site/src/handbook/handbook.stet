@@ -77,7 +77,7 @@ view Catalogue() {
   ]
   live table = data_table.table(listings, listing => "{listing.number}", @columns)
 
-  <data_table.Table table={@table} label="The office's charts">
+  <data_table.Table table={@table} label="The office's charts" cards={false}>
     view cell(listing, field) {
       match field {
         "number" => "{listing.number}"

@@ -7,7 +7,7 @@ pub type Kind = town | land | water
 
 // A name is printed on the charts whose scale is `scale` or larger.
 pub table Place | title: Str       | kind: Kind | x: F64 | y: F64 | scale: Int {
-  port_ansey    | "Port Ansey"     | :town      | 15.3   | 3.38   | 200_000
+  port_ansey    | "Port Ansey"     | :town      | 15.3   | 3.32   | 200_000
   inner_roads   | "Inner Roads"    | :water     | 15.5   | 3.85   | 30_000
   kirk_point    | "Kirk Point"     | :land      | 15.95  | 4.8    | 60_000
   gull_head     | "Gull Head"      | :land      | 12.65  | 4.65   | 120_000
