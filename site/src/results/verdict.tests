@@ -57,3 +57,10 @@ test "a position on land and an unlikely tide are both pointed out" {
     "The tide table gives 2.59 m and not −2.60 m, so check the tide and the time.",
   ]
 }
+
+test "a date that's old enough to lower a decision is pointed out" {
+  tab = open_tab("/")
+  tab.click("An old logbook")
+  expect tab.texts(css(".verdict .caution"))
+    == ["A reading from 2021 counts for less against a later survey, so check the date."]
+}

@@ -33,6 +33,7 @@ pub table Problem | advice: Str {
   not_a_number    | "Write a number with at most two decimals, such as 7.45."
   bad_minutes     | "Minutes run from 0 to 59.99."
   bad_moment      | "That isn't a date and a time."
+  short_year      | "Give the year in full, such as 2026."
   in_the_future   | "That time hasn't come yet. Check the date, and that the time is in UTC."
   bad_reading     | "A reading is measured down from the surface, so it runs from 0 to 9999.99."
   bad_tide        | "No tide is that far from the datum. Give one from −5 to 20 m."
@@ -62,6 +63,9 @@ fn Answers.read_position(self) -> Position {
 fn Answers.read_moment(self, now: Moment) -> Moment {
   if @day.is_blank() or @time.is_blank() { fail Problem.blank }
   day = Date.parse(@day) else fail Problem.bad_moment
+
+  // A date field takes "26" for the year 26, and so old a reading would never get a warning.
+  if day.year < 1000 { fail Problem.short_year }
   moment = day.at(TimeOfDay.parse(@time) else fail Problem.bad_moment)
   if moment > now { fail Problem.in_the_future }
   moment

@@ -51,6 +51,11 @@ test "each answer has to be in its range" {
     == Problem.bad_moment
 }
 
+test "a year that was typed as two digits is refused" {
+  expect Answers { day: "0026-09-14", time: "10:40" }.problem_with(:moment, now)
+    == Problem.short_year
+}
+
 test "a reading can't come from the future" {
   expect Answers { day: "2027-01-08", time: "00:00" }.problem_with(:moment, now) is none
   expect Answers { day: "2027-01-08", time: "00:01" }.problem_with(:moment, now)

@@ -8,9 +8,15 @@ import ./phrases
 
 pub fn about(report: Report) -> List<Text> {
   var cautions = List<Text>()
-  is_charted = not charts.covering(report.position).is_empty()
-  if is_charted and seabed.is_land(plane.point_of(report.position)) {
+  covering = charts.covering(report.position)
+  if not covering.is_empty() and seabed.is_land(plane.point_of(report.position)) {
     cautions.push("The charts show land there, so check the position.")
+  }
+
+  if covering.any(chart => chart.was_surveyed_after(report.day)) {
+    cautions.push(
+      "A reading from {report.day.year} counts for less against a later survey, so check the date."
+    )
   }
 
   moment = report.day.at(report.time)
