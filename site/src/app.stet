@@ -69,7 +69,7 @@ action open_report(given: Answers) {
   before = copy @answers
   show(given)
   if not samples.is_own_work(before) { return }
-  if await toasts.show_with_button("Your answers were replaced.", "Undo") { show(before) }
+  if await toasts.show_with_button("Your answers were replaced.", "Undo") { open_report(before) }
 }
 
 fn ask(question: Question) {

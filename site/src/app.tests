@@ -36,3 +36,19 @@ test "the chart fills its frame, and nothing spills sideways, on a phone or a wi
     expect tab.bounding_box(css(".chart")).width > tab.bounding_box(css(".chart-table")).width - 4.0
   }
 }
+
+test "Undo doesn't lose what was typed since, as it can be undone in turn" {
+  tab = open_blank_report()
+  answer_reading(tab, "4.25")
+  tab.click("New report")
+  answer_reading(tab, "6")
+  tab.click("Undo")
+  expect tab.texts(css("#ask-reading .answer")) == ["Shoal, 4.25 m"]
+  tab.click("Undo")
+  expect tab.texts(css("#ask-reading .answer")) == ["Shoal, 6.00 m"]
+}
+
+test "the page survives someone who clicks and types at random" {
+  set_time_limit(120s)
+  open_tab("/").run_random_steps(60)
+}

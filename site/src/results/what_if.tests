@@ -1,4 +1,4 @@
-import test_tabs { css, open_tab }
+import test_tabs { css, open_tab, wait }
 import ../steps { open_blank_report, report_the_rock }
 
 with test_tabs
@@ -35,10 +35,25 @@ test "a trial reading moves the bars and the sum, but not the report" {
   expect tab.value("Try another reading") == "980"
 }
 
-test "a trial is forgotten when the report changes" {
+test "a trial lasts until the report changes" {
   tab = open_tab("/")
   tab.type("Try another reading", "1500")
+  wait(2m)
+  expect tab.texts(css(".trial h3")) == ["If the reading were 15.00 m"]
   tab.click("A bump, deep down")
   expect tab.texts(css(".trial h3")) == ["The reading was 31.50 m"]
   expect tab.value("Try another reading") == "3150"
+}
+
+test "the most extreme answers are still drawn" {
+  for reading in ["0", "9999.99"] {
+    for tide in ["-5", "20"] {
+      tab = open_tab(
+        "/?north=0&west=40&day=2026-01-01&time=00:00&reading={reading}&unit=fathoms&tide={tide}&method=unconfirmed&ships=tankers"
+      )
+      expect tab.texts(css(".trial h3 b"))[0].starts_with(reading)
+      expect tab.count(css(".profile, .extract, .slip, .rung")) == 4
+      tab.close()
+    }
+  }
 }
