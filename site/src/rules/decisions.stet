@@ -32,6 +32,9 @@ pub fn decide_for(chart: Chart, report: Report) -> Decision {
   // The depth that's printed is never deeper than the one that was found.
   claim printed <= report.depth().units
 
+  // Nobody is alarmed by radio about a depth that every ship clears.
+  claim if result.action() == :warning { report.endangers_ships() }
+
   // A notice only ever makes a chart shallower.
   claim if result.action() != :next_edition { printed < result.charted.depth.units }
 
@@ -52,7 +55,7 @@ pub fn decide_for(chart: Chart, report: Report) -> Decision {
   }
 }
 
-pub fn setting(chart: Chart, report: Report, shown: Charted) -> Setting {
+fn setting(chart: Chart, report: Report, shown: Charted) -> Setting {
   Setting {
     charted: shown.depth,
     doubt: report.method.doubt,

@@ -10,7 +10,11 @@ pub table Action | label: Str {
   warning        | "Urgent warning"
 }
 
-pub fn Action.urgency(self) -> Int { Int(self) }
+pub fn Action.urgency(self) -> Int {
+  claim result == if self == :warning { 2 } else if self == :correction { 1 } else { 0 }
+
+  Int(self)
+}
 
 // The first rule that applies decides, in the order of this table.
 pub table Rule       | action: Action {
