@@ -1,5 +1,5 @@
 import test_tabs { BrowserTab, css, wait }
-import ../steps { open_blank_report, answer_position }
+import ../steps { open_blank_report, answer_position, report_the_rock }
 
 with test_tabs
 
@@ -66,4 +66,30 @@ test "typing a position off the sheet turns to the largest scale that has it" {
   tab.type("Longitude", "30")
   tab.type("Latitude", "3")
   expect tab.is_visible(css(`.chart[aria-label="Chart 713, The Tern Isles"]`))
+}
+
+// The numerals that are printed at a spot on the sheet.
+fn numerals_at(tab: BrowserTab, within: Str, x: Int, y: Int) -> List<Text> {
+  tab.texts(css("{within} .sounding[x='{x}'][y='{y + 4}'] tspan"))
+}
+
+test "a sounding is printed where it lies, in its chart's units, on the sheet and in the extract" {
+  tab = open_blank_report()
+  report_the_rock(tab)
+
+  // Chart 724 has 18.8 m at 07.72′N 17.27′W, and chart 713 has 9 fm 1 ft at 07.63′N 17.90′W.
+  tab.click("Chart 724")
+  expect numerals_at(tab, ".chart", 249, 371) == ["18", "8"]
+  expect numerals_at(tab, ".decision:nth-child(4)", 249, 371) == ["18", "8"]
+  tab.click("Chart 713")
+  expect numerals_at(tab, ".chart", 724, 110) == ["9", "1"]
+  expect numerals_at(tab, ".decision:nth-child(3)", 724, 110) == ["9", "1"]
+}
+
+test "the limits of a larger-scale chart are outlined where they lie" {
+  tab = open_blank_report()
+  expect tab.texts(css(".larger-chart text")) == ["712", "713", "724", "735"]
+  outline = css(".larger-chart:has(+ .sounding) rect")
+  expect ["x", "y", "width", "height"].map(name => tab.attribute(outline, name) else "")
+    == ["540", "130", "120", "90"]
 }

@@ -71,3 +71,13 @@ test "the tide table is drawn for the day, and can supply the height" {
   expect (tab.attribute(css(".tide-curve circle"), "cy") else "").starts_with("38.2")
   expect (tab.attribute(css(".tide-curve .surface"), "d") else "").contains(" 160 38.2 ")
 }
+
+test "each choice says what it means for the sum" {
+  tab = open_blank_report()
+  ask(tab, "reliability")
+  expect tab.texts(css(".choice .figure"))
+    == ["allow 0.2 m", "allow 0.5 m", "allow 1 m", "allow 2 m"]
+  ask(tab, "traffic")
+  expect tab.texts(css(".choice .figure"))
+    == ["need 2.5 m", "need 5 m", "need 7.5 m", "need 11.5 m", "need 17 m"]
+}

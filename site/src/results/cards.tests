@@ -81,3 +81,10 @@ test "a chart's card comes and goes at its very edge" {
   answer_position(tab, "8", "15.99")
   expect tab.texts(css(".decision h3")) == ["Chart 701", "Chart 712", "Chart 724"]
 }
+
+test "a bump in deep water can wait" {
+  tab = open_tab("/")
+  tab.click("A bump, deep down")
+  expect tab.texts(css(".reason"))[0]
+    == "Rule 6. Cargo ships clear it, and depths of 30 m or more can wait."
+}

@@ -1,4 +1,4 @@
-import test_tabs { css, open_tab }
+import test_tabs { BrowserTab, css, open_tab }
 import ../steps { answer_reading, ask }
 
 with test_tabs
@@ -30,19 +30,23 @@ test "a tide below the datum adds to the depth" {
   expect tab.texts(css(".working dd"))[..3] == ["9.07 m", "−0.30 m", "9.37 m"]
 }
 
-// The height in the picture at which a path begins.
-fn level(tab: test_tabs.BrowserTab, path: Str) -> F64 {
-  d = tab.attribute(css(".profile path.{path}"), "d") else panic("a path has a shape")
-  d.cut(' ').1?.cut('H').0.to_float() else panic("the path doesn't begin with a level line")
+// The number at this place among those in a path of the profile.
+fn number_in(tab: BrowserTab, path: Str, place: Int) -> F64 {
+  var shape = tab.attribute(css(".profile path.{path}"), "d") else panic("a path has a shape")
+  for command in ["M", "H", "V", "L", "Q", "Z", "m", "h"] { shape = shape.replace(command, " ") }
+
+  shape.split(' ').list().filter_map(word => word.to_float())[place]
 }
 
-test "the profile draws the tide, the reading and the ships' need to one scale" {
+test "the profile draws everything to one scale" {
   tab = open_tab("/")
-  (surface, datum) = (level(tab, "tide"), level(tab, "datum"))
-  per_metre = (level(tab, "needed") - datum) / 7.5
-  expect ((datum - surface) / per_metre - 2.6).abs() < 0.03
+  datum = number_in(tab, "datum", 1)
+  per_metre = (number_in(tab, "needed", 1) - datum) / 7.5
+  below_datum = [("tide", 1, -2.6), ("reading", 1, -2.6), ("reading", 2, 6.47), ("doubt", 3, 5.97)]
+  for (path, place, metres) in below_datum {
+    expect ((number_in(tab, path, place) - datum) / per_metre - metres).abs() < 0.03
+  }
 
-  line = tab.attribute(css(".profile .reading"), "d") else ""
-  end = line.cut('V').1?.cut('m').0.to_float() else 0.0
-  expect ((end - surface) / per_metre - 9.07).abs() < 0.03
+  // The hull is measured from its own waterline.
+  expect (number_in(tab, "underwater", 4) / per_metre - 6.5).abs() < 0.03
 }

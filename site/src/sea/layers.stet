@@ -68,3 +68,15 @@ test "every chart has water of each tint, and some land" {
     expect of(chart)[..6].all(layer => not layer.path.is_empty())
   }
 }
+
+test "the contours that are drawn are the ones that decisions go by" {
+  for i, level in soundings.contour_levels(:channel).reversed() {
+    path = of(:channel)[i].path.replace("M", " ").replace("Z", " ")
+    numbers = path.split(' ').list().filter_map(word => word.to_float())
+    for pair in numbers.chunks(2) {
+      is_on_sheet = 0.0 < pair[0] < plane.sheet_width and 0.0 < pair[1] < plane.sheet_height
+      depth = seabed.depth_at(at(pair[0], pair[1]).off_sheet(:channel))
+      if is_on_sheet { expect (depth - F64(level)).abs() < 0.5 }
+    }
+  }
+}
