@@ -13,6 +13,13 @@
 .dries { text-decoration: underline }
 
 .name { font: 13px var(--font-heading); fill: var(--chart-ink); text-anchor: middle }
-.name:not([data-kind="water"]) { paint-order: stroke; stroke: var(--land); stroke-width: 3; stroke-linejoin: round }
+
+.name:not([data-kind="water"]) {
+  paint-order: stroke;
+  stroke: var(--land);
+  stroke-width: 3;
+  stroke-linejoin: round;
+}
+
 .name[data-kind="town"] { font-weight: 700; font-size: 14px }
 .name[data-kind="water"] { font-style: italic; letter-spacing: 0.05em }

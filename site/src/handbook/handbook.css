@@ -1,7 +1,15 @@
 .handbook { display: grid; grid-template-columns: repeat(2, minmax(0, 1fr)); gap: 0 1rem }
 .rules { margin: 0; padding: 0; list-style: none }
 
-li { display: grid; grid-template-columns: 1rem 1fr auto; align-items: start; gap: 0.6rem; margin: 0; padding: 0.5rem 0.9rem }
+li {
+  display: grid;
+  grid-template-columns: 1rem 1fr auto;
+  align-items: start;
+  gap: 0.6rem;
+  margin: 0;
+  padding: 0.5rem 0.9rem;
+}
+
 li + li { border-top: 1px solid var(--border) }
 li.applied { box-shadow: inset 3px 0 var(--action) }
 small { display: block; color: var(--action); font-weight: 600 }

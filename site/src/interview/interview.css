@@ -33,7 +33,12 @@ h2 button:hover .words { color: var(--primary-text) }
   font: 600 0.75rem var(--font-sans);
 }
 
-.step.done { background: var(--primary); border-color: var(--primary); color: var(--primary-foreground) }
+.step.done {
+  background: var(--primary);
+  border-color: var(--primary);
+  color: var(--primary-foreground);
+}
+
 .words { font: 600 1rem var(--font-heading); letter-spacing: 0; white-space: nowrap }
 .answer { flex: 1; font: 0.8125rem var(--font-sans); letter-spacing: 0; text-align: end }
 

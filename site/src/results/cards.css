@@ -21,7 +21,15 @@
   box-shadow: var(--lift);
 }
 
-header { display: flex; flex-wrap: wrap; align-items: center; justify-content: space-between; gap: 0.1rem; padding: 0.7rem 0.9rem }
+header {
+  display: flex;
+  flex-wrap: wrap;
+  align-items: center;
+  justify-content: space-between;
+  gap: 0.1rem;
+  padding: 0.7rem 0.9rem;
+}
+
 header p { flex-basis: 100%; margin: 0; font-size: 0.8125rem }
 h3 { margin: 0; font: 700 1.15rem var(--font-heading) }
 

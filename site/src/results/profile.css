@@ -1,4 +1,10 @@
-.profile { display: block; width: 100%; background: var(--chart-paper); border-bottom: 1px solid var(--border) }
+.profile {
+  display: block;
+  width: 100%;
+  background: var(--chart-paper);
+  border-bottom: 1px solid var(--border);
+}
+
 .tide { fill: var(--sea-middling); stroke: var(--contour); stroke-width: 0.5 }
 .water { fill: var(--sea-shallow) }
 .ground { fill: var(--land); stroke: var(--chart-ink) }

@@ -18,7 +18,15 @@
 strong { color: var(--action, inherit); font: 700 1.35rem/1.3 var(--font-heading) }
 p { margin: 0 }
 button { flex: none }
-.caution { flex-basis: 100%; display: flex; align-items: center; gap: 0.4rem; font-size: 0.8125rem; font-weight: 600 }
+
+.caution {
+  flex-basis: 100%;
+  display: flex;
+  align-items: center;
+  gap: 0.4rem;
+  font-size: 0.8125rem;
+  font-weight: 600;
+}
 
 @media (width < 40rem) {
   .verdict { gap: 0.6rem; padding-inline: 0.7rem }

@@ -1,7 +1,14 @@
 .what-if { display: grid; grid-template-columns: repeat(2, minmax(0, 1fr)); gap: 1rem }
 .trial { display: flex; flex-direction: column; gap: 0.9rem; padding: 0.9rem 1rem }
 
-header { display: flex; align-items: center; justify-content: space-between; gap: 0.5rem; min-height: 2rem }
+header {
+  display: flex;
+  align-items: center;
+  justify-content: space-between;
+  gap: 0.5rem;
+  min-height: 2rem;
+}
+
 h3 { margin: 0; font: 1.15rem var(--font-heading) }
 h3 b { color: var(--magenta); font-weight: 700 }
 input { display: block; width: 100%; margin: 0 }
@@ -19,7 +26,15 @@ h4 { margin: 0; font: 700 1rem var(--font-heading) }
 /* Each band runs on to the end of its bar, underneath the next. */
 .band { position: absolute; inset: 0; background: var(--action-fill) }
 .band + .band { border-left: 2px solid var(--card) }
-.needle { position: absolute; inset-block: -4px; width: 3px; translate: -50%; background: var(--foreground); outline: 1px solid var(--card) }
+
+.needle {
+  position: absolute;
+  inset-block: -4px;
+  width: 3px;
+  translate: -50%;
+  background: var(--foreground);
+  outline: 1px solid var(--card);
+}
 
 @media (width < 58rem) {
   .what-if { grid-template-columns: minmax(0, 1fr) }
