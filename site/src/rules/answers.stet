@@ -87,10 +87,14 @@ pub fn Answers.given_moment(self, now: Moment) -> Moment? {
 }
 
 pub fn Answers.given_reading(self) -> Reading? {
+  claim result == if number(@reading) returns typed { Reading.of(typed) } else { none }
+
   @read_reading() catch _ { return none }
 }
 
 pub fn Answers.given_tide(self) -> Tide? {
+  claim result == if number(@tide) returns typed { Tide.of(typed) } else { none }
+
   @read_tide() catch _ { return none }
 }
 
@@ -117,6 +121,23 @@ pub fn Answers.open_questions(self, now: Moment) -> List<Question> {
 pub fn Answers.report(self, now: Moment) -> Report? {
   // The office decides as soon as every question has a good answer, and never before.
   claim (result is not none) == every question: Question { @problem_with(question, now) is none }
+
+  // What's decided on is what the interview shows beside each question.
+  claim if result is some(made) {
+    made.position == @given_position()
+      and made.reading == @given_reading()
+      and made.unit == @unit
+      and made.feature == @feature
+      and made.tide == @given_tide()
+      and made.method == @method
+      and made.ships == @ships
+  }
+
+  claim if result is some(made) {
+    @given_moment(now) is some(given)
+      and made.day == time.date(given)
+      and made.time == time.time_of_day(given)
+  }
 
   moment = try @given_moment(now)
   Report {

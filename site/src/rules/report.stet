@@ -26,7 +26,11 @@ pub table Ships | label: Str      | draught: Depth | clearance: Depth {
   tankers       | "Tankers"       | 15             | 2
 }
 
-pub fn Ships.needed(self) -> Depth { @draught + @clearance }
+pub fn Ships.needed(self) -> Depth {
+  claim result == @draught + @clearance and result > @draught
+
+  @draught + @clearance
+}
 
 // The day and the time are in UTC, and `ships` are the deepest that pass there.
 pub data Report {
@@ -42,9 +46,34 @@ pub data Report {
   ships: Ships,
 }
 
-pub fn Report.depth(self) -> Depth { depth.below_datum(@reading, @unit, @tide) }
+// The reading less the tide, in millionths of a metre. The tide is in metres whatever the reading's
+// unit is. This shares no sum or constant with the code, so that one slip can't change both.
+pub spec fn exact_depth(report: Report) -> Int {
+  one_unit = match report.unit {
+    :metres => 1_000_000
+    :feet => 304_800
+    :fathoms => 6 * 304_800
+  }
+
+  (report.reading.units * one_unit - report.tide.units * 1_000_000) / 100
+}
+
+pub fn Report.depth(self) -> Depth {
+  claim result.units == exact_depth(self)
+
+  depth.below_datum(@reading, @unit, @tide)
+}
 
 // The shallowest that the spot could be.
-pub fn Report.least_depth(self) -> depth.Metres { @depth() - @method.doubt }
+pub fn Report.least_depth(self) -> depth.Metres {
+  claim result.units == exact_depth(self) - @method.doubt.units and result < @depth()
 
-pub fn Report.endangers_ships(self) -> Bool { @least_depth() < @ships.needed() }
+  @depth() - @method.doubt
+}
+
+pub fn Report.endangers_ships(self) -> Bool {
+  claim result
+    == (exact_depth(self) - @method.doubt.units < @ships.draught.units + @ships.clearance.units)
+
+  @least_depth() < @ships.needed()
+}
