@@ -15,6 +15,9 @@ pub data Ladder { bars: List<Bar>, end: Reading }
 const deepest_reading: Reading = 9999.99
 
 pub fn of(report: Report) -> Ladder {
+  claim never panics
+  claim terminates
+
   covering = charts.covering(report.position)
   limits = covering.filter_map(chart => thresholds.deepest_reading_for(:correction, chart, report))
   furthest = max(limits.max() else 0, report.reading)

@@ -115,10 +115,16 @@ fn Answers.check(self, question: Question, now: Moment) {
 }
 
 pub fn Answers.open_questions(self, now: Moment) -> List<Question> {
+  claim never panics
+  claim terminates
+
   Question.all.filter(question => @problem_with(question, now) is not none)
 }
 
 pub fn Answers.report(self, now: Moment) -> Report? {
+  claim never panics
+  claim terminates
+
   // The office decides as soon as every question has a good answer, and never before.
   claim (result is not none) == every question: Question { @problem_with(question, now) is none }
 

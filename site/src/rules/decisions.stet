@@ -12,6 +12,10 @@ pub data Decision { chart: Chart, charted: Charted, figure: Figure, rule: Rule }
 pub fn Decision.action(self) -> Action { @rule.action }
 
 pub fn decide(report: Report) -> List<Decision> {
+  // A claim says nothing about a call that doesn't return, so all the others rest on these two.
+  claim never panics
+  claim terminates
+
   // Every chart that covers the position gets exactly one decision, and no other chart gets any.
   claim every chart: Chart {
     result.count(decision => decision.chart == chart)
@@ -24,6 +28,8 @@ pub fn decide(report: Report) -> List<Decision> {
 }
 
 pub fn decide_for(chart: Chart, report: Report) -> Decision {
+  claim never panics
+  claim terminates
   spec printed = rounding.meaning(result.figure)
   spec is_hidden_danger =
     report.depth() < result.charted.depth and report.depth() < report.ships.draught
@@ -67,6 +73,8 @@ fn setting(chart: Chart, report: Report, shown: Charted) -> Setting {
 
 // The office's answer as a whole. It's none if no chart covers the position.
 pub fn most_urgent(decisions: [Decision]) -> Action? {
+  claim never panics
+  claim terminates
   claim (result is none) == decisions.is_empty()
   claim if result is some(action) {
     (any decision in decisions { decision.action() == action })

@@ -11,6 +11,8 @@ fn reaches(action: Action, chart: Chart, report: Report, reading: Reading) -> Bo
 
 // The deepest reading that earns this action or a more urgent one. It's none if no reading does.
 pub fn deepest_reading_for(action: Action, chart: Chart, report: Report) -> Reading? {
+  claim never panics
+  claim terminates
   claim every reading: Reading {
     reaches(action, chart, report, reading) == (result is some(limit) and reading <= limit)
   }

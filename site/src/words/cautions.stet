@@ -7,6 +7,9 @@ import ../sea/tide_table
 import ./phrases
 
 pub fn about(report: Report) -> List<Text> {
+  claim never panics
+  claim terminates
+
   var cautions = List<Text>()
   covering = charts.covering(report.position)
   if not covering.is_empty() and seabed.is_land(plane.point_of(report.position)) {

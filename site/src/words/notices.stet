@@ -19,6 +19,9 @@ pub table title(action: Action) -> Str {
 
 // The most urgent comes first.
 pub fn draft(report: Report, decided: [Decision]) -> List<Draft> {
+  claim never panics
+  claim terminates
+
   var drafts = List<Draft>()
   for action in reverse Action.all {
     named = decided.filter(decision => decision.action() == action)

@@ -8,6 +8,9 @@ import ../rules/rounding
 import ./phrases { metres, short_metres }
 
 pub fn reason(decision: Decision, report: Report) -> Text {
+  claim never panics
+  claim terminates
+
   ships = report.ships.label
   later_survey = "this chart's {decision.chart.survey_year} survey is later than the reading"
   change = metres(decision.charted.depth - report.depth())
@@ -31,6 +34,9 @@ pub fn printed(depth: Depth, chart: Chart) -> Text { rounding.figure(depth, char
 
 // What on the chart gave its depth at the position.
 pub fn source(decision: Decision, report: Report) -> Text {
+  claim never panics
+  claim terminates
+
   if decision.charted.is_from_contour() { return "by the contour" }
   distance = report.position.metres_to(decision.charted.sounding.position)
   "sounding {distance.round().to_int_clamped(0, 99_999).with_commas()} m away"
