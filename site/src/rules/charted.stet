@@ -9,7 +9,27 @@ pub data Charted { depth: Depth, sounding: Sounding }
 
 pub fn Charted.is_from_contour(self) -> Bool { @depth != @sounding.depth }
 
+// Whether this is what a mariner reads at the position from this chart's own soundings and
+// contours.
+pub spec fn is_read_from(chart: Chart, position: Position, shown: Charted) -> Bool {
+  printed = soundings.printed_on(chart)
+  distance = position.separation(shown.sounding.position)
+  is_nearest = every other in printed {
+    position.separation(other.position) > distance
+      or (position.separation(other.position) == distance and other.depth <= shown.sounding.depth)
+  }
+
+  is_deeper_of_the_two = match soundings.contour_at(chart, position) {
+    some(level) if level > shown.sounding.depth => shown.depth == level
+    else => shown.depth == shown.sounding.depth
+  }
+
+  printed.has(shown.sounding) and is_nearest and is_deeper_of_the_two
+}
+
 pub fn on(chart: Chart, position: Position) -> Charted {
+  claim is_read_from(chart, position, result)
+
   interpret(soundings.printed_on(chart), soundings.contour_at(chart, position), position)
 }
 
@@ -21,9 +41,10 @@ fn interpret(printed: [Sounding], contour: Depth?, position: Position) -> Charte
   claim printed.has(result.sounding)
   claim every other in printed { position.separation(other.position) >= distance }
   claim every other in printed {
-    if position.separation(other.position) == distance { other.depth <= result.depth }
+    if position.separation(other.position) == distance { other.depth <= result.sounding.depth }
   }
 
+  claim result.depth >= result.sounding.depth
   claim if contour is some(level) { result.depth >= level }
   claim result.depth == result.sounding.depth or contour == result.depth
 

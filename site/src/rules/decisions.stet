@@ -35,6 +35,9 @@ pub fn decide_for(chart: Chart, report: Report) -> Decision {
     report.depth() < result.charted.depth and report.depth() < report.ships.draught
   claim result.chart == chart and result.figure.style == chart.style
 
+  // The depth that it's compared with comes from this chart, at the reported position.
+  claim charted.is_read_from(chart, report.position, result.charted)
+
   // The depth that's printed is never deeper than the one that was found.
   claim printed <= report.depth().units
 

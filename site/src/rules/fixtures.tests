@@ -1,4 +1,6 @@
 import time { Date, TimeOfDay }
+import ./charts { Chart }
+import ./depth { Hundredths }
 import ./position { Position }
 import ./report { Report }
 
@@ -14,4 +16,13 @@ pub const in_the_channel = Report {
   method: :single_beam,
   reporter: "Petrel",
   ships: :ferries,
+}
+
+// A generated position is seldom on a chart. These run from edge to edge of the one that's given.
+pub fn spot_on(chart: Chart, north: u8, west: u8) -> Position {
+  edges = charts.limits(chart)
+  Position {
+    north: Hundredths.units(edges.south.units + (edges.north - edges.south).units * north / 255),
+    west: Hundredths.units(edges.east.units + (edges.west - edges.east).units * west / 255),
+  }
 }

@@ -16,7 +16,10 @@ pub fn Limits.contain(self, position: Position) -> Bool {
 // A minute of longitude is half as long as one of latitude at 60°N. This is the square of the
 // distance, in units of 0.01′ of longitude, which is exact and so good for comparing.
 pub fn Position.separation(self, other: Position) -> Int {
+  spec north = @north.units - other.north.units
+  spec west = @west.units - other.west.units
   claim result >= 0
+  claim result == 4 * north * north + west * west
 
   up = 2 * (@north.units - other.north.units)
   across = @west.units - other.west.units

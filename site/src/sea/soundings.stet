@@ -18,6 +18,18 @@ const by_chart: List<List<Sounding>> = Chart.all.map(chart => select(chart))
 
 pub fn printed_on(chart: Chart) -> [Sounding] { by_chart[Int(chart)] }
 
+// The prover can't work through so many soundings, so the build does that for it.
+const are_each_charts_own: Bool = Chart.all.all(chart => {
+  printed_on(chart) == select(chart) and printed_on(chart).all(sounding => {
+    chart.covers(sounding.position)
+      and sounding.depth <= seabed_at(sounding.position)
+      and rounding.round_down(sounding.depth, chart.style) == sounding.depth
+  })
+})
+
+// They lie within its limits, are no deeper than the seabed, and are depths that it can print.
+pub proof fn each_chart_prints_its_own_soundings() { claim are_each_charts_own }
+
 fn select(chart: Chart) -> List<Sounding> {
   names = places.named_on(chart)
   var selected = List<Sounding>()
@@ -54,6 +66,9 @@ fn shallowest_near(chart: Chart, middle: Point, seed: Int) -> Sounding? {
 }
 
 fn seabed_at(position: Position) -> Depth {
+  claim never panics
+  claim terminates
+
   centimetres = (seabed.depth_at(point_of(position)) * 100.0).floor()
   Metres.units(centimetres.to_int_clamped(-9_000, 90_000) * 10_000)
 }
@@ -65,6 +80,15 @@ pub fn contour_levels(chart: Chart) -> List<Depth> {
 
 // The deepest contour that the position lies outside of. It's none on land and on drying ground.
 pub fn contour_at(chart: Chart, position: Position) -> Depth? {
+  claim (result is none) == (seabed_at(position) < 0)
+  claim if result is some(level) {
+    contour_levels(chart).has(level) and level <= seabed_at(position)
+  }
+
+  claim every level in contour_levels(chart) {
+    if level <= seabed_at(position) { result is some(found) and found >= level }
+  }
+
   depth = seabed_at(position)
   contour_levels(chart).last_where(level => level <= depth)
 }

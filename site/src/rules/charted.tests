@@ -1,0 +1,71 @@
+import ../sea/layers
+import ../sea/plane { Point, at, point_of }
+import ./depth { Metres }
+import ./fixtures { spot_on }
+
+// The sides of every outline in a layer's path.
+fn sides_of(path: Str) -> List<(Point, Point)> {
+  var sides = List<(Point, Point)>()
+  for outline in path.replace("M", "").split('Z') {
+    numbers = outline.split(' ').list().filter_map(word => word.to_float())
+    corners = numbers.chunks(2).map(pair => at(pair[0], pair[1]))
+    for i, corner in corners { sides.push((corner, corners[(i + 1) % corners.size])) }
+  }
+
+  sides
+}
+
+// A line due east from a spot inside the outlines crosses them an odd number of times.
+fn is_inside(sides: [(Point, Point)], spot: Point) -> Bool {
+  crossings = sides.count(((from, to)) => {
+    (from.y > spot.y) != (to.y > spot.y)
+      and spot.x < from.x + (spot.y - from.y) / (to.y - from.y) * (to.x - from.x)
+  })
+
+  crossings % 2 == 1
+}
+
+// The contours are traced from samples this far apart on the sheet, so a nearer spot could be
+// drawn on either side.
+const sample_gap = 5.0
+
+test "each chart's depth is what a mariner reads from its own drawn sheet" {
+  for chart in Chart.all {
+    levels: List<Metres> = if chart == :isles {
+      [36.576, 18.288, 10.9728, 5.4864, 0]
+    } else {
+      [30, 20, 10, 5, 0]
+    }
+
+    contours = layers.of(chart)[..5].map(layer => sides_of(layer.path))
+    var from_contours = 0, from_soundings = 0
+    for north in 0..=255 by 17 {
+      for west in 0..=255 by 17 {
+        place = spot_on(chart, u8(north), u8(west))
+        spot = point_of(place).on_sheet(chart)
+        is_on_a_line = contours.any(sides => {
+          sides.any(((from, to)) => spot.distance_to_segment(from, to) < sample_gap)
+        })
+
+        if is_on_a_line { continue }
+        shown = on(chart, place)
+        gap = spot.distance_to(point_of(shown.sounding.position).on_sheet(chart))
+        expect soundings.printed_on(chart).has(shown.sounding)
+        expect soundings.printed_on(chart).all(other => {
+          spot.distance_to(point_of(other.position).on_sheet(chart)) > gap - 1.0e-6
+        })
+
+        outside = contours.find_where(sides => not is_inside(sides, spot))
+        if outside is some(i) and levels[i] > shown.sounding.depth {
+          expect shown.depth == levels[i] and shown.is_from_contour()
+          from_contours += 1
+        } else {
+          expect shown.depth == shown.sounding.depth and not shown.is_from_contour()
+          from_soundings += 1
+        }
+      }
+    }
+
+    expect from_contours > 0 and from_soundings > 0
+  }
+}
