@@ -43,6 +43,9 @@ pub fn covering(position: Position) -> List<Chart> {
 
 // Mariners steer by the largest scale that there is, so they leave an overview for that.
 pub fn Chart.is_overview_at(self, position: Position) -> Bool {
+  claim result
+    == (@scale >= 150_000 and any other: Chart { other.scale < @scale and other.covers(position) })
+
   @scale >= overview_scale
     and Chart.all.any(other => other.scale < @scale and other.covers(position))
 }

@@ -3,6 +3,7 @@ import ./charted { Charted }
 import ./charts { Chart }
 import ./depth { Reading, Tide }
 import ./policy { Action, Rule, Setting }
+import ./position { Position }
 import ./report { Method, Report, Ships }
 import ./rounding { Figure }
 
@@ -25,6 +26,12 @@ pub fn decide(report: Report) -> List<Decision> {
   claim every decision in result { decision == decide_for(decision.chart, report) }
 
   charts.covering(report.position).map(chart => decide_for(chart, report))
+}
+
+spec fn is_largest_scale(chart: Chart, position: Position) -> Bool {
+  every other: Chart {
+    if other.covers(position) { other.scale >= chart.scale }
+  }
 }
 
 pub fn decide_for(chart: Chart, report: Report) -> Decision {
@@ -53,6 +60,21 @@ pub fn decide_for(chart: Chart, report: Report) -> Decision {
   // They're told by radio if it's a chart to steer by, unless its own survey is more recent.
   claim if is_hidden_danger and chart.scale < 150_000 and chart.survey_year <= report.day.year {
     result.action() == :warning
+  }
+
+  // An overview gets the warning too, where there's no better chart to steer by.
+  spec is_danger = report.depth() < result.charted.depth and report.endangers_ships()
+  claim (result.action() == :warning)
+    == (is_danger
+      and chart.survey_year <= report.day.year
+      and (chart.scale < 150_000 or is_largest_scale(chart, report.position)))
+
+  // Any other danger is corrected, even if it's only one by the doubt or the clearance.
+  claim if is_danger { result.action() != :next_edition }
+
+  // A later survey overrules anything that's harmless.
+  claim if chart.survey_year > report.day.year and not is_danger {
+    result.action() == :next_edition
   }
 
   shown = charted.on(chart, report.position)
@@ -110,4 +132,40 @@ pub proof fn worse_answers_are_never_less_urgent(
     and Int(method) >= Int(report.method)
     and Int(ships) >= Int(report.ships)
   claim is_at_least_as_urgent(decide(Report { ..report, tide, method, ships }), decide(report))
+}
+
+// The verdict at the top of the page follows the same rule as each chart.
+pub proof fn shallower_reading_never_eases_the_verdict(report: Report, reading: Reading) {
+  require reading <= report.reading
+  claim if most_urgent(decide(report)) is some(before) {
+    most_urgent(decide(Report { ..report, reading })) is some(after)
+      and after.urgency() >= before.urgency()
+  }
+
+  shallower_reading_is_never_less_urgent(report, reading)
+  worse = decide(Report { ..report, reading })
+  prove every i in 0..worse.size {
+    most_urgent(worse) is some(after) and after.urgency() >= worse[i].action().urgency()
+  }
+}
+
+// If the chart that a ship steers by hides ground that it would strike, the verdict is to warn it.
+pub proof fn hidden_danger_is_broadcast(report: Report, chart: Chart) {
+  require chart.covers(report.position) and chart.survey_year <= report.day.year
+  require is_largest_scale(chart, report.position)
+  require report.depth() < charted.on(chart, report.position).depth
+  require report.depth() < report.ships.draught
+  claim most_urgent(decide(report)) == Action.warning
+
+  prove decide(report).count(decision => decision.chart == chart) == 1
+  prove decide_for(chart, report).action() == :warning
+  prove any decision in decide(report) { decision.chart == chart }
+}
+
+// A depth gets the same decisions whatever its unit, its tide, its time of day or its reporter.
+pub proof fn only_the_depth_matters(report: Report, other: Report) {
+  require other.depth() == report.depth() and other.position == report.position
+  require other.day.year == report.day.year
+  require other.method == report.method and other.ships == report.ships
+  claim decide(other) == decide(report)
 }

@@ -63,6 +63,17 @@ pub fn rule_for(depth: Depth, setting: Setting) -> Rule {
   // No notice ever tells mariners that there's more water than they thought.
   claim if not is_news { result.action == :next_edition }
 
+  // The office is only told to keep a chart's depth if that's no deeper than the new one.
+  claim (result == :already_shown) == not is_news
+
+  // A harmless depth earns a correction on the terms that the page's handbook gives.
+  spec gain = setting.charted - depth
+  spec is_enough =
+    gain >= 2 or (gain >= 1 and setting.charted <= 30) or (gain >= 0.5 and setting.charted <= 10)
+  claim if not could_touch {
+    (result.action == :correction) == (is_enough and depth < 30 and not setting.is_resurveyed)
+  }
+
   if depth >= setting.charted { return :already_shown }
   if depth - setting.doubt < setting.needed {
     if setting.is_resurveyed { return :danger_resurveyed }
