@@ -12,7 +12,19 @@ pub table Style | label: Str {
 }
 
 // A depth in the parts that a chart prints, such as 7 metres and 4 tenths, or 3 fathoms and 2 feet.
-pub data Figure { style: Style, dries: Bool, whole: Int, part: Int }
+// Only this file can make one, so every figure on the page has been through `figure`.
+pub type Figure {
+  pub readonly style: Style,
+  pub readonly dries: Bool,
+  pub readonly whole: Int,
+  pub readonly part: Int,
+}
+  claim @whole >= 0 and @part >= 0
+  claim @part < match @style {
+    :decimetres => 10
+    :whole_metres => 1
+    :fathoms => 6
+  }
 
 // The depth that a mariner takes a figure to mean, in millionths of a metre.
 pub spec fn meaning(figure: Figure) -> Int {
@@ -34,7 +46,24 @@ fn step(depth: Depth, style: Style) -> Metres {
   }
 }
 
+// The rounding rule, for a depth in millionths of a metre: the figure is the last of the style's
+// steps that isn't deeper.
+pub spec fn is_rounded_from(depth: Int, style: Style, figure: Figure) -> Bool {
+  size = match style {
+    :decimetres if depth < 21_000_000 => 100_000
+    :decimetres if depth < 31_000_000 => 500_000
+    :decimetres | :whole_metres => 1_000_000
+    :fathoms => if depth < 11 * 1_828_800 { 304_800 } else { 1_828_800 }
+  }
+
+  figure.style == style
+    and meaning(figure) % size == 0
+    and meaning(figure) <= depth < meaning(figure) + size
+}
+
 pub fn figure(depth: Depth, style: Style) -> Figure {
+  claim is_rounded_from(depth.units, style, result)
+
   // A chart never promises more water than there is.
   claim meaning(result) <= depth.units
 
@@ -75,13 +104,61 @@ pub proof fn shallower_never_prints_deeper(shallow: Depth, deep: Depth, style: S
   claim meaning(figure(shallow, style)) <= meaning(figure(deep, style))
 }
 
-pub fn Figure.text(self) -> Text {
-  size = match @style {
+// The length that a mariner takes words such as "7.4 m" or "3 fathoms 2 feet" to mean, in
+// millionths of a metre. It's none if they aren't a length.
+pub spec fn length_in(words: Str) -> Int? {
+  (number, some(rest)) = words.cut(' ') else return none
+  (unit, more) = rest.cut(' ')
+  if more is some(feet) {
+    (count, some(name)) = feet.cut(' ') else return none
+    return (try in_unit(number, unit)) + (try in_unit(count, name))
+  }
+
+  in_unit(number, unit)
+}
+
+spec fn in_unit(number: Str, unit: Str) -> Int? {
+  if unit == "fm" or unit == "fathom" or unit == "fathoms" {
+    return (try number.to_int()) * 1_828_800
+  }
+
+  if unit == "ft" or unit == "foot" or unit == "feet" { return (try number.to_int()) * 304_800 }
+  if unit != "m" and unit != "metres" { return none }
+  (whole, some(tenth)) = number.cut('.') else return (try number.to_int()) * 1_000_000
+  if tenth.size != 1 { return none }
+  (try whole.to_int()) * 1_000_000 + (try tenth.to_int()) * 100_000
+}
+
+// As in "7.4 m" or "3 fm 2 ft". This doesn't say whether it's a depth or a height that dries.
+pub fn Figure.size_text(self) -> Text {
+  claim length_in(result) == meaning(self).abs()
+
+  match @style {
     :decimetres => if @part == 0 and @whole >= 21 { "{@whole} m" } else { "{@whole}.{@part} m" }
     :whole_metres => "{@whole} m"
     :fathoms if @whole == 0 => "{@part} ft"
     :fathoms => if @part == 0 { "{@whole} fm" } else { "{@whole} fm {@part} ft" }
   }
+}
 
+// The same with no abbreviations, to be read aloud.
+pub fn Figure.spoken_size(self) -> Text {
+  claim length_in(result) == meaning(self).abs()
+
+  fathoms = if @whole == 1 { "fathom" } else { "fathoms" }
+  feet = if @part == 1 { "foot" } else { "feet" }
+  match @style {
+    :decimetres if @part > 0 or @whole < 21 => "{@whole}.{@part} metres"
+    :decimetres | :whole_metres => "{@whole} metres"
+    :fathoms if @whole == 0 => "{@part} {feet}"
+    :fathoms if @part == 0 => "{@whole} {fathoms}"
+    :fathoms => "{@whole} {fathoms} {@part} {feet}"
+  }
+}
+
+pub fn Figure.text(self) -> Text {
+  claim result == if @dries { "dries {@size_text()}" } else { @size_text() }
+
+  size = @size_text()
   if @dries { "dries {size}" } else { size }
 }

@@ -44,3 +44,13 @@ fn read_back(text: Str) -> Metres {
 test "the words of a figure say just the rounded depth" (depth: Depth, style: Style) {
   expect read_back(printed(depth, style)) == round_down(depth, style)
 }
+
+test "a depth that's read aloud has its units in full, and in the singular for one" {
+  depths: List<Depth> = [0, 0.31, 0.61, 1.83, 2.14, 4.27, 21.99]
+  expect depths.map(depth => figure(depth, :fathoms).spoken_size()) == [
+    "0 feet", "1 foot", "2 feet", "1 fathom", "1 fathom 1 foot", "2 fathoms 2 feet", "12 fathoms",
+  ]
+  expect figure(7, :decimetres).spoken_size() == "7.0 metres"
+  expect figure(21.2, :decimetres).spoken_size() == "21 metres"
+  expect figure(21.7, :decimetres).spoken_size() == "21.5 metres"
+}

@@ -64,11 +64,14 @@ fn warning(report: Report, named: [Decision]) -> List<Text> {
 
 // A depth that may be read aloud, so it has no abbreviations.
 fn spoken(figure: Figure) -> Text {
-  words = figure.text()
-    .replace(" fm", if figure.whole == 1 { " fathom" } else { " fathoms" })
-    .replace(" ft", if figure.part == 1 { " foot" } else { " feet" })
-    .replace(" m", " metres")
-  if figure.dries { words } else { "least depth {words}" }
+  claim result
+    == if figure.dries {
+      "dries {figure.spoken_size()}"
+    } else {
+      "least depth {figure.spoken_size()}"
+    }
+
+  "{if figure.dries { "dries" } else { "least depth" }} {figure.spoken_size()}"
 }
 
 // The day and time as radio messages give them, as in "141040 UTC Sep 2026".
@@ -136,7 +139,7 @@ fn entry(decision: Decision, instruction: Str) -> List<Text> {
 
 // The new depth with the labels that a chart gives it, as in: depth 6.4 m marked “Wk Rep (2026)”.
 fn legend(decision: Decision, report: Report) -> Text {
-  size = Figure { ..decision.figure, dries: false }.text()
+  size = decision.figure.size_text()
   var parts: List<Text> = [
     if decision.figure.dries { "drying height {size}" } else { "depth {size}" },
   ]
