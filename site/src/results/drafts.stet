@@ -2,16 +2,15 @@
 import browser
 import icons { Icon }
 import ../copying { copy_text }
-import ../rules/decisions { Decision }
 import ../rules/report { Report }
 import ../words/cautions
 import ../words/notices { Draft }
 import ./action_marks { ActionIcon }
 
-pub view Drafts(report: Report, decided: [Decision]) {
+pub view Drafts(report: Report) {
   for caution in cautions.about(report) { <p class="alert warning">{caution}</p> }
   <div class="drafts">
-    for draft in notices.draft(report, decided) { <Slip draft={draft}/> }
+    for draft in notices.draft(report) { <Slip draft={draft}/> }
   </div>
 }
 

@@ -12,7 +12,7 @@ pub view Results(report: Report, decided: [Decision]) {
   </section>
   <section class="part">
     <h2>"The drafts"</h2>
-    <Drafts report={report} decided={decided}/>
+    <Drafts report={report}/>
   </section>
   <section class="part">
     <h2>"How close a call is it?"</h2>

@@ -2,8 +2,8 @@
 import time
 import ../rules/decisions { Decision }
 import ../rules/policy { Action }
-import ../rules/report { Report }
-import ../rules/rounding { Figure }
+import ../rules/report { Report, exact_depth }
+import ../rules/rounding { Figure, Style }
 import ../sea/places
 import ../sea/plane { point_of }
 import ./phrases
@@ -17,11 +17,39 @@ pub table title(action: Action) -> Str {
   :next_edition => "Note for the next edition"
 }
 
-// The most urgent comes first.
-pub fn draft(report: Report, decided: [Decision]) -> List<Draft> {
+// The report's depth, rounded in a style. Each new depth in a draft is claimed to be one of these.
+spec fn found_in(style: Style, report: Report) -> Figure {
+  claim rounding.is_rounded_from(exact_depth(report), style, result)
+
+  rounding.figure(report.depth(), style)
+}
+
+spec fn are_for(report: Report, named: [Decision]) -> Bool {
+  every decision in named { decision == decisions.decide_for(decision.chart, report) }
+}
+
+// The most urgent comes first. This decides for itself, so it can't be given another report's
+// decisions.
+pub fn draft(report: Report) -> List<Draft> {
   claim never panics
   claim terminates
 
+  // An action gets one draft if any chart needs it, and otherwise none.
+  claim every action: Action {
+    result.count(drafted => drafted.action == action)
+      == if decisions.decide(report).any(decision => decision.action() == action) { 1 } else { 0 }
+  }
+
+  claim every drafted in result {
+    named = decisions.decide(report).filter(decision => decision.action() == drafted.action)
+    drafted.text == match drafted.action {
+      :warning => warning(report, named).join("\n")
+      :correction => correction(report, named).join("\n")
+      :next_edition => file_note(report, named).join("\n")
+    }
+  }
+
+  decided = decisions.decide(report)
   var drafts = List<Draft>()
   for action in reverse Action.all {
     named = decided.filter(decision => decision.action() == action)
@@ -38,28 +66,57 @@ pub fn draft(report: Report, decided: [Decision]) -> List<Draft> {
   drafts
 }
 
+spec fn is_in_capitals(line: [u8], words: [u8]) -> Bool {
+  line.size == words.size and every i in 0..words.size { line[i] == words[i].upper_ascii() }
+}
+
 fn warning(report: Report, named: [Decision]) -> List<Text> {
+  proved require are_for(report, named)
+  spec said = warning_items(report, named)
+  claim result.size == 3 + said.size
+  claim every i in 0..said.size { is_in_capitals(result[3 + i], "{i + 1}. {said[i]}") }
+
   numbers = named.map(decision => "{decision.chart.number}").join(", ")
-  depth = spoken(rounding.figure(report.depth(), :decimetres))
-  found = if report.method == :unconfirmed { "reported, unconfirmed," } else { "found" }
-  var items: List<Text> = [
-    "{report.feature.label}, {depth}, {found} in {report.position.radio_text()} at {date_time_group(report)}.",
-  ]
-
-  for decision in named.filter(decision => decision.chart.style == :fathoms) {
-    items.push("On chart {decision.chart.number}, {spoken(decision.figure)}.")
-  }
-
-  items.push("Less water than charted. Mariners keep clear.")
   var lines: List<Text> = [
     "Draft navigational warning",
     "Merrow Sea. {places.locality(report.position)}.",
     "{if named.size == 1 { "Chart" } else { "Charts" }} {numbers}.",
   ]
 
-  for i, item in items { lines.push("{i + 1}. {item}") }
+  for i, item in warning_items(report, named) {
+    invariant lines.size == 3 + i and every k in 0..i { lines[3 + k] == "{k + 1}. {said[k]}" }
+
+    lines.push("{i + 1}. {item}")
+  }
 
   lines.map(line => line.upper_ascii())
+}
+
+// The depth is broadcast in metres and tenths, and again for each chart that's in fathoms.
+fn warning_items(report: Report, named: [Decision]) -> List<Text> {
+  proved require are_for(report, named)
+  spec in_metres = spoken(found_in(:decimetres, report))
+  spec in_fathoms = spoken(found_in(:fathoms, report))
+  spec fathom_charts = named.filter(decision => decision.chart.style == :fathoms)
+  claim result.size == fathom_charts.size + 2
+  claim result[0] == "{report.feature.label}, {in_metres}, {circumstances(report)}."
+  claim every i, decision in fathom_charts {
+    result[1 + i] == "On chart {decision.chart.number}, {in_fathoms}."
+  }
+
+  depth = spoken(rounding.figure(report.depth(), :decimetres))
+  var items: List<Text> = ["{report.feature.label}, {depth}, {circumstances(report)}."]
+  for decision in named.filter(decision => decision.chart.style == :fathoms) {
+    items.push("On chart {decision.chart.number}, {spoken(decision.figure)}.")
+  }
+
+  items.push("Less water than charted. Mariners keep clear.")
+  items
+}
+
+fn circumstances(report: Report) -> Text {
+  found = if report.method == :unconfirmed { "reported, unconfirmed," } else { "found" }
+  "{found} in {report.position.radio_text()} at {date_time_group(report)}"
 }
 
 // A depth that may be read aloud, so it has no abbreviations.
@@ -81,18 +138,35 @@ fn date_time_group(report: Report) -> Text {
 }
 
 fn correction(report: Report, named: [Decision]) -> List<Text> {
-  var lines = heading("Draft Notice to Mariners", report)
-  for decision in named {
-    replacing = if replaces_sounding(decision, report) {
-      ", replacing {reasons.printed(decision.charted.sounding.depth, decision.chart)} close by"
-    } else {
-      ""
-    }
+  proved require are_for(report, named)
+  claim result
+    == heading("Draft Notice to Mariners", report)
+      + named.flat_map(decision => entry(decision, insertion(decision, report)))
 
-    lines.append(entry(decision, "Insert {legend(decision, report)}{replacing}."))
-  }
+  var lines = heading("Draft Notice to Mariners", report)
+  for decision in named { lines.append(entry(decision, insertion(decision, report))) }
 
   lines
+}
+
+fn insertion(decision: Decision, report: Report) -> Text {
+  proved require decision == decisions.decide_for(decision.chart, report)
+  claim never panics
+  claim terminates
+  spec style = decision.chart.style
+  spec found = legend(found_in(style, report), report)
+  spec old_depth = decision.charted.sounding.depth
+  claim result == "Insert {found}."
+    or (result == "Insert {found}, replacing {rounding.figure(old_depth, style).text()} close by."
+      and old_depth.units > exact_depth(report))
+
+  replacing = if replaces_sounding(decision, report) {
+    ", replacing {reasons.printed(decision.charted.sounding.depth, decision.chart)} close by"
+  } else {
+    ""
+  }
+
+  "Insert {legend(decision.figure, report)}{replacing}."
 }
 
 // Two soundings that are nearer than this on a sheet would be printed over each other.
@@ -108,22 +182,47 @@ fn replaces_sounding(decision: Decision, report: Report) -> Bool {
 }
 
 fn file_note(report: Report, named: [Decision]) -> List<Text> {
+  proved require are_for(report, named)
+  claim result
+    == heading("Note for the next edition", report)
+      + named.flat_map(decision => entry(decision, advice(decision, report)))
+
   var lines = heading("Note for the next edition", report)
-  for decision in named {
-    charted = reasons.printed(decision.charted.depth, decision.chart)
-    found = legend(decision, report)
-    lines.append(entry(decision, match decision.rule {
-      :already_shown => "Keep {charted}, and file {found} with the sources."
-      _ if decision.chart.was_surveyed_after(report.day) =>
-        "Weigh {found} against the {decision.chart.survey_year} survey."
-      else => "Add {found}, where it now shows {charted}."
-    }))
-  }
+  for decision in named { lines.append(entry(decision, advice(decision, report))) }
 
   lines
 }
 
+fn advice(decision: Decision, report: Report) -> Text {
+  proved require decision == decisions.decide_for(decision.chart, report)
+  claim never panics
+  claim terminates
+  spec new_depth = legend(found_in(decision.chart.style, report), report)
+  spec old_depth = rounding.figure(decision.charted.depth, decision.chart.style).text()
+
+  // The next edition is never told to keep a depth that's deeper than the one that was found.
+  claim if decision.charted.depth.units <= exact_depth(report) {
+    result == "Keep {old_depth}, and file {new_depth} with the sources."
+  } else if decision.chart.survey_year > report.day.year {
+    result == "Weigh {new_depth} against the {decision.chart.survey_year} survey."
+  } else {
+    result == "Add {new_depth}, where it now shows {old_depth}."
+  }
+
+  charted = reasons.printed(decision.charted.depth, decision.chart)
+  found = legend(decision.figure, report)
+  match decision.rule {
+    :already_shown => "Keep {charted}, and file {found} with the sources."
+    _ if decision.chart.was_surveyed_after(report.day) =>
+      "Weigh {found} against the {decision.chart.survey_year} survey."
+    else => "Add {found}, where it now shows {charted}."
+  }
+}
+
 fn heading(name: Str, report: Report) -> List<Text> {
+  claim never panics
+  claim terminates
+
   reporter = if report.reporter.is_empty() { "" } else { "{report.reporter}, " }
   [
     name,
@@ -134,16 +233,26 @@ fn heading(name: Str, report: Report) -> List<Text> {
 }
 
 fn entry(decision: Decision, instruction: Str) -> List<Text> {
+  claim result.size == 3 and result[2] == instruction
+  claim result[1] == "Chart {decision.chart.number}, {decision.chart.title}"
+
   ["", "Chart {decision.chart.number}, {decision.chart.title}", instruction]
 }
 
 // The new depth with the labels that a chart gives it, as in: depth 6.4 m marked “Wk Rep (2026)”.
-fn legend(decision: Decision, report: Report) -> Text {
-  size = decision.figure.size_text()
-  var parts: List<Text> = [
-    if decision.figure.dries { "drying height {size}" } else { "depth {size}" },
-  ]
+fn legend(figure: Figure, report: Report) -> Text {
+  claim if figure.dries {
+    result == "drying height {figure.size_text()}{marks(report)}"
+  } else {
+    result == "depth {figure.size_text()}{marks(report)}"
+  }
+
+  "{if figure.dries { "drying height" } else { "depth" }} {figure.size_text()}{marks(report)}"
+}
+
+fn marks(report: Report) -> Text {
+  var parts = List<Text>()
   if not report.feature.abbreviation.is_empty() { parts.push(report.feature.abbreviation) }
   if report.method == :unconfirmed { parts.push("Rep ({report.day.year})") }
-  if parts.size == 1 { parts[0] } else { "{parts[0]} marked “{parts[1..].join(" ")}”" }
+  if parts.is_empty() { "" } else { " marked “{parts.join(" ")}”" }
 }

@@ -1,11 +1,9 @@
 import ../rules/charts { Chart }
-import ../rules/depth { Hundredths }
+import ../rules/depth { Hundredths, Unit }
 import ../rules/fixtures { in_the_channel }
 import ../rules/position { Position }
 
-fn texts(report: Report) -> List<Text> {
-  draft(report, decisions.decide(report)).map(drafted => drafted.text)
-}
+fn texts(report: Report) -> List<Text> { draft(report).map(drafted => drafted.text) }
 
 test "a warning names its charts, and gives the depth in fathoms too if one needs that" {
   expect texts(in_the_channel)[0] == """
@@ -76,5 +74,14 @@ test "each covering chart is named in one draft" (north: u8, west: u8, reading: 
   for chart in Chart.all {
     expect drafts.count(text => text.contains(" {chart.number}"))
       == if chart.covers(position) { 1 } else { 0 }
+  }
+}
+
+test "a warning converts a reading in fathoms or feet before it rounds it" {
+  // 5 fathoms and 30 feet are both 9.144 m, which is 6.794 m once the tide is off.
+  for (reading, unit) in [(500, Unit.fathoms), (3000, Unit.feet)] {
+    broadcast = texts(Report { ..in_the_channel, reading: Hundredths.units(reading), unit })[0]
+    expect broadcast.contains("1. ROCK, LEAST DEPTH 6.7 METRES, FOUND IN ")
+    expect broadcast.contains("2. ON CHART 713, LEAST DEPTH 3 FATHOMS 4 FEET.")
   }
 }
