@@ -1,0 +1,147 @@
+// Reads every depth out of the finished drafts, and compares it with one that's worked out here.
+// This uses none of the page's sums or rounding, so that one slip can't change both.
+import time { Date }
+import ../rules/charts { Chart }
+import ../rules/decisions { Decision }
+import ../rules/depth { Hundredths, Unit }
+import ../rules/fixtures { in_the_channel, spot_on }
+import ../rules/policy { Action }
+import ../rules/report { Report }
+import ./notices
+
+// Lengths in this file are in millionths of a metre.
+const metre = 1_000_000
+const foot = 304_800
+const fathom = 6 * foot
+
+fn true_depth(report: Report) -> Int {
+  one_unit = match report.unit {
+    :metres => metre
+    :feet => foot
+    :fathoms => fathom
+  }
+
+  report.reading.units * one_unit / 100 - report.tide.units * metre / 100
+}
+
+// Walks down through the depths that a chart can print, and stops before the first that's too deep.
+fn as_printed(depth: Int, chart: Chart) -> Int {
+  var printed = if chart == :isles { -20 * fathom } else { -30 * metre }
+  loop {
+    step = match chart {
+      :isles => if printed < 11 * fathom { foot } else { fathom }
+      :sea => metre
+      else => if printed < 21 * metre {
+        metre / 10
+      } else if printed < 31 * metre {
+        metre / 2
+      } else {
+        metre
+      }
+    }
+
+    if printed + step > depth { return printed }
+    printed += step
+  }
+}
+
+table length_of(unit: Str) -> Int? {
+  "m" or "metres"               => metre
+  "fm" or "fathom" or "fathoms" => fathom
+  "ft" or "foot" or "feet"      => foot
+  else                          => none
+}
+
+// Every length that the text gives, in order. A height that dries is below zero.
+fn depths_in(text: Str) -> List<Int> {
+  plain = "{text.lower_ascii()} ".replace("\n", " ").replace(". ", " ").replace(", ", " ")
+  words = plain.split(' ').list()
+  var found = List<Int>(), sign = 1
+  for i in 2..words.size {
+    unit = length_of(words[i]) else continue
+    number = Hundredths.read(words[i - 1]) else panic("a unit follows a number")
+    if length_of(words[i - 2]) == fathom {
+      found[found.size - 1] += sign * number.units * unit / 100
+    } else {
+      sign = if words[i - 2] is "dries" | "height" { -1 } else { 1 }
+      found.push(sign * number.units * unit / 100)
+    }
+  }
+
+  found
+}
+
+expect depths_in("1. DRIES 1 FATHOM 1 FOOT.\nKeep 7.4 m, and file drying height 2 m, 3 miles off")
+  == [-7 * foot, 7_400_000, -2 * metre]
+
+fn expect_in_warning(text: Str, depth: Int, named: [Decision]) {
+  var expected: List<Int> = [as_printed(depth, :channel)]
+  if named.any(decision => decision.chart == :isles) { expected.push(as_printed(depth, :isles)) }
+  expect depths_in(text) == expected
+}
+
+// A written draft is a heading, and then a paragraph for each chart.
+fn expect_in_writing(text: Str, depth: Int, named: [Decision]) {
+  paragraphs = text.split_text("\n\n").list()
+  expect paragraphs.size == 1 + named.size and depths_in(paragraphs[0]) == []
+  for i, decision in named {
+    paragraph = paragraphs[1 + i]
+    (found, charted) = (as_printed(depth, decision.chart), decision.charted.depth.units)
+    expect paragraph.starts_with("Chart {decision.chart.number}, ")
+    if paragraph.contains("\nKeep ") {
+      expect depths_in(paragraph) == [charted, found] and charted <= depth
+    } else if paragraph.contains("\nAdd ") {
+      expect depths_in(paragraph) == [found, charted] and found < charted
+    } else if paragraph.contains(", replacing ") {
+      sounding = decision.charted.sounding.depth.units
+      expect depths_in(paragraph) == [found, sounding] and found < sounding
+    } else {
+      expect depths_in(paragraph) == [found]
+    }
+  }
+}
+
+// Returns the actions that were drafted.
+fn read_back(report: Report) -> List<Action> {
+  drafts = notices.draft(report)
+  for drafted in drafts {
+    named = decisions.decide(report).filter(decision => decision.action() == drafted.action)
+    if drafted.action == :warning {
+      expect_in_warning(drafted.text, true_depth(report), named)
+    } else {
+      expect_in_writing(drafted.text, true_depth(report), named)
+    }
+  }
+
+  drafts.map(drafted => drafted.action)
+}
+
+test "every kind of draft gives the rounded depth, from a reading in each unit" {
+  for unit in Unit.all {
+    var seen = Set<Action>()
+    for reading in 0..12_000 by 37 {
+      for (tide, year) in [(-40, 2026), (0, 2015), (235, 2026)] {
+        report = Report {
+          ..in_the_channel,
+          reading: Hundredths.units(reading),
+          unit,
+          tide: Hundredths.units(tide),
+          day: Date { year, month: 1, day: 1 },
+        }
+
+        for action in read_back(report) { seen.add(action) }
+      }
+    }
+
+    expect seen.size == 3
+  }
+}
+
+// Most readings of any size are far too deep for a notice, so each report is tried with a shallow
+// one too. The reporter stays the same, since a boat could be called "12 ft".
+test "so does any report's, on any chart" (given: Report, chart: Chart, north: u8, west: u8) {
+  for reading in [given.reading, Hundredths.units(given.reading.units % 2500)] {
+    position = spot_on(chart, north, west)
+    expect not read_back(Report { ..given, position, reading, reporter: "Petrel" }).is_empty()
+  }
+}
