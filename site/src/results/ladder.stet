@@ -1,5 +1,6 @@
 // Each chart's decision at every reading, as a bar that runs from shallow to deep.
 import ../rules/charts { Chart }
+import ../rules/decisions
 import ../rules/depth { Hundredths, Reading }
 import ../rules/policy { Action }
 import ../rules/report { Report }
@@ -14,9 +15,23 @@ pub data Ladder { bars: List<Bar>, end: Reading }
 
 const deepest_reading: Reading = 9999.99
 
+// Every reading up to the end is in a band, and gets the action of any band that it's in.
+spec fn are_true(bands: [Band], chart: Chart, report: Report, end: Reading) -> Bool {
+  every reading: Reading {
+    action = decisions.decide_for(chart, Report { ..report, reading }).action()
+    (reading > end or any band in bands { band.from <= reading <= band.to })
+      and every band in bands {
+        if band.from <= reading <= band.to { band.action == action }
+      }
+  }
+}
+
 pub fn of(report: Report) -> Ladder {
   claim never panics
   claim terminates
+  claim result.bars.map(bar => bar.chart) == charts.covering(report.position)
+  claim result.end >= report.reading
+  claim every bar in result.bars { are_true(bar.bands, bar.chart, report, result.end) }
 
   covering = charts.covering(report.position)
   limits = covering.filter_map(chart => thresholds.deepest_reading_for(:correction, chart, report))
@@ -28,6 +43,8 @@ pub fn of(report: Report) -> Ladder {
 }
 
 fn bands(chart: Chart, report: Report, end: Reading) -> List<Band> {
+  claim are_true(result, chart, report, end)
+
   var found = List<Band>(), from: Reading = 0
   for action in [Action.warning, :correction] {
     to = thresholds.deepest_reading_for(action, chart, report) else continue

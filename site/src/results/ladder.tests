@@ -1,4 +1,3 @@
-import ../rules/decisions
 import ../rules/fixtures { in_the_channel }
 import ../rules/position { Position }
 
