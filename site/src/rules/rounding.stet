@@ -46,9 +46,9 @@ fn step(depth: Depth, style: Style) -> Metres {
   }
 }
 
-// The rounding rule, for a depth in millionths of a metre: the figure is the last of the style's
-// steps that isn't deeper.
-pub spec fn is_rounded_from(depth: Int, style: Style, figure: Figure) -> Bool {
+// The rounding rule, in millionths of a metre: of the style's steps, take the last that isn't
+// deeper.
+spec fn is_rounded(depth: Int, style: Style, rounded: Int) -> Bool {
   size = match style {
     :decimetres if depth < 21_000_000 => 100_000
     :decimetres if depth < 31_000_000 => 500_000
@@ -56,9 +56,11 @@ pub spec fn is_rounded_from(depth: Int, style: Style, figure: Figure) -> Bool {
     :fathoms => if depth < 11 * 1_828_800 { 304_800 } else { 1_828_800 }
   }
 
-  figure.style == style
-    and meaning(figure) % size == 0
-    and meaning(figure) <= depth < meaning(figure) + size
+  rounded % size == 0 and rounded <= depth < rounded + size
+}
+
+pub spec fn is_rounded_from(depth: Int, style: Style, figure: Figure) -> Bool {
+  figure.style == style and is_rounded(depth, style, meaning(figure))
 }
 
 pub fn figure(depth: Depth, style: Style) -> Figure {
@@ -87,6 +89,7 @@ pub fn figure(depth: Depth, style: Style) -> Figure {
 // The depth that a chart in this style would print.
 pub fn round_down(depth: Depth, style: Style) -> Metres {
   claim result <= depth
+  claim is_rounded(depth.units, style, result.units)
 
   size = step(depth, style).units
   Metres.units(depth.units.floor_div(size) * size)
