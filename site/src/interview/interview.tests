@@ -80,4 +80,11 @@ test "each choice says what it means for the sum" {
   ask(tab, "traffic")
   expect tab.texts(css(".choice .figure"))
     == ["need 2.5 m", "need 5 m", "need 7.5 m", "need 11.5 m", "need 17 m"]
+  expect tab.texts(css(".choice small")) == [
+    "Draught 2 m, and 0.5 m to spare",
+    "Draught 4 m, and 1 m to spare",
+    "Draught 6.5 m, and 1 m to spare",
+    "Draught 10 m, and 1.5 m to spare",
+    "Draught 15 m, and 2 m to spare",
+  ]
 }
