@@ -29,6 +29,23 @@ test "a copied link opens the same report in another browser" {
   expect other.has_text(css(".drafts"), "Source: Tern & Sons #2, single-beam survey")
 }
 
+test "a reload keeps every answer, in each unit and with a tide below the datum" {
+  tab = open_blank_report()
+  report_the_rock(tab)
+  ask(tab, "tide")
+  tab.type("Height above chart datum", "-0.4")
+  for (unit, symbol) in [("fathoms", "fm"), ("feet", "ft"), ("metres", "m")] {
+    ask(tab, "reading")
+    tab.type("Unit", unit)
+    wait(1s)
+    tab.reload()
+    expect tab.texts(css(".answer")) == [
+      "60°07.70′N 021°17.20′W", "14 September 2026, 10:40 UTC", "Rock, 9.80 {symbol}", "−0.40 m",
+      "Single-beam survey", "Ferries",
+    ]
+  }
+}
+
 test "a damaged link asks again for what it lost" {
   tab = open_tab("/?north=7.7&west=17.2&reading=30&unit=fe&ships=rafts&reporter=A%0AB")
   expect tab.texts(css("#ask-position .answer")) == ["60°07.70′N 021°17.20′W"]

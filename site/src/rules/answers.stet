@@ -79,10 +79,24 @@ fn Answers.read_tide(self) -> Tide { Tide.of(number(@tide)) else fail Problem.ba
 
 // Each of these is none until its own question has a good answer.
 pub fn Answers.given_position(self) -> Position? {
+  claim if result is some(given) {
+    number(@north) == given.north and number(@west) == given.west
+  }
+
   @read_position() catch _ { return none }
 }
 
 pub fn Answers.given_moment(self, now: Moment) -> Moment? {
+  // The year decides whether a survey overrules the reading, so it's never guessed or in the
+  // future.
+  claim if result is some(given) {
+    Date.parse(@day) is some(day)
+      and TimeOfDay.parse(@time) is some(clock)
+      and given == day.at(clock)
+      and day.year >= 1000
+      and given <= now
+  }
+
   @read_moment(now) catch _ { return none }
 }
 

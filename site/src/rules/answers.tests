@@ -41,6 +41,25 @@ test "any number reads back from its own text" (reading: Reading, tide: Tide) {
   expect number("{reading}") == reading and number("{tide}") == tide
 }
 
+test "a number means what its digits say, however it's typed" (whole: u16, cents: u8) {
+  (tenth, hundredth) = (Int(cents) / 10 % 10, Int(cents) % 10)
+  for (sign, factor) in [("", 1), ("+", 1), ("-", -1), ("−", -1)] {
+    for mark in [".", ","] {
+      expect number("{sign}{whole}").units == factor * Int(whole) * 100
+      expect number("{sign}0{whole}{mark}{tenth}").units == factor * (Int(whole) * 100 + tenth * 10)
+      expect number(" {sign}{whole}{mark}{tenth}{hundredth} ").units
+        == factor * (Int(whole) * 100 + tenth * 10 + hundredth)
+      expect number("{sign}{whole}{mark}{tenth}{hundredth}0") fails Problem.not_a_number
+    }
+  }
+}
+
+test "a position that's clicked is read back as it was" (place: Position) {
+  var answers = complete
+  answers.move_to(place)
+  expect answers.report(now)?.position == place
+}
+
 test "each answer has to be in its range" {
   expect Answers { ..complete, north: "60" }.problem_with(:position, now) == Problem.bad_minutes
   expect Answers { west: "-1" }.problem_with(:position, now) == Problem.bad_minutes

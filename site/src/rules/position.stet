@@ -45,6 +45,14 @@ test "a position is written with leading zeros" {
   expect position.radio_text() == "60-08.05N 021-17.40W"
 }
 
+test "both ways of writing a position give its own minutes" (position: Position) {
+  (north, west) = (position.north.units, position.west.units)
+  latitude = "{(north / 100).zero_pad(2)}.{(north % 100).zero_pad(2)}"
+  longitude = "{(west / 100).zero_pad(2)}.{(west % 100).zero_pad(2)}"
+  expect position.text() == "60°{latitude}′N 021°{longitude}′W"
+  expect position.radio_text() == "60-{latitude}N 021-{longitude}W"
+}
+
 test "a minute north and two minutes west are each a nautical mile" {
   start = Position { north: 5, west: 5 }
   expect start.metres_to(Position { north: 6, west: 5 }).round() == 1852.0

@@ -1,5 +1,5 @@
 // Answers that are allowed but look like slips. They're pointed out, and change no decision.
-import ../rules/charts
+import ../rules/charts { Chart }
 import ../rules/report { Report }
 import ../sea/plane
 import ../sea/seabed
@@ -10,6 +10,13 @@ pub fn about(report: Report) -> List<Text> {
   claim never panics
   claim terminates
 
+  // A mistyped year could take a warning away, so that's pointed out on whichever chart it happens.
+  claim every chart: Chart {
+    if chart.covers(report.position) and chart.survey_year > report.day.year {
+      result.has(old_reading(report))
+    }
+  }
+
   var cautions = List<Text>()
   covering = charts.covering(report.position)
   if not covering.is_empty() and seabed.is_land(plane.point_of(report.position)) {
@@ -17,9 +24,7 @@ pub fn about(report: Report) -> List<Text> {
   }
 
   if covering.any(chart => chart.was_surveyed_after(report.day)) {
-    cautions.push(
-      "A reading from {report.day.year} counts for less against a later survey, so check the date."
-    )
+    cautions.push(old_reading(report))
   }
 
   moment = report.day.at(report.time)
@@ -30,4 +35,8 @@ pub fn about(report: Report) -> List<Text> {
   }
 
   cautions
+}
+
+fn old_reading(report: Report) -> Text {
+  "A reading from {report.day.year} counts for less against a later survey, so check the date."
 }

@@ -73,7 +73,9 @@ spec fn is_in_capitals(line: [u8], words: [u8]) -> Bool {
 fn warning(report: Report, named: [Decision]) -> List<Text> {
   proved require are_for(report, named)
   spec said = warning_items(report, named)
+  spec listed = named.map(decision => "{decision.chart.number}").join(", ")
   claim result.size == 3 + said.size
+  claim is_in_capitals(result[2], "{if named.size == 1 { "Chart" } else { "Charts" }} {listed}.")
   claim every i in 0..said.size { is_in_capitals(result[3 + i], "{i + 1}. {said[i]}") }
 
   numbers = named.map(decision => "{decision.chart.number}").join(", ")

@@ -1,6 +1,6 @@
 // How figures, dates and lists are written throughout the page.
 import time { Date, TimeOfDay }
-import ../rules/depth { Hundredths, Metres }
+import ../rules/depth { Depth, Hundredths, Metres }
 import ../rules/rounding
 
 pub fn signed(number: Hundredths) -> Text { "{number}".replace("-", "−") }
@@ -25,6 +25,13 @@ pub fn listed(items: [Text]) -> Text {
 }
 
 expect metres(2.051048) == "2.05 m" and metres(-0.001) == "−0.01 m"
+
+test "a depth in metres reads back as the last centimetre that isn't deeper" (depth: Depth) {
+  written = Metres.read(metres(depth).replace("−", "-").replace(" m", "")) else panic("not metres")
+  expect written <= depth < written + 0.01
+}
+
+expect metres(7.459999) == "7.45 m"
 
 expect short_metres(10) == "10 m"
   and short_metres(6.5) == "6.5 m"
