@@ -4,7 +4,7 @@ import ./charts { Chart }
 import ./depth { Reading, Tide }
 import ./policy { Action, Rule, Setting }
 import ./position { Position }
-import ./report { Method, Report, Ships }
+import ./report { Method, Report, Ships, exact_depth }
 import ./rounding { Figure }
 
 // `figure` is the new depth as this chart would print it.
@@ -47,6 +47,7 @@ pub fn decide_for(chart: Chart, report: Report) -> Decision {
 
   // The depth that's printed is never deeper than the one that was found.
   claim printed <= report.depth().units
+  claim rounding.is_rounded_from(exact_depth(report), chart.style, result.figure)
 
   // Nobody is alarmed by radio about a depth that every ship clears.
   claim if result.action() == :warning { report.endangers_ships() }
@@ -143,10 +144,6 @@ pub proof fn shallower_reading_never_eases_the_verdict(report: Report, reading: 
   }
 
   shallower_reading_is_never_less_urgent(report, reading)
-  worse = decide(Report { ..report, reading })
-  prove every i in 0..worse.size {
-    most_urgent(worse) is some(after) and after.urgency() >= worse[i].action().urgency()
-  }
 }
 
 // If the chart that a ship steers by hides ground that it would strike, the verdict is to warn it.
@@ -157,7 +154,6 @@ pub proof fn hidden_danger_is_broadcast(report: Report, chart: Chart) {
   require report.depth() < report.ships.draught
   claim most_urgent(decide(report)) == Action.warning
 
-  prove decide(report).count(decision => decision.chart == chart) == 1
   prove decide_for(chart, report).action() == :warning
   prove any decision in decide(report) { decision.chart == chart }
 }

@@ -108,7 +108,12 @@ fn warning_items(report: Report, named: [Decision]) -> List<Text> {
 
   depth = spoken(rounding.figure(report.depth(), :decimetres))
   var items: List<Text> = ["{report.feature.label}, {depth}, {circumstances(report)}."]
-  for decision in named.filter(decision => decision.chart.style == :fathoms) {
+  for i, decision in named.filter(decision => decision.chart.style == :fathoms) {
+    invariant items.size == 1 + i
+    invariant every k in 0..i {
+      items[1 + k] == "On chart {fathom_charts[k].chart.number}, {in_fathoms}."
+    }
+
     items.push("On chart {decision.chart.number}, {spoken(decision.figure)}.")
   }
 
