@@ -19,18 +19,23 @@ It's written in Stet, whose pages are experimental. It has no server, and has on
 
 ## The rules that it keeps
 
-These are proved for every report, in site/src/rules.
+These are proved for every report. The claims are in site/src/rules, and beside the code for the soundings, drafts, cautions and bars.
 
-- **Depths are rounded toward the shallower value.** The tide is taken off the reading exactly, whether that's in metres, feet or fathoms. The figure for a chart is never deeper than the result, and in water under 20 m it's within that chart's finest step. Ground that dries is rounded higher. Turning a figure into words is only tested.
-- **Every chart that covers the position gets exactly one decision,** and no other chart gets one. A chart's edge counts as covered.
-- **With the other answers unchanged, a shallower reading is never less urgent,** on any chart. Nor is a higher tide, a less reliable method or a deeper ship.
-- **A hidden danger never waits for the next edition.** That's a depth which is less than both the charted depth and the ships' draught. It gets a warning on any chart at a larger scale than 1:150,000 that wasn't surveyed in a later year than the reading.
-- **A warning or a correction is only given for a depth that's shallower than charted,** and a warning only if ships could touch.
-- **The search for the reading at which a decision changes is exact,** to a hundredth of the reading's unit. Making the slider's bars from it is only tested.
+- **The tide is taken off the reading exactly,** whether the reading is in metres, feet or fathoms, and whether the tide is above the datum or below it. The report holds the numbers that were read from the answers. Reading a number from its typed digits is only tested.
+- **Depths are rounded toward the shallower value.** A chart's figure is the last of its steps that isn't deeper than the depth, so ground that dries is rounded higher. Its words, such as "3 fm 4 ft" or "6.7 metres", read back as just that figure, and say whether it dries.
+- **The drafts give those figures.** The radio warning has the depth in metres and tenths, and in fathoms for a chart that's in fathoms. The correction and the file note have each chart's own figure, and round the old depth by the same rule. That no other line gives a depth is only tested, by reading every depth back out of the finished text.
+- **Every chart that covers the position gets exactly one decision,** and no other chart gets one. A chart's edge counts as covered. Each action that any chart gets has one draft, which names those charts.
+- **With the other answers unchanged, a shallower reading is never less urgent,** on any chart or in the verdict. On any chart, nor is a higher tide, a less reliable method or a deeper ship. The same depth gets the same decisions in any unit.
+- **Each chart is compared with its own depth.** That's its nearest sounding, or its contour at the position if that's deeper. The contour is the deepest of that chart's levels that the seabed there reaches. The seabed itself is only tested, and so is that the lines which are drawn agree.
+- **A hidden danger never waits for the next edition.** That's a depth which is less than both the charted depth and the ships' draught. If it's hidden on the largest-scale chart there, the verdict is a warning, unless that chart was surveyed in a later year than the reading. A later survey always raises a caution.
+- **A chart gets a warning exactly when** the depth is shallower than charted, ships could touch, it wasn't surveyed in a later year, and it isn't an overview of a better chart. Any other danger that it hides gets a correction. A harmless depth gets one just when it's shallower than charted by the policy's margin, is under 30 m, and isn't overruled by a later survey.
+- **A correction never replaces a sounding with a deeper one,** and a file note never says to keep a depth that's deeper than the new one.
+- **The slider's bars give every reading its chart's decision,** to a hundredth of the reading's unit.
+- **Nothing panics or runs for ever** in making the report from the answers, deciding, or working out the reasons, cautions, drafts and bars. Like any proof, that assumes that memory doesn't run out. `stet prove` also lists three of the drafts' helpers as assumed to return, but drafting makes those same calls, and is proved to.
 
-The charted depth in those rules is the nearest sounding, or the contour at the position if that's deeper. That choice is proved, but making the soundings and finding the contour are only tested. The proofs about decisions assume that deciding doesn't panic, which is tested on generated reports.
+The proofs stop where a view begins. Page tests read back the figures, lists and drawings, and compare the cards, drafts and verdict with the rules in each unit. The claims take the charts' limits, the draughts and the allowances from the code's own tables, so only tests check those numbers.
 
-The rest is only tested: when a harmless change earns a correction, how typed text is read, the notices' wording, the tide table, the links, and all that the page draws. Page tests read back its figures, lists and drawings.
+Also only tested: the wording round each depth, the page's working in centimetres as it's written out, when a sounding is close enough to be replaced, the tide table, the other cautions, and the links. The answers' ranges are checked as they're read, and no rule above relies on any other check at run time.
 
 ## Where the brief was silent
 
