@@ -22,6 +22,13 @@ test "a tenth of a metre between two charts can decide which gets the warning" {
     == [:danger_on_overview, :danger, :already_shown, :danger]
 }
 
+test "a rock just outside a drawn contour is compared with that contour" {
+  // Chart 701 draws this spot outside its 10 m line, though the seabed there is a little shallower.
+  rock = Report { ..in_the_channel, position: Position { north: 5.17, west: 32.15 }, reading: 8.35 }
+  expect decide_for(:sea, rock).action() == :correction
+  expect decide_for(:sea, rock).charted.depth == 10
+}
+
 test "the method's doubt and the ships' clearance both count toward a danger" {
   expect rules(Report { ..in_the_channel, reading: 10.34 })
     == [:danger_on_overview, :danger, :danger, :danger]
