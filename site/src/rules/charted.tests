@@ -25,10 +25,6 @@ fn is_inside(sides: [(Point, Point)], spot: Point) -> Bool {
   crossings % 2 == 1
 }
 
-// The contours are traced from samples this far apart on the sheet, so a nearer spot could be
-// drawn on either side.
-const sample_gap = 5.0
-
 test "each chart's depth is what a mariner reads from its own drawn sheet" {
   for chart in Chart.all {
     levels: List<Metres> = if chart == :isles {
@@ -39,15 +35,10 @@ test "each chart's depth is what a mariner reads from its own drawn sheet" {
 
     contours = layers.of(chart)[..5].map(layer => sides_of(layer.path))
     var from_contours = 0, from_soundings = 0
-    for north in 0..=255 by 17 {
-      for west in 0..=255 by 17 {
+    for north in 0..=255 by 5 {
+      for west in 0..=255 by 5 {
         place = spot_on(chart, u8(north), u8(west))
         spot = point_of(place).on_sheet(chart)
-        is_on_a_line = contours.any(sides => {
-          sides.any(((from, to)) => spot.distance_to_segment(from, to) < sample_gap)
-        })
-
-        if is_on_a_line { continue }
         shown = on(chart, place)
         gap = spot.distance_to(point_of(shown.sounding.position).on_sheet(chart))
         expect soundings.printed_on(chart).has(shown.sounding)
