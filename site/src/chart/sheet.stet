@@ -9,7 +9,7 @@ import ../sea/soundings
 pub view Ground(chart: Chart) {
   <rect class="open-sea" width={plane.sheet_width} height={plane.sheet_height}/>
   for i, layer in layers.of(chart) key i {
-    <path class="layer" data-tint={layer.tint} d={layer.path}/>
+    <path class="layer" data-tint={layer.tint} d={layer.path()}/>
   }
 }
 

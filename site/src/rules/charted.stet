@@ -1,4 +1,5 @@
 // What depth a chart leads a mariner to expect at a position.
+import ../sea/layers
 import ../sea/soundings { Sounding }
 import ./charts { Chart }
 import ./depth { Depth }
@@ -19,7 +20,7 @@ pub spec fn is_read_from(chart: Chart, position: Position, shown: Charted) -> Bo
       or (position.separation(other.position) == distance and other.depth <= shown.sounding.depth)
   }
 
-  is_deeper_of_the_two = match soundings.contour_at(chart, position) {
+  is_deeper_of_the_two = match layers.contour_at(chart, position) {
     some(level) if level > shown.sounding.depth => shown.depth == level
     else => shown.depth == shown.sounding.depth
   }
@@ -30,7 +31,7 @@ pub spec fn is_read_from(chart: Chart, position: Position, shown: Charted) -> Bo
 pub fn on(chart: Chart, position: Position) -> Charted {
   claim is_read_from(chart, position, result)
 
-  interpret(soundings.printed_on(chart), soundings.contour_at(chart, position), position)
+  interpret(soundings.printed_on(chart), layers.contour_at(chart, position), position)
 }
 
 // Wherever a chart could be read in two ways, this takes the deeper. That's the reading which

@@ -1,4 +1,3 @@
-import ../sea/layers
 import ../sea/plane { Point, at, point_of }
 import ./depth { Metres }
 import ./fixtures { spot_on }
@@ -33,7 +32,7 @@ test "each chart's depth is what a mariner reads from its own drawn sheet" {
       [30, 20, 10, 5, 0]
     }
 
-    contours = layers.of(chart)[..5].map(layer => sides_of(layer.path))
+    contours = layers.of(chart)[..5].map(layer => sides_of(layer.path()))
     var from_contours = 0, from_soundings = 0
     for north in 0..=255 by 5 {
       for west in 0..=255 by 5 {

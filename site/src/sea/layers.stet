@@ -1,29 +1,67 @@
-// The tinted areas of each chart, as SVG paths. They're traced when the page is built.
+// The contours of each chart, and the tinted areas inside them. They're traced when the page is
+// built, and the same outlines are both drawn and decided by.
 import ../rules/charts { Chart }
+import ../rules/depth { Depth }
+import ../rules/position { Position }
+import ../rules/rounding
 import ./contours { Grid }
-import ./plane { Point, at }
+import ./plane { Point, at, point_of }
 import ./seabed
-import ./soundings
 
 pub type Tint = deep | middling | shallow | shallowest | drying | land | hill
 
 // A layer covers all that's shallower than its contour, so each is painted over the one before.
-pub data Layer { tint: Tint, path: Text }
+pub data Layer { tint: Tint, level: F64, outlines: List<List<Point>> }
+
+// The outlines as an SVG path.
+pub fn Layer.path(self) -> Text {
+  @outlines.map(corners => "M{corners.map(point => "{point.x} {point.y}").join(" ")}Z").join("")
+}
 
 const by_chart: List<List<Layer>> = Chart.all.map(chart => trace(chart))
 
 pub fn of(chart: Chart) -> [Layer] { by_chart[Int(chart)] }
+
+// The contours that a chart draws, from the shallowest.
+pub fn contour_levels(chart: Chart) -> List<Depth> {
+  if chart.style == :fathoms { [0, 5.4864, 10.9728, 18.288, 36.576] } else { [0, 5, 10, 20, 30] }
+}
+
+// Whether the chart draws the position on the shallow side of this contour.
+pub fn is_inside_contour(chart: Chart, level: Depth, position: Position) -> Bool {
+  claim never panics
+  claim terminates
+
+  spot = point_of(position).on_sheet(chart)
+  of(chart).any(layer => {
+    layer.level == F64(level) and layer.outlines.count(corners => spot.is_inside(corners)) % 2 == 1
+  })
+}
+
+// The deepest contour that the position lies outside of. It's none on land and on drying ground.
+pub fn contour_at(chart: Chart, position: Position) -> Depth? {
+  claim if result is some(level) {
+    contour_levels(chart).has(level) and not is_inside_contour(chart, level, position)
+  }
+
+  claim every level in contour_levels(chart) {
+    if not is_inside_contour(chart, level, position) { result is some(found) and found >= level }
+  }
+
+  contour_levels(chart).last_where(level => not is_inside_contour(chart, level, position))
+}
 
 // The distance between samples, in the sheet's units.
 const spacing = 5.0
 
 fn trace(chart: Chart) -> List<Layer> {
   grid = sample(chart)
-  depths = soundings.contour_levels(chart).reversed().map(level => F64(level))
+  depths = contour_levels(chart).reversed().map(level => F64(level))
   levels = depths + [seabed.shoreline, -22.0, -50.0, -95.0]
   List.filled_by(levels.size, i => Layer {
     tint: Tint.all.get(i) else :hill,
-    path: grid.outlines(levels[i]).map(outline => path_round(outline)).join(""),
+    level: levels[i],
+    outlines: grid.outlines(levels[i]).map(outline => corners_of(outline)),
   })
 }
 
@@ -43,7 +81,7 @@ fn on_sheet(in_grid: Point) -> Point {
 }
 
 // A point that's nearly in line with its neighbors is left out, which halves the download.
-fn path_round(outline: [Point]) -> Text {
+fn corners_of(outline: [Point]) -> List<Point> {
   points = outline.map(point => on_sheet(point))
   var kept = [points[0]].list(), from = 0
   for i in 2..points.size {
@@ -54,29 +92,35 @@ fn path_round(outline: [Point]) -> Text {
   }
 
   kept.push(points[points.size - 1])
-  "M" + kept.map(point => "{point.x.to_fixed(1)} {point.y.to_fixed(1)}").join(" ") + "Z"
+  kept.map(point => at((point.x * 10.0).round() / 10.0, (point.y * 10.0).round() / 10.0))
 }
 
 test "a path keeps its corners, and drops the points between them" {
-  expect path_round([at(1.0, 1.0), at(2.0, 1.0), at(3.0, 1.0), at(3.0, 2.0), at(3.0, 3.0)])
-    == "M0.0 0.0 10.0 0.0 10.0 10.0Z"
+  corners = corners_of([at(1.0, 1.0), at(2.0, 1.0), at(3.0, 1.0), at(3.0, 2.0), at(3.0, 3.0)])
+  expect Layer { tint: :land, level: 0.0, outlines: [corners] }.path() == "M0 0 10 0 10 10Z"
 }
 
 test "every chart has water of each tint, and some land" {
   for chart in Chart.all {
     expect of(chart)[..6].map(layer => layer.tint) == Tint.all[..6]
-    expect of(chart)[..6].all(layer => not layer.path.is_empty())
+    expect of(chart)[..6].all(layer => not layer.path().is_empty())
   }
 }
 
-test "the contours that are drawn are the ones that decisions go by" {
-  for i, level in soundings.contour_levels(:channel).reversed() {
-    path = of(:channel)[i].path.replace("M", " ").replace("Z", " ")
+test "the contours that are drawn follow the seabed" {
+  for i, level in contour_levels(:channel).reversed() {
+    path = of(:channel)[i].path().replace("M", " ").replace("Z", " ")
     numbers = path.split(' ').list().filter_map(word => word.to_float())
     for pair in numbers.chunks(2) {
       is_on_sheet = 0.0 < pair[0] < plane.sheet_width and 0.0 < pair[1] < plane.sheet_height
       depth = seabed.depth_at(at(pair[0], pair[1]).off_sheet(:channel))
       if is_on_sheet { expect (depth - F64(level)).abs() < 0.5 }
     }
+  }
+}
+
+test "each contour is at a depth that its chart can print" {
+  for chart in Chart.all {
+    expect contour_levels(chart).all(level => rounding.round_down(level, chart.style) == level)
   }
 }

@@ -34,6 +34,22 @@ pub fn Point.distance_to_segment(self, from: Point, to: Point) -> F64 {
   @distance_to(from.toward(to, along.clamp(0.0, 1.0)))
 }
 
+// A line due east from a point inside an outline crosses it an odd number of times.
+pub fn Point.is_inside(self, corners: [Point]) -> Bool {
+  var from = corners.last() else return false
+  var is_inside = false
+  for to in corners {
+    is_level = (from.y > @y) != (to.y > @y)
+    if is_level and @x < from.x + (@y - from.y) / (to.y - from.y) * (to.x - from.x) {
+      is_inside = not is_inside
+    }
+
+    from = to
+  }
+
+  is_inside
+}
+
 // Every chart is drawn on a sheet of this size.
 pub const sheet_width = 800.0
 pub const sheet_height = 600.0

@@ -73,26 +73,6 @@ fn seabed_at(position: Position) -> Depth {
   Metres.units(centimetres.to_int_clamped(-9_000, 90_000) * 10_000)
 }
 
-// The contours that a chart draws, from the shallowest.
-pub fn contour_levels(chart: Chart) -> List<Depth> {
-  if chart.style == :fathoms { [0, 5.4864, 10.9728, 18.288, 36.576] } else { [0, 5, 10, 20, 30] }
-}
-
-// The deepest contour that the position lies outside of. It's none on land and on drying ground.
-pub fn contour_at(chart: Chart, position: Position) -> Depth? {
-  claim (result is none) == (seabed_at(position) < 0)
-  claim if result is some(level) {
-    contour_levels(chart).has(level) and level <= seabed_at(position)
-  }
-
-  claim every level in contour_levels(chart) {
-    if level <= seabed_at(position) { result is some(found) and found >= level }
-  }
-
-  depth = seabed_at(position)
-  contour_levels(chart).last_where(level => level <= depth)
-}
-
 test "each chart has plenty of soundings, inside its limits and no deeper than the seabed" {
   for chart in Chart.all {
     expect printed_on(chart).size > 50
@@ -100,11 +80,5 @@ test "each chart has plenty of soundings, inside its limits and no deeper than t
       expect chart.covers(sounding.position) and sounding.depth <= seabed_at(sounding.position)
       expect rounding.round_down(sounding.depth, chart.style) == sounding.depth
     }
-  }
-}
-
-test "each contour is at a depth that its chart can print" {
-  for chart in Chart.all {
-    expect contour_levels(chart).all(level => rounding.round_down(level, chart.style) == level)
   }
 }
