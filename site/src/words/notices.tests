@@ -85,3 +85,13 @@ test "a warning converts a reading in fathoms or feet before it rounds it" {
     expect broadcast.contains("2. ON CHART 713, LEAST DEPTH 3 FATHOMS 4 FEET.")
   }
 }
+
+test "no notice puts deep water on Widow Sand" {
+  // Chart 712 draws this spot inside its 5 m line. Its nearest sounding is 28 m, off the sand.
+  on_the_sand = Report { ..in_the_channel, position: Position { north: 6.72, west: 15.27 } }
+  for reading in [Hundredths.units(835), Hundredths.units(2235)] {
+    drafts = draft(Report { ..on_the_sand, reading })
+    expect drafts.map(drafted => drafted.action) == [Action.next_edition]
+    expect drafts[0].text.contains("Chart 712, Approaches to Port Ansey\nKeep 5.0 m, and file ")
+  }
+}
