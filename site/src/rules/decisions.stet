@@ -1,4 +1,5 @@
 // Puts a report to each chart that covers it.
+import ../sea/layers
 import ./charted { Charted }
 import ./charts { Chart }
 import ./depth { Reading, Tide }
@@ -54,6 +55,14 @@ pub fn decide_for(chart: Chart, report: Report) -> Decision {
 
   // A notice only ever makes a chart shallower.
   claim if result.action() != :next_edition { printed < result.charted.depth.units }
+
+  // Nor does it put a depth inside a contour that warns of less water than that.
+  claim every level in layers.contour_levels(chart) {
+    if result.action() != :next_edition
+        and layers.is_inside_contour(chart, level, report.position) {
+      printed < level.units
+    }
+  }
 
   // If a ship that trusted this chart could ground, mariners are told before the next edition.
   claim if is_hidden_danger { result.action() != :next_edition }
