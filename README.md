@@ -26,10 +26,10 @@ These are proved for every report. The claims are in site/src/rules, and beside 
 - **The drafts give those figures.** The radio warning has the depth in metres and tenths, and in fathoms for a chart that's in fathoms. The correction and the file note have each chart's own figure, and round the old depth by the same rule. That no other line gives a depth is only tested, by reading every depth back out of the finished text.
 - **Every chart that covers the position gets exactly one decision,** and no other chart gets one. A chart's edge counts as covered. Each action that any chart gets has one draft, which names those charts.
 - **With the other answers unchanged, a shallower reading is never less urgent,** on any chart or in the verdict. On any chart, nor is a higher tide, a less reliable method or a deeper ship. The same depth gets the same decisions in any unit.
-- **Each chart is compared with its own depth.** That's its nearest sounding, or its contour at the position if that's deeper. The contour is the deepest of that chart's levels that the seabed there reaches. The seabed itself is only tested, and so is that the lines which are drawn agree.
+- **Each chart is compared with its own depth.** That's its nearest sounding, kept between the contours that it draws on either side of the position. Which side of a drawn line a position is on is only tested.
 - **A hidden danger never waits for the next edition.** That's a depth which is less than both the charted depth and the ships' draught. If it's hidden on the largest-scale chart there, the verdict is a warning, unless that chart was surveyed in a later year than the reading. A later survey always raises a caution.
 - **A chart gets a warning exactly when** the depth is shallower than charted, ships could touch, it wasn't surveyed in a later year, and it isn't an overview of a better chart. Any other danger that it hides gets a correction. A harmless depth gets one just when it's shallower than charted by the policy's margin, is under 30 m, and isn't overruled by a later survey.
-- **A correction never replaces a sounding with a deeper one,** and a file note never says to keep a depth that's deeper than the new one.
+- **A notice only makes a chart shallower.** It never replaces a sounding with a deeper one, or puts a depth inside a contour that warns of less water. A file note never says to keep a depth that's deeper than the new one.
 - **The slider's bars give every reading its chart's decision,** to a hundredth of the reading's unit.
 - **Nothing panics or runs for ever** in making the report from the answers, deciding, or working out the reasons, cautions, drafts and bars. Like any proof, that assumes that memory doesn't run out. `stet prove` also lists three of the drafts' helpers as assumed to return, but drafting makes those same calls, and is proved to.
 

@@ -24,8 +24,8 @@ pub fn answer_reading(tab: BrowserTab, reading: Str) {
   tab.type("Reading", reading)
 }
 
-// Reports a rock that's 7.45 m below datum, where charts 701, 712, 713 and 724 show 17 m, 20.6 m,
-// the 10-fathom line and 18.8 m.
+// Reports a rock that's 7.45 m below datum, where charts 701, 712, 713 and 724 show 17 m, the 20 m
+// line, the 10-fathom line and 18.8 m.
 pub fn report_the_rock(tab: BrowserTab) {
   answer_position(tab, "7.7", "17.2")
   tab.click("Next")

@@ -32,7 +32,7 @@ pub view Handbook(decided: [Decision]) {
     <section class="part">
       <h2>"The charts"</h2>
       <p>
-        "A chart's depth at a spot is its nearest sounding, or the contour there if that promises more water."
+        "A chart's depth at a spot is its nearest sounding, kept between the contours on either side of the spot."
       </p>
       <div class="panel"><Catalogue/></div>
       <h3>"Depths are rounded toward the shallower value"</h3>

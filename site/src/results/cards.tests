@@ -11,14 +11,15 @@ test "each covering chart has one card, with its own depths" {
   expect tab.texts(css(".decision h3")) == ["Chart 701", "Chart 712", "Chart 713", "Chart 724"]
   expect tab.texts(css(".decision .action-badge"))
     == ["Correction", "Urgent warning", "Urgent warning", "Urgent warning"]
-  expect tab.texts(css("dd.charted")) == ["17 m", "20.6 m", "10 fm", "18.8 m"]
+  expect tab.texts(css("dd.charted")) == ["17 m", "20.0 m", "10 fm", "18.8 m"]
   expect tab.texts(css("dd.found")) == ["7 m", "7.4 m", "4 fm", "7.4 m"]
   expect tab.has_text(css(".key"), "Chart 735 doesn't cover the position.")
 
-  // The nearest soundings are 0.28′ north and 0.46′ west, 0.27′ and 0.20′, and 0.02′ and 0.07′.
+  // The soundings that count are 0.28′ north and 0.46′ west, and 0.02′ and 0.07′. Chart 712's is
+  // 20.6 m, but the spot is inside its 20 m line.
   expect tab.texts(css(".charted ~ .note")) == [
     "sounding 671 m away",
-    "sounding 533 m away",
+    "at most, by the contour",
     "which is 18.28 m",
     "by the contour",
     "sounding 75 m away",
@@ -30,7 +31,7 @@ test "each extract marks the new depth, and rings a sounding only if that was co
   tab = open_blank_report()
   report_the_rock(tab)
   expect tab.texts(css(".extract .found tspan")) == ["7", "7", "4", "4", "7", "4"]
-  expect tab.texts(css(".decision:has(.compared) h3")) == ["Chart 701", "Chart 712", "Chart 724"]
+  expect tab.texts(css(".decision:has(.compared) h3")) == ["Chart 701", "Chart 724"]
 
   // On chart 701 a minute of longitude is 20 units, and one of latitude is 40.
   first = ".decision:first-child"
@@ -45,7 +46,7 @@ test "the reasons for harmless changes give the difference and the threshold" {
   answer_reading(tab, "20.35")
   expect tab.texts(css(".reason")) == [
     "Rule 1. The chart already shows no more water than was found.",
-    "Rule 7. Ferries clear it, but it's 2.60 m shallower than charted, and 1 m earns a correction.",
+    "Rule 7. Ferries clear it, but it's 2.00 m shallower than charted, and 1 m earns a correction.",
     "Rule 8. Ferries clear it, and it's only 0.28 m shallower than charted. A correction takes 1 m.",
     "Rule 8. Ferries clear it, and it's only 0.80 m shallower than charted. A correction takes 1 m.",
   ]

@@ -8,7 +8,7 @@ test "each bar says and shows where its decision changes" {
   report_the_rock(tab)
   expect tab.texts(css(".limits")) == [
     "Correction up to 18.35 m.",
-    "Urgent warning up to 10.34 m. Correction up to 21.95 m.",
+    "Urgent warning up to 10.34 m. Correction up to 21.35 m.",
     "Urgent warning up to 10.34 m. Correction up to 19.63 m.",
     "Urgent warning up to 10.34 m. Correction up to 20.15 m.",
   ]

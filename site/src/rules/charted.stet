@@ -1,11 +1,11 @@
 // What depth a chart leads a mariner to expect at a position.
-import ../sea/layers
+import ../sea/layers { Span }
 import ../sea/soundings { Sounding }
 import ./charts { Chart }
 import ./depth { Depth }
 import ./position { Position }
 
-// `sounding` is the nearest one, and `depth` is its own unless the contours promise more.
+// `sounding` is the nearest one, and `depth` is its own unless the contours rule that out.
 pub data Charted { depth: Depth, sounding: Sounding }
 
 pub fn Charted.is_from_contour(self) -> Bool { @depth != @sounding.depth }
@@ -20,23 +20,29 @@ pub spec fn is_read_from(chart: Chart, position: Position, shown: Charted) -> Bo
       or (position.separation(other.position) == distance and other.depth <= shown.sounding.depth)
   }
 
-  is_deeper_of_the_two = match layers.contour_at(chart, position) {
-    some(level) if level > shown.sounding.depth => shown.depth == level
-    else => shown.depth == shown.sounding.depth
+  span = layers.span_at(chart, position)
+  promised = match span.least {
+    some(least) if least > shown.sounding.depth => least
+    else => shown.sounding.depth
   }
 
-  printed.has(shown.sounding) and is_nearest and is_deeper_of_the_two
+  is_between_contours = match span.most {
+    some(most) if most < promised => shown.depth == most
+    else => shown.depth == promised
+  }
+
+  printed.has(shown.sounding) and is_nearest and is_between_contours
 }
 
 pub fn on(chart: Chart, position: Position) -> Charted {
   claim is_read_from(chart, position, result)
 
-  interpret(soundings.printed_on(chart), layers.contour_at(chart, position), position)
+  interpret(soundings.printed_on(chart), layers.span_at(chart, position), position)
 }
 
-// Wherever a chart could be read in two ways, this takes the deeper. That's the reading which
-// would lead a ship onto the new depth.
-fn interpret(printed: [Sounding], contour: Depth?, position: Position) -> Charted {
+// A sounding says nothing about the far side of a contour. Of two that are equally near, this takes
+// the deeper, which would lead a ship onto the new depth.
+fn interpret(printed: [Sounding], span: Span, position: Position) -> Charted {
   require not printed.is_empty()
   spec distance = position.separation(result.sounding.position)
   claim printed.has(result.sounding)
@@ -45,30 +51,40 @@ fn interpret(printed: [Sounding], contour: Depth?, position: Position) -> Charte
     if position.separation(other.position) == distance { other.depth <= result.sounding.depth }
   }
 
-  claim result.depth >= result.sounding.depth
-  claim if contour is some(level) { result.depth >= level }
-  claim result.depth == result.sounding.depth or contour == result.depth
+  claim if span.most is some(most) { result.depth <= most }
+  claim result.depth >= result.sounding.depth or span.most == result.depth
+  claim if span.least is some(least) { result.depth >= least or span.most == result.depth }
+  claim result.depth == result.sounding.depth
+    or span.least == result.depth
+    or span.most == result.depth
 
   sounding = printed.min_by(sounding => (position.separation(sounding.position), -sounding.depth))
     else panic("a list that isn't empty has a least item")
-  Charted { depth: max(sounding.depth, contour else sounding.depth), sounding }
+  promised = max(sounding.depth, span.least else sounding.depth)
+  Charted { depth: min(promised, span.most else promised), sounding }
 }
 
 const here = Position { north: 5, west: 5 }
+const no_contours = Span { least: none, most: none }
 
 fn sounding(north: position.Minutes, west: position.Minutes, depth: Depth) -> Sounding {
   Sounding { position: Position { north, west }, depth }
 }
 
 test "the nearest sounding is found by distance, and not by minutes" {
-  expect interpret([sounding(5.2, 5, 9), sounding(5, 5.3, 7)], none, here).depth == 7
+  expect interpret([sounding(5.2, 5, 9), sounding(5, 5.3, 7)], no_contours, here).depth == 7
 }
 
 test "of two soundings that are equally near, the deeper counts" {
-  expect interpret([sounding(5.1, 5, 7), sounding(4.9, 5, 9)], none, here).depth == 9
+  expect interpret([sounding(5.1, 5, 7), sounding(4.9, 5, 9)], no_contours, here).depth == 9
 }
 
 test "a shallow sounding doesn't speak for the deep water beyond a contour" {
-  expect interpret([sounding(5.1, 5, 7)], 10, here).depth == 10
-  expect interpret([sounding(5.1, 5, 12)], 10, here).depth == 12
+  expect interpret([sounding(5.1, 5, 7)], Span { least: 10, most: 20 }, here).depth == 10
+  expect interpret([sounding(5.1, 5, 12)], Span { least: 10, most: 20 }, here).depth == 12
+}
+
+test "a deep sounding doesn't speak for the shallows inside a contour" {
+  expect interpret([sounding(5.1, 5, 28)], Span { least: 0, most: 5 }, here).depth == 5
+  expect interpret([sounding(5.1, 5, 3)], Span { least: none, most: 0 }, here).depth == 0
 }

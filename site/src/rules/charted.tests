@@ -33,7 +33,7 @@ test "each chart's depth is what a mariner reads from its own drawn sheet" {
     }
 
     contours = layers.of(chart)[..5].map(layer => sides_of(layer.path()))
-    var from_contours = 0, from_soundings = 0
+    var from_outside = 0, from_inside = 0, from_soundings = 0
     for north in 0..=255 by 5 {
       for west in 0..=255 by 5 {
         place = spot_on(chart, u8(north), u8(west))
@@ -46,9 +46,13 @@ test "each chart's depth is what a mariner reads from its own drawn sheet" {
         })
 
         outside = contours.find_where(sides => not is_inside(sides, spot))
+        inside = contours.find_last_where(sides => is_inside(sides, spot))
         if outside is some(i) and levels[i] > shown.sounding.depth {
           expect shown.depth == levels[i] and shown.is_from_contour()
-          from_contours += 1
+          from_outside += 1
+        } else if inside is some(i) and levels[i] < shown.sounding.depth {
+          expect shown.depth == levels[i] and shown.is_from_contour()
+          from_inside += 1
         } else {
           expect shown.depth == shown.sounding.depth and not shown.is_from_contour()
           from_soundings += 1
@@ -56,6 +60,14 @@ test "each chart's depth is what a mariner reads from its own drawn sheet" {
       }
     }
 
-    expect from_contours > 0 and from_soundings > 0
+    expect from_outside > 0 and from_inside > 0 and from_soundings > 0
+  }
+}
+
+test "no contour hides the water that a sounding promises at its own spot" {
+  for chart in Chart.all {
+    for printed in soundings.printed_on(chart) {
+      expect on(chart, printed.position).depth >= printed.depth
+    }
   }
 }

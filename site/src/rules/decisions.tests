@@ -9,7 +9,7 @@ test "each chart prints the new depth in its own way" {
 }
 
 test "each chart is compared with its own depth" {
-  expect decide(in_the_channel).map(decision => decision.charted.depth) == [17, 20.6, 18.288, 18.8]
+  expect decide(in_the_channel).map(decision => decision.charted.depth) == [17, 20, 18.288, 18.8]
   expect rules(Report { ..in_the_channel, reading: 20.35 })
     == [:already_shown, :significant, :slight, :slight]
 }
@@ -17,7 +17,7 @@ test "each chart is compared with its own depth" {
 test "a tenth of a metre between two charts can decide which gets the warning" {
   // Chart 724's nearest sounding here is 4.5 m, but the spot is outside its 5 m line.
   in_the_harbour = Report { ..in_the_channel, position: Position { north: 10.3, west: 10.2 } }
-  expect decide(in_the_harbour).map(decision => decision.charted.depth) == [12, 8.1, 5, 5.2]
+  expect decide(in_the_harbour).map(decision => decision.charted.depth) == [10, 8.1, 5, 5.2]
   expect rules(Report { ..in_the_harbour, reading: 7.45 })
     == [:danger_on_overview, :danger, :already_shown, :danger]
 }

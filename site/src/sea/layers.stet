@@ -38,17 +38,32 @@ pub fn is_inside_contour(chart: Chart, level: Depth, position: Position) -> Bool
   })
 }
 
-// The deepest contour that the position lies outside of. It's none on land and on drying ground.
-pub fn contour_at(chart: Chart, position: Position) -> Depth? {
-  claim if result is some(level) {
-    contour_levels(chart).has(level) and not is_inside_contour(chart, level, position)
+// The depths that the contours allow at a position. There's no `least` on land or on drying ground,
+// and no `most` beyond the deepest contour.
+pub data Span { least: Depth?, most: Depth? }
+
+pub fn span_at(chart: Chart, position: Position) -> Span {
+  spec levels = contour_levels(chart)
+  claim if result.least is some(least) {
+    levels.has(least) and not is_inside_contour(chart, least, position)
   }
 
-  claim every level in contour_levels(chart) {
-    if not is_inside_contour(chart, level, position) { result is some(found) and found >= level }
+  claim if result.most is some(most) {
+    levels.has(most) and is_inside_contour(chart, most, position)
   }
 
-  contour_levels(chart).last_where(level => not is_inside_contour(chart, level, position))
+  claim every level in levels {
+    if is_inside_contour(chart, level, position) {
+      result.most is some(most) and most <= level
+    } else {
+      result.least is some(least) and least >= level
+    }
+  }
+
+  Span {
+    least: contour_levels(chart).last_where(level => not is_inside_contour(chart, level, position)),
+    most: contour_levels(chart).first_where(level => is_inside_contour(chart, level, position)),
+  }
 }
 
 // The distance between samples, in the sheet's units.
