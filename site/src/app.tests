@@ -48,6 +48,16 @@ test "Undo doesn't lose what was typed since, as it can be undone in turn" {
   expect tab.texts(css("#ask-reading .answer")) == ["Shoal, 6.00 m"]
 }
 
+test "a typed report can be had back after a long look at a sample" {
+  tab = open_blank_report()
+  answer_reading(tab, "4.25")
+  tab.click("An old logbook")
+  wait(1m)
+  expect not tab.is_visible("Undo")
+  tab.back()
+  expect tab.texts(css("#ask-reading .answer")) == ["Shoal, 4.25 m"]
+}
+
 test "the page survives someone who clicks and types at random" {
   set_time_limit(120s)
   open_tab("/").run_random_steps(60)

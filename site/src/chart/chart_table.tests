@@ -33,6 +33,15 @@ test "a click on a chart fills in the position, and one on its margin doesn't" {
   expect is_placed_near(tab, 10.25, 11.5)
 }
 
+test "a typed position can be had back after a stray click" {
+  tab = open_blank_report()
+  answer_position(tab, "10.3", "10.2")
+  click_sheet(tab, 200.0, 400.0)
+  expect tab.value("Latitude") != "10.3"
+  tab.back()
+  expect tab.texts(css("#ask-position .answer")) == ["60°10.30′N 021°10.20′W"]
+}
+
 test "a click lands in the right place when zoomed in, and panning doesn't move the position" {
   tab = open_blank_report()
   tab.click("Chart 735")
