@@ -1,4 +1,5 @@
 import test_tabs { css, open_tab, wait }
+import ./interview/samples { Sample }
 import ./steps { answer_reading, open_blank_report }
 
 with test_tabs
@@ -56,6 +57,41 @@ test "a typed report can be had back after a long look at a sample" {
   expect not tab.is_visible("Undo")
   tab.back()
   expect tab.texts(css("#ask-reading .answer")) == ["Shoal, 4.25 m"]
+}
+
+type Move = type_reading | try_sample(Sample) | start_again | reload
+
+test "Back returns to every report that was typed and then replaced" (moves: [Move; 8]) {
+  set_time_limit(120s)
+  tab = open_tab("/")
+  var replaced = List<List<Text>>(), is_typed = false
+  for i, move in moves {
+    if is_typed and move is :try_sample(_) | :start_again {
+      replaced.push(tab.texts(css(".answer")))
+      is_typed = false
+    }
+
+    match move {
+      :type_reading => {
+        answer_reading(tab, "4.{i}")
+        is_typed = true
+      }
+      :try_sample(sample) => tab.click(sample.title)
+      :start_again => tab.click("New report")
+      :reload => {
+        wait(1s)
+        tab.reload()
+      }
+    }
+  }
+
+  for answers in replaced.reversed() {
+    tab.back()
+    wait(1s)
+    expect tab.texts(css(".answer")) == answers
+  }
+
+  tab.close()
 }
 
 test "the page survives someone who clicks and types at random" {
