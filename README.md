@@ -8,7 +8,7 @@ The sea, its charts, its tide table and the office's policy are all made up. Nev
 
 It opens on a sample report. Try the others, or press **New report** and answer six questions: where (click a chart), when, how deep, how high the tide was, how reliable the reading is, and what ships pass. The verdict follows each change. Below it are a card for each chart, the drafts to copy or download, a slider that shows where each decision would change, and the policy itself.
 
-The answers are kept in the page's address and nowhere else, so a reload keeps them and **Copy link** shares them.
+The answers are kept in the page's address and nowhere else, so a reload keeps them and **Copy link** shares them. If a sample, a new report or a click on a chart replaces what you typed, the browser's Back button returns to it.
 
 It's written in Stet, whose pages are experimental. It has no server, and has only been tried in Chromium. These commands need Node 22.15 or later, and some tests need Chromium.
 
@@ -56,4 +56,4 @@ Also only tested: the wording round each depth, the page's working in centimetre
 | interview, chart, results, handbook | The views, each with its styles beside it |
 | app.stet | The state |
 
-It uses Stet's look, icons, tabs, toasts, zoomable and data_table. The decisions are cards and not a data_table, since each is built round a piece of its chart. The questions aren't tabs, since each shows its answer while it's closed. Undo is a toast and not extra/undo, since only replacing a whole report needs it.
+It uses Stet's look, icons, tabs, toasts, zoomable and data_table. The decisions are cards and not a data_table, since each is built round a piece of its chart. The questions aren't tabs, since each shows its answer while it's closed. Undo is a toast and the browser's history, and not extra/undo, since only replacing answers needs it.

@@ -15,6 +15,7 @@ import ./results/verdict { NoVerdict, Verdict }
 import ./rules/answers { Answers, Question }
 import ./rules/charts { Chart }
 import ./rules/decisions
+import ./rules/position { Position }
 
 var answers = answers_in_address()
 var asking: Question? = Question.position
@@ -42,6 +43,21 @@ task keep_address {
   if @answers != answers_in_address() { router.replace(link.to(@answers)) }
 }
 
+task follow_history {
+  restart on router.url
+
+  if router.arrival == :back_forward and @answers != answers_in_address() {
+    show(answers_in_address())
+  }
+}
+
+// Call this before replacing any answer, so that Back returns to what was typed.
+fn keep_in_history(replacement: Answers) {
+  if not samples.is_own_work(@answers) { return }
+  router.replace(link.to(@answers))
+  router.step(link.to(replacement))
+}
+
 fn answers_in_address() -> Answers { link.read() else samples.answers_of(:rock) }
 
 action copy_link() {
@@ -67,9 +83,18 @@ action open_report(given: Answers) {
   overlap if running
 
   before = copy @answers
+  keep_in_history(given)
   show(given)
   if not samples.is_own_work(before) { return }
-  if await toasts.show_with_button("Your answers were replaced.", "Undo") { open_report(before) }
+  notice = "Your answers were replaced. The browser's Back button returns to them."
+  if await toasts.show_with_button(notice, "Undo") { open_report(before) }
+}
+
+fn place_at(position: Position) {
+  var moved = copy @answers
+  moved.move_to(position)
+  keep_in_history(moved)
+  @answers = moved
 }
 
 fn ask(question: Question) {
@@ -117,7 +142,7 @@ view Desk() {
         viewed={edit @viewed}
         position={@answers.given_position()}
         decided={@decided}
-        on.place={@answers.move_to(value)}
+        on.place={place_at(value)}
       />
     </div>
     if @report is some(complete) {

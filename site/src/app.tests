@@ -1,3 +1,4 @@
+import random
 import test_tabs { css, open_tab, wait }
 import ./interview/samples { Sample }
 import ./steps { answer_reading, open_blank_report }
@@ -59,14 +60,32 @@ test "a typed report can be had back after a long look at a sample" {
   expect tab.texts(css("#ask-reading .answer")) == ["Shoal, 4.25 m"]
 }
 
-type Move = type_reading | try_sample(Sample) | start_again | reload
+test "so can each of several, by someone who has only a keyboard" {
+  tab = open_tab("/")
+  for latitude in ["1", "2"] {
+    tab.focus("Latitude")
+    tab.press("end")
+    tab.press("backspace")
+    tab.press(latitude)
+    tab.press_in("Rock on the ferry route", "enter")
+  }
 
-test "Back returns to every report that was typed and then replaced" (moves: [Move; 8]) {
+  for latitude in ["08.02", "08.01"] {
+    tab.back()
+    expect tab.value("Latitude") == latitude
+  }
+}
+
+type Move = type_reading | try_sample | start_again | reload
+
+test "Back returns to every report that was typed and then replaced" {
   set_time_limit(120s)
+  var dice = random.new(each(0..4))
   tab = open_tab("/")
   var replaced = List<List<Text>>(), is_typed = false
-  for i, move in moves {
-    if is_typed and move is :try_sample(_) | :start_again {
+  for i in 0..20 {
+    move = Move.all[dice.below(Move.all.size)]
+    if is_typed and move is :try_sample | :start_again {
       replaced.push(tab.texts(css(".answer")))
       is_typed = false
     }
@@ -76,7 +95,7 @@ test "Back returns to every report that was typed and then replaced" (moves: [Mo
         answer_reading(tab, "4.{i}")
         is_typed = true
       }
-      :try_sample(sample) => tab.click(sample.title)
+      :try_sample => tab.click(Sample.all[dice.below(Sample.all.size)].title)
       :start_again => tab.click("New report")
       :reload => {
         wait(1s)
@@ -85,6 +104,7 @@ test "Back returns to every report that was typed and then replaced" (moves: [Mo
     }
   }
 
+  expect replaced.size >= 2
   for answers in replaced.reversed() {
     tab.back()
     wait(1s)
