@@ -1,4 +1,4 @@
-import test_tabs { BrowserTab, css, wait }
+import test_tabs { BrowserTab, css, open_tab, wait }
 import ../steps { open_blank_report, answer_position, report_the_rock }
 
 with test_tabs
@@ -55,6 +55,16 @@ test "a click lands in the right place when zoomed in, and panning doesn't move 
   tab.point_at(css(".chart"), 400.0, 300.0)
   tab.pointer_up()
   expect is_placed_near(tab, 10.4, 10.6)
+}
+
+test "a double click zooms in, and leaves the position where it was" {
+  tab = open_tab("/")
+  width = tab.bounding_box(css(".chart")).width
+  tab.point_at(css(".chart"), 400.0, 200.0)
+  tab.double_click(css(".chart"))
+  wait(1s)
+  expect tab.bounding_box(css(".chart")).width > width * 1.5
+  expect tab.texts(css("#ask-position .answer")) == ["60°08.00′N 021°18.56′W"]
 }
 
 test "a typed position is pinned on each chart that covers it" {
