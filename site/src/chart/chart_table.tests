@@ -67,6 +67,56 @@ test "a double click zooms in, and leaves the position where it was" {
   expect tab.texts(css("#ask-position .answer")) == ["60°08.00′N 021°18.56′W"]
 }
 
+type Look = double_click | double_tap | pinch | drag | wheel | button | key
+
+fn look_closer(tab: BrowserTab, look: Look) {
+  chart = css(".chart")
+  tab.point_at(chart, 400.0, 200.0)
+  match look {
+    :double_click => tab.double_click(chart)
+    :double_tap => for _ in 0..2 {
+      tab.finger_down(chart, 400.0, 200.0)
+      tab.finger_up()
+    }
+    :pinch => {
+      tab.finger_down(chart, 380.0, 200.0)
+      tab.finger_down(chart, 420.0, 200.0, finger: 2)
+      tab.finger_move(chart, 480.0, 200.0, finger: 2)
+      tab.finger_up(finger: 2)
+      tab.finger_up()
+    }
+    :drag => {
+      tab.click("Zoom in")
+      wait(1s)
+      tab.point_at(chart, 400.0, 200.0)
+      tab.pointer_down()
+      tab.point_at(chart, 450.0, 250.0)
+      tab.pointer_up()
+    }
+    :wheel => {
+      tab.key_down("ctrl")
+      tab.scroll_by(chart, 0.0, -200.0)
+      tab.key_up("ctrl")
+    }
+    :button => tab.click("Zoom in")
+    :key => tab.press_in(css(".zoomable-frame"), "+")
+  }
+
+  wait(1s)
+}
+
+test "no way of looking closer changes the position, or the address that holds it" {
+  set_time_limit(120s)
+  tab = open_blank_report()
+  answer_position(tab, "7,5", "18")
+  wait(1s)
+  (address, width) = (tab.address(), tab.bounding_box(css(".chart")).width)
+  look_closer(tab, each(Look.all))
+  expect tab.bounding_box(css(".chart")).width > width
+  expect [tab.value("Latitude"), tab.value("Longitude")] == ["7,5", "18"]
+  expect tab.address() == address
+}
+
 test "a typed position is pinned on each chart that covers it" {
   tab = open_blank_report()
   answer_position(tab, "7.5", "18")
