@@ -56,4 +56,4 @@ Also only tested: the wording round each depth, the page's working in centimetre
 | interview, chart, results, handbook | The views, each with its styles beside it |
 | app.stet | The state |
 
-It uses Stet's look, icons, tabs, toasts, zoomable and data_table. The decisions are cards and not a data_table, since each is built round a piece of its chart. The questions aren't tabs, since each shows its answer while it's closed. Undo is a toast and the browser's history, and not extra/undo, since only replacing answers needs it.
+It uses Stet's look, icons, tabs, toasts, zoomable, gestures and data_table. The decisions are cards and not a data_table, since each is built round a piece of its chart. The questions aren't tabs, since each shows its answer while it's closed. Undo is a toast and the browser's history, and not extra/undo, since only replacing answers needs it.

@@ -1,4 +1,5 @@
 // The charts, one at a time, as they'd be spread on a chart table.
+import extra/gestures
 import extra/zoomable { Zoomable }
 import widgets/tabs
 import ../results/action_marks { ActionIcon }
@@ -11,6 +12,7 @@ import ./sheet
 
 const paper_width = sheet_width + margin * 2.0
 const paper_height = sheet_height + margin * 2.0
+const double_click_time = 500ms
 
 pub view ChartTable(
   edit viewed: Chart,
@@ -18,10 +20,30 @@ pub view ChartTable(
   decided: [Decision],
   on.place: Position,
 ) {
+  // The pin moves at once. The report waits, since a second click would mean to zoom instead.
+  var clicked: Position? = none
+  var taps = gestures.Taps.new()
+
+  // A finger's clicks aren't counted by the browser.
+  fn hear(click: PointerEvent) {
+    is_double = @taps.is_double(click) or click.click_count > 1
+    @clicked = if is_double { none } else { position_under(click, @viewed) }
+  }
+
+  task settle_click {
+    restart on @clicked
+
+    spot = @clicked else return
+    await sleep(double_click_time)
+    await on.place(spot)
+    @clicked = none
+  }
+
   // A position that's typed may be off this sheet, so turn to the best one that has it.
   task follow_position {
     restart on position
 
+    @clicked = none
     place = position else return
     if not @viewed.covers(place) { @viewed = charts.covering(place).last() else @viewed }
   }
@@ -44,8 +66,8 @@ pub view ChartTable(
     <tabs.Panel id="charts">
       <Zoomable label="Chart {@viewed.number}" most={5.0} key={@viewed}>
         // With a keyboard, the position is typed in the interview instead.
-        <div role="presentation" on.click={on.place(position_under(event, @viewed) else return)}>
-          <Paper chart={@viewed} position={position}/>
+        <div role="presentation" on.click={hear(event)}>
+          <Paper chart={@viewed} position={if @clicked is none { position } else { @clicked }}/>
         </div>
       </Zoomable>
     </tabs.Panel>
