@@ -87,6 +87,12 @@ pub fn decide_for(chart: Chart, report: Report) -> Decision {
     result.action() == :next_edition
   }
 
+  // Otherwise a harmless depth is corrected just when it's enough shallower, and not in deep water.
+  claim if chart.survey_year <= report.day.year and not report.endangers_ships() {
+    (result.action() == :correction)
+      == (policy.is_enough_shallower(report.depth(), result.charted.depth) and report.depth() < 30)
+  }
+
   shown = charted.on(chart, report.position)
   Decision {
     chart,

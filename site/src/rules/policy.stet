@@ -51,6 +51,12 @@ pub fn significant_change(charted: Depth) -> Metres {
   if charted <= 10 { 0.5 } else if charted <= 30 { 1 } else { 2 }
 }
 
+// The same margins, as the page's handbook gives them.
+pub spec fn is_enough_shallower(depth: Depth, charted: Depth) -> Bool {
+  gain = charted - depth
+  gain >= 2 or (gain >= 1 and charted <= 30) or (gain >= 0.5 and charted <= 10)
+}
+
 pub fn rule_for(depth: Depth, setting: Setting) -> Rule {
   spec is_news = depth < setting.charted
   spec could_touch = depth - setting.doubt < setting.needed
@@ -67,9 +73,7 @@ pub fn rule_for(depth: Depth, setting: Setting) -> Rule {
   claim (result == :already_shown) == not is_news
 
   // A harmless depth earns a correction on the terms that the page's handbook gives.
-  spec gain = setting.charted - depth
-  spec is_enough =
-    gain >= 2 or (gain >= 1 and setting.charted <= 30) or (gain >= 0.5 and setting.charted <= 10)
+  spec is_enough = is_enough_shallower(depth, setting.charted)
   claim if not could_touch {
     (result.action == :correction) == (is_enough and depth < 30 and not setting.is_resurveyed)
   }
