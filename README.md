@@ -4,11 +4,22 @@ A boat reports a shallow spot. This page interviews you as a hydrographer would,
 
 The sea, its charts, its tide table and the office's policy are all made up. Never use it for navigation.
 
+## Open questions for the owner
+
+The spec settles none of these. Each could leave mariners with less warning than the office would want.
+
+1. **Should an old reading ever get a warning?** It gets none on a chart that was surveyed in a later year. So a shoal of 1.6 m in Selkie Channel that's dated 2010 gets only corrections, with a caution about the date. Yet a correction from 1900 replaces a sounding from 2019. Either could be held for a check instead.
+2. **Should doubt count against the chart?** An unconfirmed 8.10 m where the chart shows 8.1 m waits, though the page says that ferries could touch, and 8.09 m gets a warning. Counting doubt would give a notice for many readings that agree with the chart.
+3. **Should a position on land get a verdict?** A depth of water there gets "No. It can wait for the next edition", with a caution to check the position. The page could withhold the verdict, as it does off the charts.
+4. **Which depth does a chart promise between two contours?** If the nearest sounding lies beyond the shallower one, the page takes that contour. So a rock at 10.5 m between the 10 m and 20 m lines can count as already shown. Taking a sounding from between the lines would give more notices.
+5. **Should a warning come with its correction?** A chart that gets a warning is in no other draft, so nothing drafted ever changes that chart.
+6. **Should a link that's cut short be refused whole?** The page asks again for what's missing, but takes a tide of 2.35 that's cut to 2, and calls a feature that's lost a shoal.
+
 ## Using it
 
 It opens on a sample report. Try the others, or press **New report** and answer six questions: where (click a chart), when, how deep, how high the tide was, how reliable the reading is, and what ships pass. The verdict follows each change. Below it are a card for each chart, the drafts to copy or download, a slider that shows where each decision would change, and the policy itself.
 
-The answers are kept in the page's address and nowhere else, so a reload keeps them and **Copy link** shares them. If a sample, a new report or a click on a chart replaces what you typed, the browser's Back button returns to it.
+The answers are kept in the page's address and nowhere else, so a reload keeps them and **Copy link** shares them. If a sample, a new report or a click on a chart replaces what you typed, the browser's Back button returns to it. A double click or a double tap only zooms.
 
 It's written in Stet, whose pages are experimental. It has no server, and has only been tried in Chromium. These commands need Node 22.15 or later, and some tests need Chromium.
 
@@ -31,20 +42,20 @@ These are proved for every report. The claims are in site/src/rules, and beside 
 - **A chart gets a warning exactly when** the depth is shallower than charted, ships could touch, it wasn't surveyed in a later year, and it isn't an overview of a better chart. Any other danger that it hides gets a correction. A harmless depth gets one just when it's shallower than charted by the policy's margin, is under 30 m, and isn't overruled by a later survey.
 - **A notice only makes a chart shallower.** It never replaces a sounding with a deeper one, or puts a depth inside a contour that warns of less water. A file note never says to keep a depth that's deeper than the new one.
 - **The slider's bars give every reading its chart's decision,** to a hundredth of the reading's unit.
-- **Nothing panics or runs for ever** in making the report from the answers, deciding, or working out the reasons, cautions, drafts and bars. Like any proof, that assumes that memory doesn't run out. `stet prove` also lists three of the drafts' helpers as assumed to return, but drafting makes those same calls, and is proved to.
+- **Nothing panics or runs for ever** in making the report from the answers, deciding, or working out the reasons, cautions, drafts and bars. Like any proof, that assumes that memory doesn't run out.
 
 The proofs stop where a view begins. Page tests read back the figures, lists and drawings, and compare the cards, drafts and verdict with the rules in each unit. The claims take the charts' limits, the draughts and the allowances from the code's own tables, so only tests check those numbers.
 
-Also only tested: the wording round each depth, the page's working in centimetres as it's written out, when a sounding is close enough to be replaced, the tide table, the other cautions, and the links. The answers' ranges are checked as they're read, and no rule above relies on any other check at run time.
+Also only tested: that good answers are accepted, the drafts' position, date and wording, the page's working in centimetres as it's written out, when a sounding is close enough to be replaced, the tide table, the other cautions, the links, and getting replaced answers back. The answers' ranges are checked as they're read, and no rule above relies on any other check at run time.
 
 ## Where the brief was silent
 
 - All five charts share one datum, but print depths in three ways. Decisions use the depth before it's rounded.
-- The allowance for doubt counts toward whether ships could touch. It doesn't change the printed depth, or the comparison with the chart. So a doubtful reading that matches the chart needs no notice.
+- The allowance for doubt counts toward whether ships could touch. It doesn't change the printed depth, or the comparison with the chart.
 - A chart that was surveyed in a later year than the reading never gets a warning. It gets a correction for a danger, and otherwise waits. The page points this out, in case the date is a slip.
 - A position on land, or a tide that's over half a metre from the table, still gets its decisions, with a caution. A position off every chart gets none, and the page says to pass the report on.
 - A number with more than two decimals is refused and not rounded, since "1,000" could mean two things. So is a time in the future, or a tide outside −5 to 20 m.
-- Each chart is named in just one draft. The correction that would follow a warning isn't drafted.
+- Each chart is named in just one draft.
 
 ## The code
 
