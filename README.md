@@ -30,7 +30,7 @@ It's written in Stet, whose pages are experimental. It has no server, and has on
 
 ## The rules that it keeps
 
-These are proved for every report. The claims are in site/src/rules, and beside the code for the soundings, drafts, cautions and bars.
+These are proved for every report. The claims are in site/src/rules, and beside the code for the soundings, contours, drafts, cautions and bars.
 
 - **The tide is taken off the reading exactly,** whether the reading is in metres, feet or fathoms, and whether the tide is above the datum or below it. The report holds the numbers that were read from the answers. Reading a number from its typed digits is only tested.
 - **Depths are rounded toward the shallower value.** A chart's figure is the last of its steps that isn't deeper than the depth, so ground that dries is rounded higher. Its words, such as "3 fm 4 ft" or "6.7 metres", read back as just that figure, and say whether it dries.
