@@ -1,7 +1,35 @@
-import test_tabs { css, open_tab }
+import test_tabs { BrowserTab, css, open_tab }
 import ../steps { answer_position, answer_reading }
 
 with test_tabs
+
+fn copied(tab: BrowserTab, title: Str) -> Text {
+  tab.click("Copy {title}")
+  tab.copied() else panic("a draft was copied")
+}
+
+test "the charts that get a warning are corrected too" {
+  tab = open_tab("/")
+  expect copied(tab, "Radio warning").lines()[2] == "CHARTS 712, 724."
+  expect copied(tab, "Notice to Mariners").split_text("\n\n")[1..] == [
+    "Chart 701, Merrow Sea\nInsert depth 6 m marked “R”.",
+    "Chart 712, Approaches to Port Ansey\nInsert depth 6.4 m marked “R”, replacing 9.9 m close by.",
+    "Chart 724, Selkie Channel\nInsert depth 6.4 m marked “R”.",
+  ]
+  expect copied(tab, "Note for the next edition").lines().filter(line => line.starts_with("Chart "))
+    == ["Chart 713, The Tern Isles"]
+}
+
+test "a warned chart that's in fathoms is corrected in its own units" {
+  tab = open_tab("/")
+  tab.click("A rock that dries")
+  expect tab.texts(css(".slip h3")) == ["Radio warning", "Notice to Mariners"]
+  expect copied(tab, "Radio warning").lines()[2] == "CHART 713."
+  expect copied(tab, "Notice to Mariners").split_text("\n\n")[1..] == [
+    "Chart 701, Merrow Sea\nInsert drying height 1 m marked “R”.",
+    "Chart 713, The Tern Isles\nInsert drying height 3 ft marked “R”.",
+  ]
+}
 
 test "there's a draft for each action that a chart gets" {
   tab = open_tab("/")
