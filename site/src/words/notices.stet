@@ -28,25 +28,40 @@ spec fn are_for(report: Report, named: [Decision]) -> Bool {
   every decision in named { decision == decisions.decide_for(decision.chart, report) }
 }
 
+// Whether this action's draft has to name the chart. Only the Notice to Mariners changes a chart,
+// so every chart that can't wait is in that.
+spec fn needs(decision: Decision, action: Action) -> Bool {
+  if action == :correction {
+    decision.action() != :next_edition
+  } else {
+    decision.action() == action
+  }
+}
+
 // The most urgent comes first. This decides for itself, so it can't be given another report's
 // decisions.
 pub fn draft(report: Report) -> List<Draft> {
   claim never panics
   claim terminates
 
-  // An action gets one draft if any chart needs it, and otherwise none.
+  // A draft is made once if any chart needs it, and otherwise not at all.
   claim every action: Action {
     result.count(drafted => drafted.action == action)
-      == if decisions.decide(report).any(decision => decision.action() == action) { 1 } else { 0 }
+      == if decisions.decide(report).any(decision => needs(decision, action)) { 1 } else { 0 }
   }
 
   claim every drafted in result {
-    named = decisions.decide(report).filter(decision => decision.action() == drafted.action)
+    named = decisions.decide(report).filter(decision => needs(decision, drafted.action))
     drafted.text == match drafted.action {
       :warning => warning(report, named).join("\n")
       :correction => correction(report, named).join("\n")
       :next_edition => file_note(report, named).join("\n")
     }
+  }
+
+  // A broadcast changes no chart, so it never goes out without a Notice to Mariners.
+  claim if result.any(drafted => drafted.action == :warning) {
+    result.any(drafted => drafted.action == :correction)
   }
 
   decided = decisions.decide(report)

@@ -101,12 +101,25 @@ fn expect_in_writing(text: Str, depth: Int, named: [Decision]) {
   }
 }
 
+// The decisions whose charts each draft has to name.
+table decisions_in(drafted: Action) -> List<Action> {
+  :warning      => [:warning]
+  :correction   => [:warning, :correction]
+  :next_edition => [:next_edition]
+}
+
 // Returns the actions that were drafted.
 fn read_back(report: Report) -> List<Action> {
   drafts = notices.draft(report)
-  for drafted in drafts {
-    named = decisions.decide(report).filter(decision => decision.action() == drafted.action)
-    if drafted.action == :warning {
+  decided = decisions.decide(report).sorted_by(decision => decision.chart.number)
+  for action in Action.all {
+    named = decided.filter(decision => decisions_in(action).has(decision.action()))
+    drafted = drafts.first_where(other => other.action == action) else {
+      expect named.is_empty()
+      continue
+    }
+
+    if action == :warning {
       expect_in_warning(drafted.text, true_depth(report), named)
     } else {
       expect_in_writing(drafted.text, true_depth(report), named)
