@@ -12,8 +12,7 @@ The spec settles none of these. Each could leave mariners with less warning than
 2. **Should doubt count against the chart?** An unconfirmed 8.10 m where the chart shows 8.1 m waits, though the page says that ferries could touch, and 8.09 m gets a warning. Counting doubt would give a notice for many readings that agree with the chart.
 3. **Should a position on land get a verdict?** A depth of water there gets "No. It can wait for the next edition", with a caution to check the position. The page could withhold the verdict, as it does off the charts.
 4. **Which depth does a chart promise between two contours?** If the nearest sounding lies beyond the shallower one, the page takes that contour. So a rock at 10.5 m between the 10 m and 20 m lines can count as already shown. Taking a sounding from between the lines would give more notices.
-5. **Should a warning come with its correction?** A chart that gets a warning is in no other draft, so nothing drafted ever changes that chart.
-6. **Should a link that's cut short be refused whole?** The page asks again for what's missing, but takes a tide of 2.35 that's cut to 2, and calls a feature that's lost a shoal.
+5. **Should a link that's cut short be refused whole?** The page asks again for what's missing, but takes a tide of 2.35 that's cut to 2, and calls a feature that's lost a shoal.
 
 ## Using it
 
@@ -34,8 +33,9 @@ These are proved for every report. The claims are in site/src/rules, and beside 
 
 - **The tide is taken off the reading exactly,** whether the reading is in metres, feet or fathoms, and whether the tide is above the datum or below it. The report holds the numbers that were read from the answers. Reading a number from its typed digits is only tested.
 - **Depths are rounded toward the shallower value.** A chart's figure is the last of its steps that isn't deeper than the depth, so ground that dries is rounded higher. Its words, such as "3 fm 4 ft" or "6.7 metres", read back as just that figure, and say whether it dries.
-- **The drafts give those figures.** The radio warning has the depth in metres and tenths, and in fathoms for a chart that's in fathoms. The correction and the file note have each chart's own figure, and round the old depth by the same rule. That no other line gives a depth is only tested, by reading every depth back out of the finished text.
-- **Every chart that covers the position gets exactly one decision,** and no other chart gets one. A chart's edge counts as covered. Each action that any chart gets has one draft, which names those charts.
+- **The drafts give those figures.** The radio warning has the depth in metres and tenths, and in fathoms for a chart that's in fathoms. The Notice and the file note have each chart's own figure, and round the old depth by the same rule. That no other line gives a depth is only tested, by reading every depth back out of the finished text.
+- **Every chart that covers the position gets exactly one decision,** and no other chart gets one. A chart's edge counts as covered.
+- **Every chart in a radio warning has exactly one entry in the Notice to Mariners,** so a warning always comes with a Notice. The Notice has an entry for each chart that gets a warning or a correction, in order of chart number. The radio warning names just the charts that get a warning, and the file note just those that can wait.
 - **With the other answers unchanged, a shallower reading is never less urgent,** on any chart or in the verdict. On any chart, nor is a higher tide, a less reliable method or a deeper ship. The same depth gets the same decisions in any unit.
 - **Each chart is compared with its own depth.** That's its nearest sounding, kept between the contours that it draws on either side of the position. Which side of a drawn line a position is on is only tested.
 - **A hidden danger never waits for the next edition.** That's a depth which is less than both the charted depth and the ships' draught. If it's hidden on the largest-scale chart there, the verdict is a warning, unless that chart was surveyed in a later year than the reading. A later survey always raises a caution.
@@ -55,7 +55,6 @@ Also only tested: that good answers are accepted, the drafts' position, date and
 - A chart that was surveyed in a later year than the reading never gets a warning. It gets a correction for a danger, and otherwise waits. The page points this out, in case the date is a slip.
 - A position on land, or a tide that's over half a metre from the table, still gets its decisions, with a caution. A position off every chart gets none, and the page says to pass the report on.
 - A number with more than two decimals is refused and not rounded, since "1,000" could mean two things. So is a time in the future, or a tide outside −5 to 20 m.
-- Each chart is named in just one draft.
 
 ## The code
 

@@ -51,7 +51,12 @@ test "what's copied or downloaded is the draft for the latest answers, and not f
 
   tab.click("Download Notice to Mariners")
   expect tab.downloads().map(file => file.name) == ["correction.txt"]
-  expect tab.downloads()[0].body.ends_with("Chart 701, Merrow Sea\nInsert depth 5 m marked “R”.\n")
+  expect tab.downloads()[0].body.ends_with(
+    "Chart 701, Merrow Sea\nInsert depth 5 m marked “R”.\n\n"
+      + "Chart 712, Approaches to Port Ansey\n"
+      + "Insert depth 5.9 m marked “R”, replacing 9.9 m close by.\n\n"
+      + "Chart 724, Selkie Channel\nInsert depth 5.9 m marked “R”.\n"
+  )
 }
 
 test "a caution is repeated above the drafts" {

@@ -52,7 +52,8 @@ test "the most extreme answers are still drawn" {
         "/?north=0&west=40&day=2026-01-01&time=00:00&reading={reading}&unit=fathoms&tide={tide}&method=unconfirmed&ships=tankers"
       )
       expect tab.texts(css(".trial h3 b"))[0].starts_with(reading)
-      expect tab.count(css(".profile, .extract, .slip, .rung")) == 4
+      expect tab.count(css(".profile, .extract, .rung")) == 3
+      expect tab.count(css(".slip")) == if reading == "0" { 2 } else { 1 }
       tab.close()
     }
   }

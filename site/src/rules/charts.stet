@@ -38,6 +38,8 @@ pub fn covering(position: Position) -> List<Chart> {
     result.count(other => other == chart) == if chart.covers(position) { 1 } else { 0 }
   }
 
+  claim every i in 1..result.size { result[i - 1].number < result[i].number }
+
   Chart.all.filter(chart => chart.covers(position))
 }
 

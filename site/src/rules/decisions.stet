@@ -24,6 +24,7 @@ pub fn decide(report: Report) -> List<Decision> {
       == if chart.covers(report.position) { 1 } else { 0 }
   }
 
+  claim every i in 1..result.size { result[i - 1].chart.number < result[i].chart.number }
   claim every decision in result { decision == decide_for(decision.chart, report) }
 
   charts.covering(report.position).map(chart => decide_for(chart, report))

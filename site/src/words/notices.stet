@@ -1,4 +1,4 @@
-// Drafts the notices. There's one for each action that any chart gets, and it names those charts.
+// Drafts the notices. There's one for each action, and it names the charts that need that action.
 import time
 import ../rules/decisions { Decision }
 import ../rules/policy { Action }
@@ -65,17 +65,21 @@ pub fn draft(report: Report) -> List<Draft> {
   }
 
   decided = decisions.decide(report)
-  var drafts = List<Draft>()
-  for action in reverse Action.all {
-    named = decided.filter(decision => decision.action() == action)
-    if named.is_empty() { continue }
-    lines = match action {
-      :warning => warning(report, named)
-      :correction => correction(report, named)
-      :next_edition => file_note(report, named)
-    }
+  warned = decided.filter(decision => decision.action() == :warning)
+  corrected = decided.filter(decision => decision.action() != :next_edition)
+  filed = decided.filter(decision => decision.action() == :next_edition)
 
-    drafts.push(Draft { action, text: lines.join("\n") })
+  var drafts = List<Draft>()
+  if not warned.is_empty() {
+    drafts.push(Draft { action: :warning, text: warning(report, warned).join("\n") })
+  }
+
+  if not corrected.is_empty() {
+    drafts.push(Draft { action: :correction, text: correction(report, corrected).join("\n") })
+  }
+
+  if not filed.is_empty() {
+    drafts.push(Draft { action: :next_edition, text: file_note(report, filed).join("\n") })
   }
 
   drafts

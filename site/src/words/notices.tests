@@ -63,17 +63,22 @@ test "an unconfirmed wreck that dries is described as one" {
   expect drafts[1].contains("Insert drying height 3 m marked “Wk Rep (2026)”.")
 }
 
-test "each covering chart is named in one draft" (north: u8, west: u8, reading: u8) {
+test "a warned chart is named in two drafts, and any other that covers the spot in one" (
+  north: u8,
+  west: u8,
+  reading: u8,
+) {
   position = Position {
     north: Hundredths.units(Int(north) * 5),
     west: Hundredths.units(Int(west) * 15),
   }
 
-  drafts =
-    texts(Report { ..in_the_channel, position, reading: Hundredths.units(Int(reading) * 10) })
+  report = Report { ..in_the_channel, position, reading: Hundredths.units(Int(reading) * 10) }
+  drafts = texts(report)
   for chart in Chart.all {
+    is_warned = decisions.decide_for(chart, report).action() == :warning
     expect drafts.count(text => text.contains(" {chart.number}"))
-      == if chart.covers(position) { 1 } else { 0 }
+      == if not chart.covers(position) { 0 } else if is_warned { 2 } else { 1 }
   }
 }
 
