@@ -1,5 +1,10 @@
 // What the verdict, the cards and the drafts make of a position on land.
 import test_tabs { BrowserTab, css, open_tab }
+import ../rules/charts { Chart }
+import ../rules/fixtures { is_inside, sides_of, spot_on }
+import ../rules/position { Position }
+import ../sea/layers
+import ../sea/plane { point_of }
 import ../steps { answer_position, answer_reading }
 
 with test_tabs
@@ -38,4 +43,50 @@ test "drying ground on the largest-scale chart isn't land, whatever the others d
   expect tab.count(css(".caution, .part .alert")) == 0
   expect tab.texts(css(".slip h3")) == ["Note for the next edition"]
   expect tab.texts(css("dd.charted")) == ["0 m", "Land", "Land", "0.0 m"]
+}
+
+// For each chart that covers a position, from the smallest scale, whether it draws land there.
+type Drawn = List<(Chart, Bool)>
+
+// One position for each way in which the charts' drawn coastlines agree or differ.
+fn spots_of_each_kind() -> Map<Drawn, Position> {
+  coasts = Chart.all.map(chart => {
+    sides_of(layers.of(chart).filter(layer => layer.tint == :land)[0].path())
+  })
+
+  var spots = Map<Drawn, Position>()
+  for sheet in Chart.all {
+    for north in 0..=255 by 5 {
+      for west in 0..=255 by 5 {
+        spot = spot_on(sheet, u8(north), u8(west))
+        drawn = charts.covering(spot).map(chart => {
+          (chart, is_inside(coasts[Int(chart)], point_of(spot).on_sheet(chart)))
+        })
+
+        expect drawn.all(((chart, is_land)) => layers.is_inside_coastline(chart, spot) == is_land)
+        spots[drawn] = spot
+      }
+    }
+  }
+
+  spots
+}
+
+test "the verdict, the drafts and each card go by the drawn coastlines, wherever those differ" {
+  set_time_limit(120s)
+  spots = spots_of_each_kind()
+  expect spots.size > 30
+
+  tab = open_tab("/")
+  answer_reading(tab, each("1", "9.07"))
+  for drawn, spot in spots {
+    answer_position(tab, "{spot.north}", "{spot.west}")
+    expect tab.texts(css("dd.charted")).map(shown => shown == "Land") == drawn.map(it => it.1)
+    if drawn.min_by(((chart, _)) => chart.scale) is some((best, true)) {
+      expect_only_to_check(tab, best.number)
+    } else {
+      expect tab.count(css(".verdict[data-action]")) == 1 and tab.count(css(".slip")) > 0
+      expect tab.count(css(".caution, .part .alert")) == 0
+    }
+  }
 }

@@ -1,28 +1,6 @@
-import ../sea/plane { Point, at, point_of }
+import ../sea/plane { point_of }
 import ./depth { Metres }
-import ./fixtures { spot_on }
-
-// The sides of every outline in a layer's path.
-fn sides_of(path: Str) -> List<(Point, Point)> {
-  var sides = List<(Point, Point)>()
-  for outline in path.replace("M", "").split('Z') {
-    numbers = outline.split(' ').list().filter_map(word => word.to_float())
-    corners = numbers.chunks(2).map(pair => at(pair[0], pair[1]))
-    for i, corner in corners { sides.push((corner, corners[(i + 1) % corners.size])) }
-  }
-
-  sides
-}
-
-// A line due east from a spot inside the outlines crosses them an odd number of times.
-fn is_inside(sides: [(Point, Point)], spot: Point) -> Bool {
-  crossings = sides.count(((from, to)) => {
-    (from.y > spot.y) != (to.y > spot.y)
-      and spot.x < from.x + (spot.y - from.y) / (to.y - from.y) * (to.x - from.x)
-  })
-
-  crossings % 2 == 1
-}
+import ./fixtures { is_inside, sides_of, spot_on }
 
 test "each chart's depth is what a mariner reads from its own drawn sheet" {
   for chart in Chart.all {

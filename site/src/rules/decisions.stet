@@ -36,6 +36,17 @@ spec fn is_largest_scale(chart: Chart, position: Position) -> Bool {
   }
 }
 
+// A position is on land if the largest-scale chart that covers it draws it so.
+spec fn is_land_by(chart: Chart, position: Position) -> Bool {
+  chart.covers(position)
+    and is_largest_scale(chart, position)
+    and layers.is_inside_coastline(chart, position)
+}
+
+pub spec fn is_on_land(position: Position) -> Bool {
+  any chart: Chart { is_land_by(chart, position) }
+}
+
 pub fn decide_for(chart: Chart, report: Report) -> Decision {
   claim never panics
   claim terminates

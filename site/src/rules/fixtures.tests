@@ -1,4 +1,5 @@
 import time { Date, TimeOfDay }
+import ../sea/plane { Point, at }
 import ./charts { Chart }
 import ./depth { Hundredths }
 import ./position { Position }
@@ -25,4 +26,26 @@ pub fn spot_on(chart: Chart, north: u8, west: u8) -> Position {
     north: Hundredths.units(edges.south.units + (edges.north - edges.south).units * north / 255),
     west: Hundredths.units(edges.east.units + (edges.west - edges.east).units * west / 255),
   }
+}
+
+// The sides of every outline in a layer's path.
+pub fn sides_of(path: Str) -> List<(Point, Point)> {
+  var sides = List<(Point, Point)>()
+  for outline in path.replace("M", "").split('Z') {
+    numbers = outline.split(' ').list().filter_map(word => word.to_float())
+    corners = numbers.chunks(2).map(pair => at(pair[0], pair[1]))
+    for i, corner in corners { sides.push((corner, corners[(i + 1) % corners.size])) }
+  }
+
+  sides
+}
+
+// A line due east from a spot inside the outlines crosses them an odd number of times.
+pub fn is_inside(sides: [(Point, Point)], spot: Point) -> Bool {
+  crossings = sides.count(((from, to)) => {
+    (from.y > spot.y) != (to.y > spot.y)
+      and spot.x < from.x + (spot.y - from.y) / (to.y - from.y) * (to.x - from.x)
+  })
+
+  crossings % 2 == 1
 }

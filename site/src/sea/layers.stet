@@ -18,6 +18,10 @@ pub fn Layer.path(self) -> Text {
   @outlines.map(corners => "M{corners.map(point => "{point.x} {point.y}").join(" ")}Z").join("")
 }
 
+fn Layer.covers(self, spot: Point) -> Bool {
+  @outlines.count(corners => spot.is_inside(corners)) % 2 == 1
+}
+
 const by_chart: List<List<Layer>> = Chart.all.map(chart => trace(chart))
 
 pub fn of(chart: Chart) -> [Layer] { by_chart[Int(chart)] }
@@ -33,9 +37,16 @@ pub fn is_inside_contour(chart: Chart, level: Depth, position: Position) -> Bool
   claim terminates
 
   spot = point_of(position).on_sheet(chart)
-  of(chart).any(layer => {
-    layer.level == F64(level) and layer.outlines.count(corners => spot.is_inside(corners)) % 2 == 1
-  })
+  of(chart).any(layer => layer.level == F64(level) and layer.covers(spot))
+}
+
+// Whether the chart draws land at the position. Drying ground is outside the coastline.
+pub fn is_inside_coastline(chart: Chart, position: Position) -> Bool {
+  claim never panics
+  claim terminates
+
+  spot = point_of(position).on_sheet(chart)
+  of(chart).any(layer => layer.tint == :land and layer.covers(spot))
 }
 
 // The depths that the contours allow at a position. There's no `least` on land or on drying ground,

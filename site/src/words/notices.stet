@@ -44,6 +44,9 @@ pub fn draft(report: Report) -> List<Draft> {
   claim never panics
   claim terminates
 
+  // A position on land is a slip, and a draft would pass it on.
+  claim if decisions.is_on_land(report.position) { result.is_empty() }
+
   // A draft is made once if any chart needs it, and otherwise not at all.
   claim every action: Action {
     result.count(drafted => drafted.action == action)
