@@ -10,9 +10,8 @@ The spec settles none of these. Each could leave mariners with less warning than
 
 1. **Should an old reading ever get a warning?** It gets none on a chart that was surveyed in a later year. So a shoal of 1.6 m in Selkie Channel that's dated 2010 gets only corrections, with a caution about the date. Yet a correction from 1900 replaces a sounding from 2019. Either could be held for a check instead.
 2. **Should doubt count against the chart?** An unconfirmed 8.10 m where the chart shows 8.1 m waits, though the page says that ferries could touch, and 8.09 m gets a warning. Counting doubt would give a notice for many readings that agree with the chart.
-3. **Should a position on land get a verdict?** A depth of water there gets "No. It can wait for the next edition", with a caution to check the position. The page could withhold the verdict, as it does off the charts.
-4. **Which depth does a chart promise between two contours?** If the nearest sounding lies beyond the shallower one, the page takes that contour. So a rock at 10.5 m between the 10 m and 20 m lines can count as already shown. Taking a sounding from between the lines would give more notices.
-5. **Should a link that's cut short be refused whole?** The page asks again for what's missing, but takes a tide of 2.35 that's cut to 2, and calls a feature that's lost a shoal.
+3. **Which depth does a chart promise between two contours?** If the nearest sounding lies beyond the shallower one, the page takes that contour. So a rock at 10.5 m between the 10 m and 20 m lines can count as already shown. Taking a sounding from between the lines would give more notices.
+4. **Should a link that's cut short be refused whole?** The page asks again for what's missing, but takes a tide of 2.35 that's cut to 2, and calls a feature that's lost a shoal.
 
 ## Using it
 
@@ -36,6 +35,7 @@ These are proved for every report. The claims are in site/src/rules, and beside 
 - **The drafts give those figures.** The radio warning has the depth in metres and tenths, and in fathoms for a chart that's in fathoms. The Notice and the file note have each chart's own figure, and round the old depth by the same rule. That no other line gives a depth is only tested, by reading every depth back out of the finished text.
 - **Every chart that covers the position gets exactly one decision,** and no other chart gets one. A chart's edge counts as covered.
 - **Every chart in a radio warning has exactly one entry in the Notice to Mariners,** so a warning always comes with a Notice. The Notice has an entry for each chart that gets a warning or a correction, in order of chart number. The radio warning names just the charts that get a warning, and the file note just those that can wait.
+- **A position on land never gets a yes, a no or a draft,** whatever the reading. That's the only exception to these rules about the verdict and the drafts. A position is on land when the largest-scale chart that covers it draws it inside its coastline, and drying ground isn't land. The page says to check the position, and each chart keeps its card and its decision. Which side of the drawn coastline a position is on is only tested.
 - **With the other answers unchanged, a shallower reading is never less urgent,** on any chart or in the verdict. On any chart, nor is a higher tide, a less reliable method or a deeper ship. The same depth gets the same decisions in any unit.
 - **Each chart is compared with its own depth.** That's its nearest sounding, kept between the contours that it draws on either side of the position. Which side of a drawn line a position is on is only tested.
 - **A hidden danger never waits for the next edition.** That's a depth which is less than both the charted depth and the ships' draught. If it's hidden on the largest-scale chart there, the verdict is a warning, unless that chart was surveyed in a later year than the reading. A later survey always raises a caution.
@@ -53,7 +53,8 @@ Also only tested: that good answers are accepted, the drafts' position, date and
 - All five charts share one datum, but print depths in three ways. Decisions use the depth before it's rounded.
 - The allowance for doubt counts toward whether ships could touch. It doesn't change the printed depth, or the comparison with the chart.
 - A chart that was surveyed in a later year than the reading never gets a warning. It gets a correction for a danger, and otherwise waits. The page points this out, in case the date is a slip.
-- A position on land, or a tide that's over half a metre from the table, still gets its decisions, with a caution. A position off every chart gets none, and the page says to pass the report on.
+- A card says "Land" if its own chart draws land there, even where a larger-scale chart doesn't.
+- A tide that's over half a metre from the table still gets its decisions, with a caution. A position off every chart gets none, and the page says to pass the report on.
 - A number with more than two decimals is refused and not rounded, since "1,000" could mean two things. So is a time in the future, or a tide outside −5 to 20 m.
 
 ## The code

@@ -3,6 +3,7 @@ import ../chart/extract { Extract }
 import ../rules/charts { Chart }
 import ../rules/decisions { Decision }
 import ../rules/report { Report }
+import ../sea/layers
 import ../words/phrases
 import ../words/reasons
 import ./action_marks { ActionBadge }
@@ -34,11 +35,16 @@ view Card(decision: Decision, report: Report) {
     <dl>
       <div>
         <dt>"Shows now"</dt>
-        <dd class="charted">{reasons.printed(decision.charted.depth, @chart)}</dd>
-        if @chart.style == :fathoms {
-          <dd class="note">"which is {phrases.metres(decision.charted.depth)}"</dd>
+        if layers.is_inside_coastline(@chart, report.position) {
+          <dd class="charted">"Land"</dd>
+          <dd class="note">"inside the coastline"</dd>
+        } else {
+          <dd class="charted">{reasons.printed(decision.charted.depth, @chart)}</dd>
+          if @chart.style == :fathoms {
+            <dd class="note">"which is {phrases.metres(decision.charted.depth)}"</dd>
+          }
+          <dd class="note">{reasons.source(decision, report)}</dd>
         }
-        <dd class="note">{reasons.source(decision, report)}</dd>
       </div>
       <div>
         <dt>"New depth"</dt>

@@ -1,5 +1,5 @@
 import test_tabs { BrowserTab, css, open_tab }
-import ../steps { answer_position, answer_reading }
+import ../steps { answer_reading }
 
 with test_tabs
 
@@ -61,6 +61,7 @@ test "what's copied or downloaded is the draft for the latest answers, and not f
 
 test "a caution is repeated above the drafts" {
   tab = open_tab("/")
-  answer_position(tab, "6.4", "30")
-  expect tab.texts(css(".part .alert")) == ["The charts show land there, so check the position."]
+  tab.click("An old logbook")
+  expect tab.texts(css(".part .alert"))
+    == ["A reading from 2021 counts for less against a later survey, so check the date."]
 }

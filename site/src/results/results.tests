@@ -43,7 +43,8 @@ fn expect_page_to_show(report: Report) {
   expect tab.texts(css(".decision h3")) == names and tab.texts(css(".rung h4")) == names
   expect tab.texts(css(".decision .action-badge")) == actions
   expect tab.texts(css(".rung .action-badge")) == actions
-  expect tab.attribute(css(".verdict"), "data-action") == decisions.most_urgent(decided)?.name
+  :decided(overall) = decisions.outcome(report.position, decided) else panic("it's on land")
+  expect tab.attribute(css(".verdict"), "data-action") == overall.name
   expect tab.texts(css("dd.found")) == decided.map(decision => decision.figure.text())
   expect tab.texts(css("dd.charted"))
     == decided.map(decision => rounding.figure(decision.charted.depth, decision.chart.style).text())

@@ -28,23 +28,28 @@ fn breakdown(decided: [Decision]) -> Text {
 }
 
 pub view Verdict(report: Report, decided: [Decision], on.explain) {
-  live overall = decisions.most_urgent(decided)
+  live outcome = decisions.outcome(report.position, decided)
+  live overall: Action? = if @outcome is :decided(action) { action } else { none }
 
   <div class="verdict" data-action={@overall}>
     if @overall is some(action) { <ActionIcon action={action}/> }
     <div role="status">
-      if @overall is some(action) {
-        <strong>{headline(action)}</strong>
-        <p>{breakdown(decided)}</p>
-      } else {
-        <strong>"None of our charts covers that position."</strong>
-        <p>"Check it, or pass the report at once to the office that charts those waters."</p>
+      match @outcome {
+        :decided(action) => {
+          <strong>{headline(action)}</strong>
+          <p>{breakdown(decided)}</p>
+        }
+        :on_land(chart) => <strong>{cautions.on_land(chart)}</strong>
+        :off_the_charts => {
+          <strong>"None of our charts covers that position."</strong>
+          <p>"Check it, or pass the report at once to the office that charts those waters."</p>
+        }
       }
       for caution in cautions.about(report) {
         <p class="caution"><Icon name={icons.triangle_alert}/>{caution}</p>
       }
     </div>
-    if @overall is not none {
+    if @outcome != :off_the_charts {
       <button on.click={on.explain()}>"See why"<Icon name={icons.arrow_down}/></button>
     }
   </div>

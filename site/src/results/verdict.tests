@@ -52,8 +52,8 @@ test "a position on land and an unlikely tide are both pointed out" {
   answer_position(tab, "6.4", "30")
   ask(tab, "tide")
   tab.type("Height above chart datum", "-2.6")
-  expect tab.texts(css(".verdict .caution")) == [
-    "The charts show land there, so check the position.",
+  expect verdict(tab) == [
+    "Check the position. Chart 713 shows land there.",
     "The tide table gives 2.59 m and not −2.60 m, so check the tide and the time.",
   ]
 }

@@ -47,6 +47,16 @@ pub spec fn is_on_land(position: Position) -> Bool {
   any chart: Chart { is_land_by(chart, position) }
 }
 
+// The chart that puts the position on land, if it's on land.
+pub fn chart_showing_land(position: Position) -> Chart? {
+  claim never panics
+  claim terminates
+  claim every chart: Chart { (result == chart) == is_land_by(chart, position) }
+
+  best = try charts.covering(position).last()
+  if layers.is_inside_coastline(best, position) { best } else { none }
+}
+
 pub fn decide_for(chart: Chart, report: Report) -> Decision {
   claim never panics
   claim terminates
@@ -124,8 +134,26 @@ fn setting(chart: Chart, report: Report, shown: Charted) -> Setting {
   }
 }
 
-// The office's answer as a whole. It's none if no chart covers the position.
-pub fn most_urgent(decisions: [Decision]) -> Action? {
+// The office's answer as a whole. Only `decided` is a yes or a no.
+pub type Outcome = off_the_charts | on_land(Chart) | decided(Action)
+
+pub fn outcome(position: Position, decisions: [Decision]) -> Outcome {
+  claim never panics
+  claim terminates
+
+  // A position on land is a slip, and what was found elsewhere may be a danger.
+  claim (result is :on_land(_)) == is_on_land(position)
+  claim match result {
+    :off_the_charts => decisions.is_empty()
+    :on_land(chart) => is_land_by(chart, position)
+    :decided(action) => most_urgent(decisions) == action
+  }
+
+  if chart_showing_land(position) is some(chart) { return :on_land(chart) }
+  :decided(most_urgent(decisions) else return :off_the_charts)
+}
+
+fn most_urgent(decisions: [Decision]) -> Action? {
   claim never panics
   claim terminates
   claim (result is none) == decisions.is_empty()
@@ -165,8 +193,8 @@ pub proof fn worse_answers_are_never_less_urgent(
 // The verdict at the top of the page follows the same rule as each chart.
 pub proof fn shallower_reading_never_eases_the_verdict(report: Report, reading: Reading) {
   require reading <= report.reading
-  claim if most_urgent(decide(report)) is some(before) {
-    most_urgent(decide(Report { ..report, reading })) is some(after)
+  claim if outcome(report.position, decide(report)) is :decided(before) {
+    outcome(report.position, decide(Report { ..report, reading })) is :decided(after)
       and after.urgency() >= before.urgency()
   }
 
@@ -176,10 +204,10 @@ pub proof fn shallower_reading_never_eases_the_verdict(report: Report, reading: 
 // If the chart that a ship steers by hides ground that it would strike, the verdict is to warn it.
 pub proof fn hidden_danger_is_broadcast(report: Report, chart: Chart) {
   require chart.covers(report.position) and chart.survey_year <= report.day.year
-  require is_largest_scale(chart, report.position)
+  require is_largest_scale(chart, report.position) and not is_on_land(report.position)
   require report.depth() < charted.on(chart, report.position).depth
   require report.depth() < report.ships.draught
-  claim most_urgent(decide(report)) == Action.warning
+  claim outcome(report.position, decide(report)) == :decided(:warning)
 
   prove decide_for(chart, report).action() == :warning
   prove any decision in decide(report) { decision.chart == chart }

@@ -45,8 +45,9 @@ test "where the small-scale chart is the only one, it gets the warning" {
 }
 
 test "off the charts there's nothing to decide" {
-  decisions = decide(Report { ..in_the_channel, position: Position { north: 30, west: 10 } })
-  expect decisions == [] and most_urgent(decisions) is none
+  position = Position { north: 30, west: 10 }
+  decisions = decide(Report { ..in_the_channel, position })
+  expect decisions == [] and outcome(position, decisions) == :off_the_charts
 }
 
 test "any report can be decided" (report: Report) {

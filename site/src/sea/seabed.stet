@@ -45,8 +45,6 @@ pub fn depth_at(point: Point) -> F64 {
   depth
 }
 
-pub fn is_land(point: Point) -> Bool { depth_at(point) < shoreline }
-
 // This is negative on land.
 fn miles_offshore(point: Point) -> F64 {
   var nearest = 99.0, is_ashore = false
@@ -99,7 +97,7 @@ pub fn scatter(column: Int, row: Int, seed: Int) -> F64 {
 }
 
 test "there's land in the north-east, and deep water in the south-west" {
-  expect is_land(at(19.0, 1.0)) and is_land(at(5.0, 8.6))
-  expect not is_land(at(15.3, 4.05))
+  expect depth_at(at(19.0, 1.0)) < shoreline and depth_at(at(5.0, 8.6)) < shoreline
+  expect depth_at(at(15.3, 4.05)) >= shoreline
   expect depth_at(at(0.5, 14.5)) > 30.0
 }

@@ -1,8 +1,6 @@
 // Answers that are allowed but look like slips. They're pointed out, and change no decision.
 import ../rules/charts { Chart }
 import ../rules/report { Report }
-import ../sea/plane
-import ../sea/seabed
 import ../sea/tide_table
 import ./phrases
 
@@ -18,12 +16,7 @@ pub fn about(report: Report) -> List<Text> {
   }
 
   var cautions = List<Text>()
-  covering = charts.covering(report.position)
-  if not covering.is_empty() and seabed.is_land(plane.point_of(report.position)) {
-    cautions.push("The charts show land there, so check the position.")
-  }
-
-  if covering.any(chart => chart.was_surveyed_after(report.day)) {
+  if charts.covering(report.position).any(chart => chart.was_surveyed_after(report.day)) {
     cautions.push(old_reading(report))
   }
 
@@ -35,6 +28,11 @@ pub fn about(report: Report) -> List<Text> {
   }
 
   cautions
+}
+
+// A position on land is the one slip that takes the place of the verdict and the drafts.
+pub fn on_land(chart: Chart) -> Text {
+  "Check the position. Chart {chart.number} shows land there."
 }
 
 fn old_reading(report: Report) -> Text {

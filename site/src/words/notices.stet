@@ -47,8 +47,8 @@ pub fn draft(report: Report) -> List<Draft> {
   // A position on land is a slip, and a draft would pass it on.
   claim if decisions.is_on_land(report.position) { result.is_empty() }
 
-  // A draft is made once if any chart needs it, and otherwise not at all.
-  claim every action: Action {
+  // Anywhere else, a draft is made once if any chart needs it, and otherwise not at all.
+  claim decisions.is_on_land(report.position) or every action: Action {
     result.count(drafted => drafted.action == action)
       == if decisions.decide(report).any(decision => needs(decision, action)) { 1 } else { 0 }
   }
@@ -67,10 +67,15 @@ pub fn draft(report: Report) -> List<Draft> {
     result.any(drafted => drafted.action == :correction)
   }
 
+  if decisions.chart_showing_land(report.position) is not none { return [] }
   decided = decisions.decide(report)
   warned = decided.filter(decision => decision.action() == :warning)
   corrected = decided.filter(decision => decision.action() != :next_edition)
   filed = decided.filter(decision => decision.action() == :next_edition)
+  prove warned.is_empty() == not decided.any(decision => needs(decision, :warning))
+  prove corrected.is_empty() == not decided.any(decision => needs(decision, :correction))
+  prove filed.is_empty() == not decided.any(decision => needs(decision, :next_edition))
+  prove warned.is_empty() or not corrected.is_empty()
 
   var drafts = List<Draft>()
   if not warned.is_empty() {

@@ -75,10 +75,11 @@ test "a warned chart is named in two drafts, and any other that covers the spot 
 
   report = Report { ..in_the_channel, position, reading: Hundredths.units(Int(reading) * 10) }
   drafts = texts(report)
+  is_on_land = decisions.chart_showing_land(position) is not none
   for chart in Chart.all {
     is_warned = decisions.decide_for(chart, report).action() == :warning
     expect drafts.count(text => text.contains(" {chart.number}"))
-      == if not chart.covers(position) { 0 } else if is_warned { 2 } else { 1 }
+      == if is_on_land or not chart.covers(position) { 0 } else if is_warned { 2 } else { 1 }
   }
 }
 

@@ -111,6 +111,11 @@ table decisions_in(drafted: Action) -> List<Action> {
 // Returns the actions that were drafted.
 fn read_back(report: Report) -> List<Action> {
   drafts = notices.draft(report)
+  if decisions.chart_showing_land(report.position) is not none {
+    expect drafts.is_empty()
+    return []
+  }
+
   decided = decisions.decide(report).sorted_by(decision => decision.chart.number)
   for action in Action.all {
     named = decided.filter(decision => decisions_in(action).has(decision.action()))
@@ -155,6 +160,7 @@ test "every kind of draft gives the rounded depth, from a reading in each unit" 
 test "so does any report's, on any chart" (given: Report, chart: Chart, north: u8, west: u8) {
   for reading in [given.reading, Hundredths.units(given.reading.units % 2500)] {
     position = spot_on(chart, north, west)
-    expect not read_back(Report { ..given, position, reading, reporter: "Petrel" }).is_empty()
+    drafted = read_back(Report { ..given, position, reading, reporter: "Petrel" })
+    expect drafted.is_empty() == (decisions.chart_showing_land(position) is not none)
   }
 }
