@@ -3,6 +3,11 @@ import ../steps { answer_reading, ask, open_blank_report, report_the_rock }
 
 with test_tabs
 
+const cut_short = "That link was cut short. Ask for it again."
+
+// The opening sample's link, as far as the first digit of its tide of 2.6 m.
+const up_to_the_tide = "/?north=08.00&west=18.56&day=2026-09-14&time=10%3A40&reading=9.07&unit=metres&feature=rock&tide=2"
+
 test "a half-finished interview outlasts a reload" {
   tab = open_blank_report()
   answer_reading(tab, "4,2x")
@@ -53,6 +58,33 @@ test "a damaged link asks again for what it lost" {
     == ["Not answered", "Not answered"]
   ask(tab, "reliability")
   expect tab.value("Reported by (optional)") == "A B"
+}
+
+test "a link that's cut short is refused whole" {
+  tab = open_tab(up_to_the_tide)
+  expect tab.is_visible("6 questions to go.") and tab.is_visible(cut_short)
+}
+
+test "a link to a half-finished interview isn't taken for one that's cut short" {
+  tab = open_tab("{up_to_the_tide}.6&method=&reporter=&ships=")
+  expect tab.is_visible("2 questions to go.") and not tab.is_visible(cut_short)
+}
+
+test "the page says that a link was cut short until something is answered or a sample is opened" {
+  tab = open_tab(up_to_the_tide)
+  wait(1m)
+  tab.reload()
+  tab.click("New report")
+  ask(tab, "reading")
+  expect tab.is_visible(cut_short)
+
+  each(tab.type("Reading", "4"), tab.click("An old logbook"))
+  expect not tab.is_visible(cut_short)
+  tab.click("New report")
+  expect not tab.is_visible(cut_short)
+  wait(1s)
+  tab.reload()
+  expect not tab.is_visible(cut_short)
 }
 
 test "keeping the address up to date doesn't disturb the typing" {
