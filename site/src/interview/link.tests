@@ -65,6 +65,23 @@ test "a link that's cut short is refused whole" {
   expect tab.is_visible("6 questions to go.") and tab.is_visible(cut_short)
 }
 
+// The link is the page's own, so this also fails if a part is ever put after the ships.
+test "wherever a link is cut, it gives no answer that wasn't sent" {
+  set_time_limit(120s)
+  tab = open_tab("/")
+  tab.click("Silt in the harbour")
+  tab.click("Copy link")
+  query = (tab.copied() else "").cut('?').1 else panic("a link has a query")
+  sent = tab.texts(css(".answer"))
+  for size in "north".size..query.size {
+    tab.visit("/?{query[..size]}")
+    is_refused = not query[..size].contains("&ships")
+    kept = if is_refused { 0 } else { 5 }
+    expect tab.texts(css(".answer")) == sent[..kept] + List.filled(6 - kept, Text("Not answered"))
+    expect tab.is_visible(cut_short) == is_refused
+  }
+}
+
 test "a link to a half-finished interview isn't taken for one that's cut short" {
   tab = open_tab("{up_to_the_tide}.6&method=&reporter=&ships=")
   expect tab.is_visible("2 questions to go.") and not tab.is_visible(cut_short)
