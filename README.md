@@ -11,13 +11,14 @@ The spec settles none of these. Each could leave mariners with less warning than
 1. **Should an old reading ever get a warning?** It gets none on a chart that was surveyed in a later year. So a shoal of 1.6 m in Selkie Channel that's dated 2010 gets only corrections, with a caution about the date. Yet a correction from 1900 replaces a sounding from 2019. Either could be held for a check instead.
 2. **Should doubt count against the chart?** An unconfirmed 8.10 m where the chart shows 8.1 m waits, though the page says that ferries could touch, and 8.09 m gets a warning. Counting doubt would give a notice for many readings that agree with the chart.
 3. **Which depth does a chart promise between two contours?** If the nearest sounding lies beyond the shallower one, the page takes that contour. So a rock at 10.5 m between the 10 m and 20 m lines can count as already shown. Taking a sounding from between the lines would give more notices.
-4. **Should a link that's cut short be refused whole?** The page asks again for what's missing, but takes a tide of 2.35 that's cut to 2, and calls a feature that's lost a shoal.
 
 ## Using it
 
 It opens on a sample report. Try the others, or press **New report** and answer six questions: where (click a chart), when, how deep, how high the tide was, how reliable the reading is, and what ships pass. The verdict follows each change. Below it are a card for each chart, the drafts to copy or download, a slider that shows where each decision would change, and the policy itself.
 
 The answers are kept in the page's address and nowhere else, so a reload keeps them and **Copy link** shares them. If a sample, a new report or a click on a chart replaces what you typed, the browser's Back button returns to it. A double click or a double tap only zooms.
+
+A link that has `north` but no `ships` part was cut short, and is refused whole. It opens a blank report, and says so until something is answered or a sample is opened. An empty `ships=` is only a half-finished interview.
 
 It's written in Stet, whose pages are experimental. It has no server, and has only been tried in Chromium. These commands need Node 22.15 or later, and some tests need Chromium.
 

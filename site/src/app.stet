@@ -18,6 +18,7 @@ import ./rules/decisions
 import ./rules/position { Position }
 
 var answers = answers_in_address()
+var is_link_refused = link.is_cut_short()
 var asking: Question? = Question.position
 var viewed = best_chart(@answers)
 var now = Clock.now()
@@ -48,7 +49,17 @@ task follow_history {
 
   if router.arrival == :back_forward and @answers != answers_in_address() {
     show(answers_in_address())
+    @is_link_refused = link.is_cut_short()
   }
+}
+
+// The link leaves the address along with the message, so that a reload can't bring that back.
+task forget_refused_link {
+  restart on @answers
+
+  if not @is_link_refused or @answers == (Answers {}) { return }
+  @is_link_refused = false
+  router.replace(link.to(@answers))
 }
 
 // Call this before replacing any answer, so that Back returns to what was typed.
@@ -117,6 +128,9 @@ view Page() {
       </p>
     </header>
     <InTray current={@answers} on.open={open_report(value)} on.share={copy_link()}/>
+    if @is_link_refused {
+      <p class="alert warning" role="alert">"That link was cut short. Ask for it again."</p>
+    }
     <Desk/>
     if @report is some(complete) and not @decided.is_empty() {
       <Results report={complete} decided={@decided}/>

@@ -11,9 +11,15 @@ pub fn to(given: Answers) -> Href {
   "?north={north}&west={west}&day={day}&time={time}&reading={reading}&unit={unit.name}&feature={feature.name}&tide={tide}&method={how}&reporter={reporter}&ships={who}"
 }
 
-// The answers in the page's address, if it has any.
+// A link begins with `north` and ends with `ships`, so one that has both has lost no digits.
+pub fn is_cut_short() -> Bool {
+  router.query("north") is not none and router.query("ships") is none
+}
+
+// The answers in the page's address, if it has any. They're all blank if it was cut short.
 pub fn read() -> Answers? {
   north = try router.query("north")
+  if is_cut_short() { return Answers {} }
   unit = Unit.from_name(part("unit"))
   Answers {
     north,

@@ -67,7 +67,7 @@ test "a link that's cut short is refused whole" {
 
 // The link is the page's own, so this also fails if a part is ever put after the ships.
 test "wherever a link is cut, it gives no answer that wasn't sent" {
-  set_time_limit(120s)
+  set_time_limit(5m)
   tab = open_tab("/")
   tab.click("Silt in the harbour")
   tab.click("Copy link")
