@@ -104,6 +104,17 @@ test "the page says that a link was cut short until something is answered or a s
   expect not tab.is_visible(cut_short)
 }
 
+// The rest of the opening sample's link.
+const after_the_tide = ".6&method=single_beam&reporter=Survey%20launch%20Petrel&ships=ferries"
+
+test "a link whose feature is damaged asks for the reading again" {
+  tab = open_tab("{up_to_the_tide}{after_the_tide}".replace("feature=rock", "feature=ro"))
+  expect tab.texts(css(".answer")) == [
+    "60°08.00′N 021°18.56′W", "14 September 2026, 10:40 UTC", "Not answered", "2.60 m",
+    "Single-beam survey", "Ferries",
+  ]
+}
+
 test "keeping the address up to date doesn't disturb the typing" {
   tab = open_tab("/")
   wait(1s)
