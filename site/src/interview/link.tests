@@ -115,6 +115,32 @@ test "a link whose feature is damaged asks for the reading again" {
   ]
 }
 
+// Each part of a link that the page needs, with the place of its question in the interview.
+const needed_parts: List<(Text, Int)> = [
+  ("west", 0), ("day", 1), ("time", 1), ("reading", 2), ("unit", 2), ("feature", 2), ("tide", 3),
+  ("method", 4),
+]
+
+test "a part that's lost or garbled reopens its own question, and is never guessed" {
+  set_time_limit(120s)
+  whole =
+    "{up_to_the_tide}{after_the_tide}".replace("ships=ferries", each("ships=ferries", "ships="))
+  tab = open_tab(whole)
+  sent = tab.texts(css(".answer"))
+  for (name, question) in needed_parts {
+    for damage in ["&lost=", "&{name}=&lost=", "&{name}=x"] {
+      tab.visit(whole.replace("&{name}=", damage))
+      for i, answer in tab.texts(css(".answer")) {
+        expect if i == question {
+          answer is "Not answered" | "Needs another look"
+        } else {
+          answer == sent[i]
+        }
+      }
+    }
+  }
+}
+
 test "keeping the address up to date doesn't disturb the typing" {
   tab = open_tab("/")
   wait(1s)
