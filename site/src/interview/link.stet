@@ -21,15 +21,17 @@ pub fn read() -> Answers? {
   north = try router.query("north")
   if is_cut_short() { return Answers {} }
   unit = Unit.from_name(part("unit"))
+  feature = Feature.from_name(part("feature"))
   Answers {
     north,
     west: part("west"),
     day: part("day"),
     time: part("time"),
-    // A reading whose unit was lost is asked for again, since feet could pass for metres.
-    reading: if unit is none { "" } else { part("reading") },
+    // A reading whose unit or feature was lost is asked for again, since feet could pass for
+    // metres, or a rock for a shoal.
+    reading: if unit is none or feature is none { "" } else { part("reading") },
     unit: unit else :metres,
-    feature: Feature.from_name(part("feature")) else :shoal,
+    feature: feature else :shoal,
     tide: part("tide"),
     method: Method.from_name(part("method")),
     reporter: part("reporter"),

@@ -49,7 +49,7 @@ test "the most extreme answers are still drawn" {
   for reading in ["0", "9999.99"] {
     for tide in ["-5", "20"] {
       tab = open_tab(
-        "/?north=0&west=40&day=2026-01-01&time=00:00&reading={reading}&unit=fathoms&tide={tide}&method=unconfirmed&ships=tankers"
+        "/?north=0&west=40&day=2026-01-01&time=00:00&reading={reading}&unit=fathoms&feature=shoal&tide={tide}&method=unconfirmed&ships=tankers"
       )
       expect tab.texts(css(".trial h3 b"))[0].starts_with(reading)
       expect tab.count(css(".profile, .extract, .rung")) == 3
