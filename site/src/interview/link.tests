@@ -1,4 +1,5 @@
 import test_tabs { css, open_tab, wait }
+import unicode
 import ../steps { answer_reading, ask, open_blank_report, report_the_rock }
 
 with test_tabs
@@ -139,6 +140,34 @@ test "a part that's lost or garbled reopens its own question, and is never guess
       }
     }
   }
+}
+
+// The Notice's source, when the opening sample's link gives this reporter.
+fn source_with(reporter: Str) -> Text {
+  whole = "{up_to_the_tide}{after_the_tide}"
+  tab = open_tab(whole.replace("Survey%20launch%20Petrel", reporter.percent_encode()))
+  tab.click("Copy Notice to Mariners")
+  (tab.copied() else "").lines()[3]
+}
+
+test "a link's reporter can't turn a notice's text round" {
+  expect source_with("A\u{202e}B") == "Source: A B, single-beam survey, 14 September 2026"
+}
+
+test "each control, separator and direction mark in it becomes a space, and other letters stay" {
+  var marks = ""
+  for kind in ["Control", "Line_Separator", "Paragraph_Separator", "Bidi_Control"] {
+    ranges = unicode.property_ranges(kind) else panic("Unicode has that property")
+    for range in ranges.chunks(2) {
+      for code in range[0]..=range[1] {
+        marks.push_char(Char.of(u32(code)) else panic("no such mark"))
+      }
+    }
+  }
+
+  // The last name has a joiner, which is invisible too but is part of its spelling.
+  names = "Þórður 海 نامه\u{200c}بر"
+  expect source_with("A{marks}{names}").starts_with("Source: A{" ".repeat(79)}{names}, single-beam")
 }
 
 test "keeping the address up to date doesn't disturb the typing" {
