@@ -18,7 +18,7 @@ It opens on a sample report. Try the others, or press **New report** and answer 
 
 The answers are kept in the page's address and nowhere else, so a reload keeps them and **Copy link** shares them. If a sample, a new report or a click on a chart replaces what you typed, the browser's Back button returns to it. A double click or a double tap only zooms.
 
-A link that has `north` but no `ships` part was cut short, and is refused whole. It opens a blank report, and says so until something is answered or a sample is opened. An empty `ships=` is only a half-finished interview. In any link that isn't refused, even that one, a unit or a feature that's missing or unknown has the reading asked again.
+A link that has `north` but no `ships` part was cut short, and is refused whole. It opens a blank report, and says so until something is answered or a sample is opened. An empty `ships=` is only a half-finished interview. In any link that isn't refused, even that one, a unit or a feature that's missing or unknown has the reading asked again. Control characters, line separators and marks that change the direction of text become spaces in a link's reporter.
 
 It's written in Stet, whose pages are experimental. It has no server, and has only been tried in Chromium. These commands need Node 22.15 or later, and some tests need Chromium.
 

@@ -34,12 +34,17 @@ pub fn read() -> Answers? {
     feature: feature else :shoal,
     tide: part("tide"),
     method: Method.from_name(part("method")),
-    reporter: part("reporter"),
+    reporter: printable(part("reporter")),
     ships: Ships.from_name(part("ships")),
   }
 }
 
-// No field can hold a line break, and one from a link would add a line of its own to a notice.
+// The reporter goes into the notices, where such a character could add a line or turn one round.
+fn printable(name: Str) -> Text {
+  name.char_list().map(it => if it.is_unsafe_to_print() { " " } else { "{it}" }).join("")
+}
+
+// No field can hold a line break.
 fn part(name: Str) -> Text {
   (router.query(name) else "").replace("\n", " ").replace("\r", " ")
 }
