@@ -1,5 +1,5 @@
 import test_tabs { BrowserTab, css, open_tab }
-import ../steps { answer_reading }
+import ../steps { answer_reading, ask }
 
 with test_tabs
 
@@ -29,6 +29,23 @@ test "a warned chart that's in fathoms is corrected in its own units" {
     "Chart 701, Merrow Sea\nInsert drying height 1 m marked “R”.",
     "Chart 713, The Tern Isles\nInsert drying height 3 ft marked “R”.",
   ]
+}
+
+test "a reading in fathoms leaves the Notice's position as it was" {
+  tab = open_tab("/")
+  answer_reading(tab, "5")
+  tab.type("Unit", "fathoms")
+  expect copied(tab, "Notice to Mariners").lines()[2] == "Position: 60°08.00′N 021°18.56′W"
+}
+
+test "the warning of an obstruction in January gives its own position and date" {
+  tab = open_tab("/")
+  ask(tab, "reading")
+  tab.type("What's down there", "Obstruction")
+  ask(tab, "moment")
+  tab.type("Date", "2026-01-14")
+  expect copied(tab, "Radio warning").lines()[3]
+    == "1. OBSTRUCTION, LEAST DEPTH 6.4 METRES, FOUND IN 60-08.00N 021-18.56W AT 141040 UTC JAN 2026."
 }
 
 test "there's a draft for each action that a chart gets" {

@@ -1,12 +1,15 @@
-// Reads every depth out of the finished drafts, and compares it with one that's worked out here.
-// This uses none of the page's sums or rounding, so that one slip can't change both.
-import time { Date }
+// Reads every depth, position and date out of the finished drafts, and compares it with one that's
+// worked out here. This uses none of the page's sums, rounding or phrases, so that one slip can't
+// change both.
+import random
+import time { Date, TimeOfDay }
 import ../rules/charts { Chart }
 import ../rules/decisions { Decision }
 import ../rules/depth { Hundredths, Unit }
 import ../rules/fixtures { in_the_channel, spot_on }
 import ../rules/policy { Action }
-import ../rules/report { Report }
+import ../rules/report { Feature, Method, Report, Ships }
+import ../sea/places
 import ./notices
 
 // Lengths in this file are in millionths of a metre.
@@ -101,6 +104,33 @@ fn expect_in_writing(text: Str, depth: Int, named: [Decision]) {
   }
 }
 
+const months: List<Text> = [
+  "January", "February", "March", "April", "May", "June", "July", "August", "September", "October",
+  "November", "December",
+]
+
+fn digits(minutes: Hundredths) -> Text {
+  "{(minutes.units / 100).zero_pad(2)}.{(minutes.units % 100).zero_pad(2)}"
+}
+
+fn expect_where_and_when(drafted: notices.Draft, report: Report) {
+  lines = drafted.text.lines()
+  (north, west) = (digits(report.position.north), digits(report.position.west))
+  locality = places.locality(report.position)
+  Date { year, month, day } = report.day
+  if drafted.action == :warning {
+    group = [day, report.time.hour, report.time.minute].map(it => it.zero_pad(2)).join("")
+    when = "{group} UTC {months[month - 1][..3].upper_ascii()} {year}"
+    expect lines[1] == "MERROW SEA. {locality.upper_ascii()}."
+    expect lines[3].cut_text(" IN ").1 == "60-{north}N 021-{west}W AT {when}."
+  } else {
+    expect lines[1] == "{report.feature.label} {locality}"
+    expect lines[2] == "Position: 60°{north}′N 021°{west}′W"
+    expect lines[3].ends_with(", {day} {months[month - 1]} {year}")
+    expect drafted.text.count("Rep (") == drafted.text.count("Rep ({year})")
+  }
+}
+
 // The decisions whose charts each draft has to name.
 table decisions_in(drafted: Action) -> List<Action> {
   :warning      => [:warning]
@@ -124,6 +154,7 @@ fn read_back(report: Report) -> List<Action> {
       continue
     }
 
+    expect_where_and_when(drafted, report)
     if action == :warning {
       expect_in_warning(drafted.text, true_depth(report), named)
     } else {
@@ -162,5 +193,34 @@ test "so does any report's, on any chart" (given: Report, chart: Chart, north: u
     position = spot_on(chart, north, west)
     drafted = read_back(Report { ..given, position, reading, reporter: "Petrel" })
     expect drafted.is_empty() == (decisions.chart_showing_land(position) is not none)
+  }
+}
+
+// A slip may show for only one choice of answers, so every kind of draft is read for each choice.
+test "every draft gives the report's own position and date, whatever the other answers" {
+  var dice = random.new(1)
+  (feature, unit, method) = (each(Feature.all), each(Unit.all), each(Method.all))
+  for month in 1..=12 {
+    var seen = Set<Action>()
+    for _ in 0..500 {
+      if seen.size == 3 { break }
+      first = Date { year: 1990 + dice.below(37), month, day: 1 }
+      day = first.plus_days(dice.below(time.days_in_month(first.year, month))) else panic("a date")
+      report = Report {
+        ..in_the_channel,
+        position: spot_on(Chart.all[dice.below(5)], u8(dice.below(256)), u8(dice.below(256))),
+        day,
+        time: TimeOfDay { hour: dice.below(24), minute: dice.below(60), second: 0, ms: 0 },
+        reading: Hundredths.units(dice.below(3000)),
+        unit,
+        feature,
+        method,
+        ships: Ships.all[dice.below(5)],
+      }
+
+      for action in read_back(report) { seen.add(action) }
+    }
+
+    expect seen.size == 3
   }
 }
