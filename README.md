@@ -34,6 +34,7 @@ These are proved for every report. The claims are in site/src/rules, and beside 
 - **The tide is taken off the reading exactly,** whether the reading is in metres, feet or fathoms, and whether the tide is above the datum or below it. The report holds the numbers that were read from the answers. Reading a number from its typed digits is only tested.
 - **Depths are rounded toward the shallower value.** A chart's figure is the last of its steps that isn't deeper than the depth, so ground that dries is rounded higher. Its words, such as "3 fm 4 ft" or "6.7 metres", read back as just that figure, and say whether it dries.
 - **The drafts give those figures.** The radio warning has the depth in metres and tenths, and in fathoms for a chart that's in fathoms. The Notice and the file note have each chart's own figure, and round the old depth by the same rule. That no other line gives a depth is only tested, by reading every depth back out of the finished text.
+- **Every draft gives the report's own position and date.** The helpers that write out a position, and the date in the Notice and the file note, are only tested. So are the time of day, the distance from a named place, and the year in "Rep (2026)". Tests read all of these back out of each kind of draft, for every feature, unit, method and month.
 - **Every chart that covers the position gets exactly one decision,** and no other chart gets one. A chart's edge counts as covered.
 - **Every chart in a radio warning has exactly one entry in the Notice to Mariners,** so a warning always comes with a Notice. The Notice has an entry for each chart that gets a warning or a correction, in order of chart number. The radio warning names just the charts that get a warning, and the file note just those that can wait.
 - **A position on land never gets a yes, a no or a draft,** whatever the reading. That's the only exception to these rules about the verdict and the drafts. A position is on land when the largest-scale chart that covers it draws it inside its coastline, and drying ground isn't land. The page says to check the position, and each chart keeps its card and its decision. Which side of the drawn coastline a position is on is only tested.
@@ -47,7 +48,7 @@ These are proved for every report. The claims are in site/src/rules, and beside 
 
 The proofs stop where a view begins. Page tests read back the figures, lists and drawings, and compare the cards, drafts and verdict with the rules in each unit. The claims take the charts' limits, the draughts and the allowances from the code's own tables, so only tests check those numbers.
 
-Also only tested: that good answers are accepted, the drafts' position, date and wording, the page's working in centimetres as it's written out, when a sounding is close enough to be replaced, the tide table, the other cautions, the links, and getting replaced answers back. The answers' ranges are checked as they're read, and no rule above relies on any other check at run time.
+Also only tested: that good answers are accepted, the drafts' wording, the page's working in centimetres as it's written out, when a sounding is close enough to be replaced, the tide table, the other cautions, the links, and getting replaced answers back. The answers' ranges are checked as they're read, and no rule above relies on any other check at run time.
 
 ## Where the brief was silent
 

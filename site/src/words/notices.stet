@@ -149,6 +149,8 @@ fn warning_items(report: Report, named: [Decision]) -> List<Text> {
 }
 
 fn circumstances(report: Report) -> Text {
+  claim result.ends_with(" in {report.position.radio_text()} at {date_time_group(report)}")
+
   found = if report.method == :unconfirmed { "reported, unconfirmed," } else { "found" }
   "{found} in {report.position.radio_text()} at {date_time_group(report)}"
 }
@@ -167,6 +169,10 @@ fn spoken(figure: Figure) -> Text {
 
 // The day and time as radio messages give them, as in "141040 UTC Sep 2026".
 fn date_time_group(report: Report) -> Text {
+  spec day = report.day
+  spec name = "JanFebMarAprMayJunJulAugSepOctNovDec"[3 * day.month - 3..3 * day.month]
+  claim result.starts_with(day.day.zero_pad(2)) and result.ends_with(" UTC {name} {day.year}")
+
   month = time.month_names[report.day.month - 1].first_bytes(3)
   "{report.day.day.zero_pad(2)}{phrases.clock(report.time).replace(":", "")} UTC {month} {report.day.year}"
 }
@@ -256,6 +262,8 @@ fn advice(decision: Decision, report: Report) -> Text {
 fn heading(name: Str, report: Report) -> List<Text> {
   claim never panics
   claim terminates
+  claim result.size == 4 and result[2] == "Position: {report.position.text()}"
+  claim result[3].ends_with(", {phrases.date(report.day)}")
 
   reporter = if report.reporter.is_empty() { "" } else { "{report.reporter}, " }
   [
