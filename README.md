@@ -4,14 +4,6 @@ A boat reports a shallow spot. This page interviews you as a hydrographer would,
 
 The sea, its charts, its tide table and the office's policy are all made up. Never use it for navigation.
 
-## Open questions for the owner
-
-The spec settles none of these. Each could leave mariners with less warning than the office would want.
-
-1. **Should an old reading ever get a warning?** It gets none on a chart that was surveyed in a later year. So a shoal of 1.6 m in Selkie Channel that's dated 2010 gets only corrections, with a caution about the date. Yet a correction from 1900 replaces a sounding from 2019. Either could be held for a check instead.
-2. **Should doubt count against the chart?** An unconfirmed 8.10 m where the chart shows 8.1 m waits, though the page says that ferries could touch, and 8.09 m gets a warning. Counting doubt would give a notice for many readings that agree with the chart.
-3. **Which depth does a chart promise between two contours?** If the nearest sounding lies beyond the shallower one, the page takes that contour. So a rock at 10.5 m between the 10 m and 20 m lines can count as already shown. Taking a sounding from between the lines would give more notices.
-
 ## Using it
 
 It opens on a sample report. Try the others, or press **New report** and answer six questions: where (click a chart), when, how deep, how high the tide was, how reliable the reading is, and what ships pass. The verdict follows each change. Below it are a card for each chart, the drafts to copy or download, a slider that shows where each decision would change, and the policy itself.
@@ -39,7 +31,7 @@ These are proved for every report. The claims are in site/src/rules, and beside 
 - **Every chart in a radio warning has exactly one entry in the Notice to Mariners,** so a warning always comes with a Notice. The Notice has an entry for each chart that gets a warning or a correction, in order of chart number. The radio warning names just the charts that get a warning, and the file note just those that can wait.
 - **A position on land never gets a yes, a no or a draft,** whatever the reading. That's the only exception to these rules about the verdict and the drafts. A position is on land when the largest-scale chart that covers it draws it inside its coastline, and drying ground isn't land. The page says to check the position, and each chart keeps its card and its decision. Which side of the drawn coastline a position is on is only tested.
 - **With the other answers unchanged, a shallower reading is never less urgent,** on any chart or in the verdict. On any chart, nor is a higher tide, a less reliable method or a deeper ship. The same depth gets the same decisions in any unit.
-- **Each chart is compared with its own depth.** That's its nearest sounding, kept between the contours that it draws on either side of the position. Which side of a drawn line a position is on is only tested.
+- **Each chart is compared with its own depth.** That's its nearest sounding, kept between the contours that it draws on either side of the position. So between two contours, a sounding from beyond the shallower one promises only that contour's depth. Which side of a drawn line a position is on is only tested.
 - **A hidden danger never waits for the next edition.** That's a depth which is less than both the charted depth and the ships' draught. If it's hidden on the largest-scale chart there, the verdict is a warning, unless that chart was surveyed in a later year than the reading. A later survey always raises a caution.
 - **A chart gets a warning exactly when** the depth is shallower than charted, ships could touch, it wasn't surveyed in a later year, and it isn't an overview of a better chart. Any other danger that it hides gets a correction. A harmless depth gets one just when it's shallower than charted by the policy's margin, is under 30 m, and isn't overruled by a later survey.
 - **A notice only makes a chart shallower.** It never replaces a sounding with a deeper one, or puts a depth inside a contour that warns of less water. A file note never says to keep a depth that's deeper than the new one.
@@ -53,8 +45,8 @@ Also only tested: that good answers are accepted, the drafts' wording, the page'
 ## Where the brief was silent
 
 - All five charts share one datum, but print depths in three ways. Decisions use the depth before it's rounded.
-- The allowance for doubt counts toward whether ships could touch. It doesn't change the printed depth, or the comparison with the chart.
-- A chart that was surveyed in a later year than the reading never gets a warning. It gets a correction for a danger, and otherwise waits. The page points this out, in case the date is a slip.
+- The allowance for doubt counts toward whether ships could touch. It doesn't change the printed depth, or count against the chart: an unconfirmed 8.10 m waits where the chart shows 8.1 m.
+- A chart that was surveyed in a later year than the reading never gets a warning. It gets a correction for a danger, which may replace a newer, deeper sounding, and otherwise waits. The page points out the later survey, in case the date is a slip.
 - A card says "Land" if its own chart draws land there, even where a larger-scale chart doesn't.
 - A tide that's over half a metre from the table still gets its decisions, with a caution. A position off every chart gets none, and the page says to pass the report on.
 - A number with more than two decimals is refused and not rounded, since "1,000" could mean two things. So is a time in the future, or a tide outside −5 to 20 m.
