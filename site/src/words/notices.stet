@@ -76,6 +76,7 @@ pub fn draft(report: Report) -> List<Draft> {
   prove corrected.is_empty() == not decided.any(decision => needs(decision, :correction))
   prove filed.is_empty() == not decided.any(decision => needs(decision, :next_edition))
   prove warned.is_empty() or not corrected.is_empty()
+  prove every action: Action { are_for(report, decided.filter(it => needs(it, action))) }
 
   var drafts = List<Draft>()
   if not warned.is_empty() {
