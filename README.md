@@ -10,7 +10,7 @@ It opens on a sample report. Try the others, or press **New report** and answer 
 
 The answers are kept in the page's address and nowhere else, so a reload keeps them and **Copy link** shares them. If a sample, a new report or a click on a chart replaces what you typed, the browser's Back button returns to it. A double click or a double tap only zooms.
 
-A link that has `north` but no `ships` part was cut short, and is refused whole. It opens a blank report, and says so until something is answered or a sample is opened. An empty `ships=` is only a half-finished interview. In any link that isn't refused, even that one, a unit or a feature that's missing or unknown has the reading asked again. Control characters, line separators and marks that change the direction of text become spaces in a link's reporter.
+A link that has `north` but no `ships` part was cut short, and is refused whole. It opens a blank report, and says so until something is answered or a sample is opened. An empty `ships=` is only a half-finished interview. In any link that isn't refused, even that one, a unit or a feature that's missing or unknown has the reading asked again. Control characters, line separators and marks that change the direction of text become spaces in the reporter, whether it's typed or comes from a link.
 
 It's written in Stet, whose pages are experimental. It has no server, and has only been tried in Chromium. These commands need Node 22.15 or later, and some tests need Chromium.
 
@@ -18,6 +18,16 @@ It's written in Stet, whose pages are experimental. It has no server, and has on
     stet test           # runs the tests
     stet prove          # proves the claims
     stet release        # writes the site to site/dist
+
+## The register
+
+- **Issuing.** **Issue** records the drafted Notice, which then waits for publication, and any radio warning, which is in force while its Notice waits. Notices, warnings and bulletins are each numbered from 1 in each UTC year of issue. Only a draft's first line changes. File notes aren't kept.
+- **Deciding.** Each entry puts its rounded figure on its own chart. A chart's depth is the least of its printed depth and its issued figures within 100 m. Ties go to the printed depth, and then to the earliest Notice. If the verdict is no and some chart's depth is an issued figure, the headline names that Notice, going by the largest-scale such chart.
+- **A waiting Notice with no radio warning has told nobody.** A chart that would get a warning without such Notices is decided without them, and a caution names each that has a figure within 100 m on that chart.
+- **Replacing.** An entry replaces its chart's nearest issued figure within 100 m that's deeper than its own, the earliest on a tie. Failing that, it replaces the nearest printed sounding, if that's deeper and close by. What's replaced is struck through and can't be replaced again, but still counts in decisions.
+- **Publishing.** **Publish the week** puts all the waiting Notices in one bulletin, and cancels their warnings. A cancelled warning has a message to copy.
+- **Mistakes.** Only the newest waiting Notice can be withdrawn. It keeps its number and stays listed, its warning is cancelled, and the charts are as if it had never been issued. **Empty the register** starts everything over. Both ask first.
+- **Keeping.** The register stays in this browser, and is the same in every tab. Links don't carry it. A change that can't be saved isn't made, and the page says so. If the register can't be read, the verdict says so and goes by the printed charts, and the saved text is left alone until the register is emptied.
 
 ## The rules that it keeps
 
