@@ -1,4 +1,5 @@
 .chart-table {
+  container-type: inline-size;
   overflow: hidden;
   background: var(--chart-paper);
   border: 1px solid var(--border);
@@ -25,6 +26,12 @@
 
 /* The zoom buttons go beside the caption, where they hide no soundings. */
 .chart-table :global(.zoomable-buttons) { inset: 100% 0.75rem auto auto; margin-top: 0.25rem }
+
+/* The verdict floats over the foot of a large chart, which has room for them beside its tabs. */
+@container (width >= 41rem) {
+  .chart-table :global(.zoomable-buttons) { inset: auto 0.75rem 100% auto; margin: 0 0 0.2rem }
+  .caption { padding-right: 1.25rem }
+}
 
 @media (width < 58rem) {
   .chart-table { order: -1 }

@@ -173,3 +173,15 @@ test "the limits of a larger-scale chart are outlined where they lie" {
   expect ["x", "y", "width", "height"].map(name => tab.attribute(outline, name) else "")
     == ["540", "130", "120", "90"]
 }
+
+test "on opening, nothing hides the zoom buttons, and they hide nothing" {
+  set_time_limit(120s)
+  tab = open_tab("/")
+  for width in [390, 1024, 1190, 1200, 1280, 1600] {
+    tab.resize(width, 800)
+    buttons = tab.bounding_box(css(".zoomable-buttons"))
+    expect buttons.y >= tab.bounding_box(css(".chart-table")).y
+    expect buttons.y + buttons.height <= tab.bounding_box(css(".verdict")).y
+    expect not tab.bounding_boxes(css("[role=tab], .chart")).any(box => box.overlaps(buttons))
+  }
+}
