@@ -18,4 +18,14 @@ text { font: 12px var(--font-sans); fill: var(--chart-ink) }
 .profile { --margin: var(--success) }
 .profile.touches { --margin: var(--destructive) }
 path.needed { stroke: var(--margin); stroke-width: 1.5 }
-text.needed { fill: var(--margin); font-weight: 600; text-anchor: end }
+
+/* The label has an edge of water, since the side of a shoal may pass behind it. */
+text.needed {
+  fill: var(--margin);
+  stroke: var(--sea-shallow);
+  stroke-width: 4;
+  stroke-linejoin: round;
+  paint-order: stroke;
+  font-weight: 600;
+  text-anchor: end;
+}

@@ -7,9 +7,10 @@ const width = 520.0
 const height = 250.0
 const middle = 270.0
 
-// The band of the picture that depths are drawn in, which leaves room for a ship above it.
+// The band of the picture that depths are drawn in, which leaves room for a ship above it and a
+// label below.
 const top = 44.0
-const bottom = 232.0
+const bottom = 222.0
 
 data Scale { highest: F64, deepest: F64 }
 
@@ -76,7 +77,7 @@ pub view Profile(report: Report, deepest: Metres) {
 
     <Ship waterline={@datum} keel={@scale.y(report.ships.draught)}/>
     <path class="needed" d="M{middle} {@needed}H{width}"/>
-    <text class="needed" x={width - 8.0} y={min(@needed + 14.0, bottom + 6.0)}>
+    <text class="needed" x={width - 8.0} y={@needed + 14.0}>
       "{report.ships.label} need this much"
     </text>
   </svg>

@@ -50,3 +50,16 @@ test "the profile draws everything to one scale" {
   // The hull is measured from its own waterline.
   expect (number_in(tab, "underwater", 4) / per_metre - 6.5).abs() < 0.03
 }
+
+test "the label of what ships need fits between its line and the seabed" {
+  tab = open_tab("/")
+  tab.type("Latitude", "09.00")
+  ask(tab, "traffic")
+  for ships in ["Small craft", "Fishing boats", "Ferries", "Cargo ships", "Tankers"] {
+    tab.click(ships)
+    baseline = tab.attribute(css("text.needed"), "y")?.to_float() else panic("it has a place")
+
+    // Its letters are 12 units high, and the seabed is at 242.
+    expect number_in(tab, "needed", 1) < baseline - 12.0 and baseline + 4.0 < 242.0
+  }
+}
