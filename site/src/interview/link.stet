@@ -1,7 +1,7 @@
 // Keeps the answers in the page's address, so a report outlasts a reload and can be sent to
 // someone.
 import router
-import ../rules/answers { Answers }
+import ../rules/answers { Answers, printable }
 import ../rules/depth { Unit }
 import ../rules/report { Feature, Method, Ships }
 
@@ -37,11 +37,6 @@ pub fn read() -> Answers? {
     reporter: printable(part("reporter")),
     ships: Ships.from_name(part("ships")),
   }
-}
-
-// The reporter goes into the notices, where such a character could add a line or turn one round.
-fn printable(name: Str) -> Text {
-  name.char_list().map(it => if it.is_unsafe_to_print() { " " } else { "{it}" }).join("")
 }
 
 // No field can hold a line break.

@@ -82,3 +82,11 @@ test "a caution is repeated above the drafts" {
   expect tab.texts(css(".part .alert"))
     == ["A reading from 2021 counts for less against a later survey, so check the date."]
 }
+
+test "a typed reporter is cleaned as a link's is" {
+  tab = open_tab("/")
+  ask(tab, "reliability")
+  tab.type("Reported by (optional)", "\u{200f}A\u{202e}B\u{2028}Þór\u{7}")
+  expect copied(tab, "Notice to Mariners").lines()[3]
+    == "Source: A B Þór, single-beam survey, 14 September 2026"
+}

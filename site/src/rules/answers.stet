@@ -135,6 +135,11 @@ pub fn Answers.open_questions(self, now: Moment) -> List<Question> {
   Question.all.filter(question => @problem_with(question, now) is not none)
 }
 
+// The reporter goes into the notices, where an unsafe character could add a line or turn one round.
+pub fn printable(name: Str) -> Text {
+  name.char_list().map(it => if it.is_unsafe_to_print() { " " } else { "{it}" }).join("")
+}
+
 pub fn Answers.report(self, now: Moment) -> Report? {
   claim never panics
   claim terminates
@@ -169,7 +174,7 @@ pub fn Answers.report(self, now: Moment) -> Report? {
     feature: @feature,
     tide: try @given_tide(),
     method: try @method,
-    reporter: @reporter.trim(),
+    reporter: printable(@reporter).trim(),
     ships: try @ships,
   }
 }
