@@ -24,7 +24,7 @@ var viewed = best_chart(@answers)
 var now = Clock.now()
 
 live report = @answers.report(@now)
-live decided = if @report is some(complete) { decisions.decide(complete) } else { [] }
+live decided = if @report is some(complete) { decisions.decide(complete, []) } else { [] }
 
 // The time is kept fresh so that a reading taken this minute isn't refused as being in the future.
 task keep_time {
@@ -133,7 +133,7 @@ view Page() {
     }
     <Desk/>
     if @report is some(complete) and not @decided.is_empty() {
-      <Results report={complete} decided={@decided}/>
+      <Results report={complete} decided={@decided} issued={[]}/>
     }
     <Handbook decided={@decided}/>
     <footer>

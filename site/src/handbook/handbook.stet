@@ -32,7 +32,9 @@ pub view Handbook(decided: [Decision]) {
     <section class="part">
       <h2>"The charts"</h2>
       <p>
-        "A chart's depth at a spot is its nearest sounding, kept between the contours on either side of the spot."
+        "A chart's depth at a spot is its nearest sounding, kept between the contours on either side of the spot. "
+        "If a Notice has put a shallower figure within 100 m, it's the least of those. "
+        "But a waiting Notice with no radio warning has told nobody, so it never stops a chart from getting a warning."
       </p>
       <div class="panel"><Catalogue/></div>
       <h3>"Depths are rounded toward the shallower value"</h3>

@@ -5,7 +5,7 @@ import ../rules/policy { Rule }
 fn rules_for(sample: Sample) -> List<Rule> {
   today = Date { year: 2027, month: 1, day: 1 }.start_of_day()
   report = answers_of(sample).report(today) else panic("every sample is complete")
-  decisions.decide(report).map(decision => decision.rule)
+  decisions.decide(report, []).map(decision => decision.rule)
 }
 
 test "each sample shows what it's there to show" {

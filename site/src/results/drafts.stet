@@ -2,19 +2,20 @@
 import browser
 import icons { Icon }
 import ../copying { copy_text }
+import ../rules/amendments { Amendment }
 import ../rules/decisions
 import ../rules/report { Report }
 import ../words/cautions
 import ../words/notices { Draft }
 import ./action_marks { ActionIcon }
 
-pub view Drafts(report: Report) {
+pub view Drafts(report: Report, issued: [Amendment]) {
   if decisions.chart_showing_land(report.position) is some(chart) {
     <p class="alert">{cautions.on_land(chart)}</p>
   }
   for caution in cautions.about(report) { <p class="alert warning">{caution}</p> }
   <div class="drafts">
-    for draft in notices.draft(report) { <Slip draft={draft}/> }
+    for draft in notices.draft(report, issued) { <Slip draft={draft}/> }
   </div>
 }
 

@@ -36,7 +36,7 @@ test "a reading in fathoms or feet is converted on the cards, in the drafts and 
 }
 
 fn expect_page_to_show(report: Report) {
-  decided = decisions.decide(report)
+  decided = decisions.decide(report, [])
   names = decided.map(decision => "Chart {decision.chart.number}")
   actions = decided.map(decision => Text(decision.action().label))
   tab = open_tab(address_of(report))
@@ -49,12 +49,12 @@ fn expect_page_to_show(report: Report) {
   expect tab.texts(css("dd.charted"))
     == decided.map(decision => rounding.figure(decision.charted.depth, decision.chart.style).text())
   expect tab.texts(css(".working .total dd"))[0] == phrases.metres(report.depth())
-  for drafted in notices.draft(report) {
+  for drafted in notices.draft(report, []) {
     tab.click("Copy {notices.title(drafted.action)}")
     expect tab.copied() == drafted.text
   }
 
-  expect tab.count(css(".slip")) == notices.draft(report).size
+  expect tab.count(css(".slip")) == notices.draft(report, []).size
   tab.close()
 }
 

@@ -1,4 +1,5 @@
 // Lets someone try other readings, without changing the report or its notices.
+import ../rules/amendments { Amendment }
 import ../rules/decisions
 import ../rules/depth { Hundredths, Reading }
 import ../rules/policy { Action }
@@ -8,9 +9,9 @@ import ./ladder { Bar, Ladder }
 import ./profile { Profile }
 import ./working { Working }
 
-pub view WhatIf(report: Report) {
+pub view WhatIf(report: Report, issued: [Amendment]) {
   var tried: Reading? = none
-  live ladder = ladder.of(report)
+  live ladder = ladder.of(report, issued)
   live trial = Report { ..report, reading: @tried else report.reading }
   live unit = report.unit.symbol
 
@@ -58,15 +59,17 @@ pub view WhatIf(report: Report) {
           <span>"0 {@unit}, shallower"</span><span>"deeper, {@ladder.end} {@unit}"</span>
         </p>
       </div>
-      for bar in @ladder.bars key bar.chart { <Rung bar={bar} whole={@ladder} trial={@trial}/> }
+      for bar in @ladder.bars key bar.chart {
+        <Rung bar={bar} whole={@ladder} trial={@trial} issued={issued}/>
+      }
     </div>
   </div>
 }
 
-view Rung(bar: Bar, whole: Ladder, trial: Report) {
+view Rung(bar: Bar, whole: Ladder, trial: Report, issued: [Amendment]) {
   <div class="rung">
     <h4>"Chart {bar.chart.number}"</h4>
-    <ActionBadge action={decisions.decide_for(bar.chart, trial).action()}/>
+    <ActionBadge action={decisions.decide_for(bar.chart, trial, issued).action()}/>
     <div class="bar" aria-hidden="true">
       for band in bar.bands key band.action {
         <span class="band" data-action={band.action} style.left="{whole.share(band.from)}%"></span>

@@ -1,14 +1,16 @@
 // What depth a chart leads a mariner to expect at a position.
 import ../sea/layers { Span }
 import ../sea/soundings { Sounding }
+import ./amendments { Amendment, Number }
 import ./charts { Chart }
 import ./depth { Depth }
 import ./position { Position }
 
-// `sounding` is the nearest one, and `depth` is its own unless the contours rule that out.
-pub data Charted { depth: Depth, sounding: Sounding }
+// `sounding` is the nearest one, and `depth` is its own unless the contours rule that out. If
+// there's a `notice`, the depth is that Notice's figure instead.
+pub data Charted { depth: Depth, sounding: Sounding, notice: Number? = none }
 
-pub fn Charted.is_from_contour(self) -> Bool { @depth != @sounding.depth }
+pub fn Charted.is_from_contour(self) -> Bool { @notice is none and @depth != @sounding.depth }
 
 // Whether this is what a mariner reads at the position from this chart's own soundings and
 // contours.
@@ -34,10 +36,75 @@ pub spec fn is_read_from(chart: Chart, position: Position, shown: Charted) -> Bo
   printed.has(shown.sounding) and is_nearest and is_between_contours
 }
 
+// The printed depth, which no Notice changes.
 pub fn on(chart: Chart, position: Position) -> Charted {
-  claim is_read_from(chart, position, result)
+  claim is_read_from(chart, position, result) and result.notice is none
 
   interpret(soundings.printed_on(chart), layers.span_at(chart, position), position)
+}
+
+// Which issued figures count: all of them, or just those that mariners have been told of.
+pub type Counting = everything | told
+
+// Whether this is the least of the printed depth and the figures that count. A tie goes to the
+// printed depth, and then to the earliest figure.
+pub spec fn is_least(
+  chart: Chart,
+  position: Position,
+  issued: [Amendment],
+  counting: Counting,
+  shown: Charted,
+) -> Bool {
+  printed = on(chart, position)
+  has_its_source = if shown.notice is none {
+    shown.depth == printed.depth
+  } else {
+    shown.depth < printed.depth and any i, source in issued {
+      counts(source, chart, position, counting)
+        and source.notice == shown.notice
+        and source.depth == shown.depth
+        and every k in 0..i {
+          if counts(issued[k], chart, position, counting) { issued[k].depth > shown.depth }
+        }
+    }
+  }
+
+  shown.sounding == printed.sounding and has_its_source and every other in issued {
+    if counts(other, chart, position, counting) { shown.depth <= other.depth }
+  }
+}
+
+spec fn counts(amendment: Amendment, chart: Chart, position: Position, counting: Counting) -> Bool {
+  amendment.is_near(chart, position) and (counting == :everything or amendment.is_told)
+}
+
+pub fn amended(
+  chart: Chart,
+  position: Position,
+  issued: [Amendment],
+  counting: Counting,
+) -> Charted {
+  claim is_least(chart, position, issued, counting, result)
+
+  var shown = on(chart, position)
+  for amendment in issued {
+    if counting == :told and not amendment.is_told { continue }
+    if amendment.is_near(chart, position) and amendment.depth < shown.depth {
+      shown = Charted { ..shown, depth: amendment.depth, notice: amendment.notice }
+    }
+  }
+
+  shown
+}
+
+// A chart's depth by each way of counting. Neither depends on the reading.
+pub data Depths { everything: Charted, told: Charted }
+
+pub fn depths(chart: Chart, position: Position, issued: [Amendment]) -> Depths {
+  Depths {
+    everything: amended(chart, position, issued, :everything),
+    told: amended(chart, position, issued, :told),
+  }
 }
 
 // A sounding says nothing about the far side of a contour. Of two that are equally near, this takes

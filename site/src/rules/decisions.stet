@@ -1,6 +1,7 @@
 // Puts a report to each chart that covers it.
 import ../sea/layers
-import ./charted { Charted }
+import ./amendments { Amendment }
+import ./charted { Charted, Depths }
 import ./charts { Chart }
 import ./depth { Reading, Tide }
 import ./policy { Action, Rule, Setting }
@@ -13,7 +14,7 @@ pub data Decision { chart: Chart, charted: Charted, figure: Figure, rule: Rule }
 
 pub fn Decision.action(self) -> Action { @rule.action }
 
-pub fn decide(report: Report) -> List<Decision> {
+pub fn decide(report: Report, issued: [Amendment]) -> List<Decision> {
   // A claim says nothing about a call that doesn't return, so all the others rest on these two.
   claim never panics
   claim terminates
@@ -25,9 +26,9 @@ pub fn decide(report: Report) -> List<Decision> {
   }
 
   claim every i in 1..result.size { result[i - 1].chart.number < result[i].chart.number }
-  claim every decision in result { decision == decide_for(decision.chart, report) }
+  claim every decision in result { decision == decide_for(decision.chart, report, issued) }
 
-  charts.covering(report.position).map(chart => decide_for(chart, report))
+  charts.covering(report.position).map(chart => decide_for(chart, report, issued))
 }
 
 spec fn is_largest_scale(chart: Chart, position: Position) -> Bool {
@@ -57,7 +58,7 @@ pub fn chart_showing_land(position: Position) -> Chart? {
   if layers.is_inside_coastline(best, position) { best } else { none }
 }
 
-pub fn decide_for(chart: Chart, report: Report) -> Decision {
+pub fn decide_for(chart: Chart, report: Report, issued: [Amendment]) -> Decision {
   claim never panics
   claim terminates
   spec printed = rounding.meaning(result.figure)
@@ -65,8 +66,10 @@ pub fn decide_for(chart: Chart, report: Report) -> Decision {
     report.depth() < result.charted.depth and report.depth() < report.ships.draught
   claim result.chart == chart and result.figure.style == chart.style
 
-  // The depth that it's compared with comes from this chart, at the reported position.
-  claim charted.is_read_from(chart, report.position, result.charted)
+  // The depth that it's compared with comes from this chart, at the reported position. Every
+  // issued figure counts, except that a warning goes by what mariners have been told.
+  spec counting = if result.action() == :warning { charted.Counting.told } else { :everything }
+  claim charted.is_least(chart, report.position, issued, counting, result.charted)
 
   // The depth that's printed is never deeper than the one that was found.
   claim printed <= report.depth().units
@@ -95,13 +98,14 @@ pub fn decide_for(chart: Chart, report: Report) -> Decision {
   }
 
   // An overview gets the warning too, where there's no better chart to steer by.
-  spec is_danger = report.depth() < result.charted.depth and report.endangers_ships()
   claim (result.action() == :warning)
-    == (is_danger
+    == (report.depth() < charted.amended(chart, report.position, issued, :told).depth
+      and report.endangers_ships()
       and chart.survey_year <= report.day.year
       and (chart.scale < 150_000 or is_largest_scale(chart, report.position)))
 
   // Any other danger is corrected, even if it's only one by the doubt or the clearance.
+  spec is_danger = report.depth() < result.charted.depth and report.endangers_ships()
   claim if is_danger { result.action() != :next_edition }
 
   // A later survey overrules anything that's harmless.
@@ -115,7 +119,16 @@ pub fn decide_for(chart: Chart, report: Report) -> Decision {
       == (policy.is_enough_shallower(report.depth(), result.charted.depth) and report.depth() < 30)
   }
 
-  shown = charted.on(chart, report.position)
+  decide_by(chart, report, charted.depths(chart, report.position, issued))
+}
+
+// A Notice that has told nobody can't stand in the way of a warning.
+pub fn decide_by(chart: Chart, report: Report, depths: Depths) -> Decision {
+  as_told = compare(chart, report, depths.told)
+  if as_told.action() == :warning { as_told } else { compare(chart, report, depths.everything) }
+}
+
+fn compare(chart: Chart, report: Report, shown: Charted) -> Decision {
   Decision {
     chart,
     charted: shown,
@@ -172,9 +185,13 @@ spec fn is_at_least_as_urgent(worse: [Decision], before: [Decision]) -> Bool {
   }
 }
 
-pub proof fn shallower_reading_is_never_less_urgent(report: Report, reading: Reading) {
+pub proof fn shallower_reading_is_never_less_urgent(
+  report: Report,
+  reading: Reading,
+  issued: [Amendment],
+) {
   require reading <= report.reading
-  claim is_at_least_as_urgent(decide(Report { ..report, reading }), decide(report))
+  claim is_at_least_as_urgent(decide(Report { ..report, reading }, issued), decide(report, issued))
 }
 
 // The same goes for a higher tide, a less reliable method and deeper ships.
@@ -183,40 +200,49 @@ pub proof fn worse_answers_are_never_less_urgent(
   tide: Tide,
   method: Method,
   ships: Ships,
+  issued: [Amendment],
 ) {
   require tide >= report.tide
     and Int(method) >= Int(report.method)
     and Int(ships) >= Int(report.ships)
-  claim is_at_least_as_urgent(decide(Report { ..report, tide, method, ships }), decide(report))
+  claim is_at_least_as_urgent(
+    decide(Report { ..report, tide, method, ships }, issued),
+    decide(report, issued),
+  )
 }
 
 // The verdict at the top of the page follows the same rule as each chart.
-pub proof fn shallower_reading_never_eases_the_verdict(report: Report, reading: Reading) {
+pub proof fn shallower_reading_never_eases_the_verdict(
+  report: Report,
+  reading: Reading,
+  issued: [Amendment],
+) {
   require reading <= report.reading
-  claim if outcome(report.position, decide(report)) is :decided(before) {
-    outcome(report.position, decide(Report { ..report, reading })) is :decided(after)
+  claim if outcome(report.position, decide(report, issued)) is :decided(before) {
+    outcome(report.position, decide(Report { ..report, reading }, issued)) is :decided(after)
       and after.urgency() >= before.urgency()
   }
 
-  shallower_reading_is_never_less_urgent(report, reading)
+  shallower_reading_is_never_less_urgent(report, reading, issued)
 }
 
 // If the chart that a ship steers by hides ground that it would strike, the verdict is to warn it.
-pub proof fn hidden_danger_is_broadcast(report: Report, chart: Chart) {
+// A Notice that has told nobody makes no difference to that.
+pub proof fn hidden_danger_is_broadcast(report: Report, chart: Chart, issued: [Amendment]) {
   require chart.covers(report.position) and chart.survey_year <= report.day.year
   require is_largest_scale(chart, report.position) and not is_on_land(report.position)
-  require report.depth() < charted.on(chart, report.position).depth
+  require report.depth() < charted.amended(chart, report.position, issued, :told).depth
   require report.depth() < report.ships.draught
-  claim outcome(report.position, decide(report)) == :decided(:warning)
+  claim outcome(report.position, decide(report, issued)) == :decided(:warning)
 
-  prove decide_for(chart, report).action() == :warning
-  prove any decision in decide(report) { decision.chart == chart }
+  prove decide_for(chart, report, issued).action() == :warning
+  prove any decision in decide(report, issued) { decision.chart == chart }
 }
 
 // A depth gets the same decisions whatever its unit, its tide, its time of day or its reporter.
-pub proof fn only_the_depth_matters(report: Report, other: Report) {
+pub proof fn only_the_depth_matters(report: Report, other: Report, issued: [Amendment]) {
   require other.depth() == report.depth() and other.position == report.position
   require other.day.year == report.day.year
   require other.method == report.method and other.ships == report.ships
-  claim decide(other) == decide(report)
+  claim decide(other, issued) == decide(report, issued)
 }

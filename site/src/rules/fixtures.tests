@@ -1,7 +1,8 @@
 import time { Date, TimeOfDay }
 import ../sea/plane { Point, at }
+import ./amendments { Amendment, Number }
 import ./charts { Chart }
-import ./depth { Hundredths }
+import ./depth { Depth, Hundredths }
 import ./position { Position }
 import ./report { Report }
 
@@ -17,6 +18,17 @@ pub const in_the_channel = Report {
   method: :single_beam,
   reporter: "Petrel",
   ships: :ferries,
+}
+
+// A figure that a published Notice has put on chart 724, at that report's position.
+pub fn issued_figure(serial: Int, depth: Depth) -> Amendment {
+  Amendment {
+    chart: :channel,
+    position: in_the_channel.position,
+    depth,
+    notice: Number { serial, year: 2027 },
+    is_told: true,
+  }
 }
 
 // A generated position is seldom on a chart. These run from edge to edge of the one that's given.

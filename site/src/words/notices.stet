@@ -1,5 +1,6 @@
 // Drafts the notices. There's one for each action, and it names the charts that need that action.
 import time
+import ../rules/amendments { Amendment }
 import ../rules/decisions { Decision }
 import ../rules/policy { Action }
 import ../rules/report { Report, exact_depth }
@@ -24,8 +25,10 @@ spec fn found_in(style: Style, report: Report) -> Figure {
   rounding.figure(report.depth(), style)
 }
 
-spec fn are_for(report: Report, named: [Decision]) -> Bool {
-  every decision in named { decision == decisions.decide_for(decision.chart, report) }
+spec fn are_for(report: Report, named: [Decision], issued: [Amendment]) -> Bool {
+  every decision in named {
+    decision == decisions.decide_for(decision.chart, report, issued)
+  }
 }
 
 // Whether this action's draft has to name the chart. Only the Notice to Mariners changes a chart,
@@ -40,7 +43,7 @@ spec fn needs(decision: Decision, action: Action) -> Bool {
 
 // The most urgent comes first. This decides for itself, so it can't be given another report's
 // decisions.
-pub fn draft(report: Report) -> List<Draft> {
+pub fn draft(report: Report, issued: [Amendment]) -> List<Draft> {
   claim never panics
   claim terminates
 
@@ -50,15 +53,19 @@ pub fn draft(report: Report) -> List<Draft> {
   // Anywhere else, a draft is made once if any chart needs it, and otherwise not at all.
   claim decisions.is_on_land(report.position) or every action: Action {
     result.count(drafted => drafted.action == action)
-      == if decisions.decide(report).any(decision => needs(decision, action)) { 1 } else { 0 }
+      == if decisions.decide(report, issued).any(decision => needs(decision, action)) {
+        1
+      } else {
+        0
+      }
   }
 
   claim every drafted in result {
-    named = decisions.decide(report).filter(decision => needs(decision, drafted.action))
+    named = decisions.decide(report, issued).filter(decision => needs(decision, drafted.action))
     drafted.text == match drafted.action {
-      :warning => warning(report, named).join("\n")
-      :correction => correction(report, named).join("\n")
-      :next_edition => file_note(report, named).join("\n")
+      :warning => warning(report, named, issued).join("\n")
+      :correction => correction(report, named, issued).join("\n")
+      :next_edition => file_note(report, named, issued).join("\n")
     }
   }
 
@@ -68,7 +75,7 @@ pub fn draft(report: Report) -> List<Draft> {
   }
 
   if decisions.chart_showing_land(report.position) is not none { return [] }
-  decided = decisions.decide(report)
+  decided = decisions.decide(report, issued)
   warned = decided.filter(decision => decision.action() == :warning)
   corrected = decided.filter(decision => decision.action() != :next_edition)
   filed = decided.filter(decision => decision.action() == :next_edition)
@@ -76,19 +83,24 @@ pub fn draft(report: Report) -> List<Draft> {
   prove corrected.is_empty() == not decided.any(decision => needs(decision, :correction))
   prove filed.is_empty() == not decided.any(decision => needs(decision, :next_edition))
   prove warned.is_empty() or not corrected.is_empty()
-  prove every action: Action { are_for(report, decided.filter(it => needs(it, action))) }
+  prove every action: Action {
+    are_for(report, decided.filter(it => needs(it, action)), issued)
+  }
 
   var drafts = List<Draft>()
   if not warned.is_empty() {
-    drafts.push(Draft { action: :warning, text: warning(report, warned).join("\n") })
+    drafts.push(Draft { action: :warning, text: warning(report, warned, issued).join("\n") })
   }
 
   if not corrected.is_empty() {
-    drafts.push(Draft { action: :correction, text: correction(report, corrected).join("\n") })
+    drafts.push(Draft {
+      action: :correction,
+      text: correction(report, corrected, issued).join("\n"),
+    })
   }
 
   if not filed.is_empty() {
-    drafts.push(Draft { action: :next_edition, text: file_note(report, filed).join("\n") })
+    drafts.push(Draft { action: :next_edition, text: file_note(report, filed, issued).join("\n") })
   }
 
   drafts
@@ -98,9 +110,9 @@ spec fn is_in_capitals(line: [u8], words: [u8]) -> Bool {
   line.size == words.size and every i in 0..words.size { line[i] == words[i].upper_ascii() }
 }
 
-fn warning(report: Report, named: [Decision]) -> List<Text> {
-  proved require are_for(report, named)
-  spec said = warning_items(report, named)
+fn warning(report: Report, named: [Decision], issued: [Amendment]) -> List<Text> {
+  proved require are_for(report, named, issued)
+  spec said = warning_items(report, named, issued)
   spec listed = named.map(decision => "{decision.chart.number}").join(", ")
   claim result.size == 3 + said.size
   claim is_in_capitals(result[2], "{if named.size == 1 { "Chart" } else { "Charts" }} {listed}.")
@@ -113,7 +125,7 @@ fn warning(report: Report, named: [Decision]) -> List<Text> {
     "{if named.size == 1 { "Chart" } else { "Charts" }} {numbers}.",
   ]
 
-  for i, item in warning_items(report, named) {
+  for i, item in warning_items(report, named, issued) {
     invariant lines.size == 3 + i and every k in 0..i { lines[3 + k] == "{k + 1}. {said[k]}" }
 
     lines.push("{i + 1}. {item}")
@@ -123,8 +135,8 @@ fn warning(report: Report, named: [Decision]) -> List<Text> {
 }
 
 // The depth is broadcast in metres and tenths, and again for each chart that's in fathoms.
-fn warning_items(report: Report, named: [Decision]) -> List<Text> {
-  proved require are_for(report, named)
+fn warning_items(report: Report, named: [Decision], issued: [Amendment]) -> List<Text> {
+  proved require are_for(report, named, issued)
   spec in_metres = spoken(found_in(:decimetres, report))
   spec in_fathoms = spoken(found_in(:fathoms, report))
   spec fathom_charts = named.filter(decision => decision.chart.style == :fathoms)
@@ -178,20 +190,22 @@ fn date_time_group(report: Report) -> Text {
   "{report.day.day.zero_pad(2)}{phrases.clock(report.time).replace(":", "")} UTC {month} {report.day.year}"
 }
 
-fn correction(report: Report, named: [Decision]) -> List<Text> {
-  proved require are_for(report, named)
+fn correction(report: Report, named: [Decision], issued: [Amendment]) -> List<Text> {
+  proved require are_for(report, named, issued)
   claim result
     == heading("Draft Notice to Mariners", report)
-      + named.flat_map(decision => entry(decision, insertion(decision, report)))
+      + named.flat_map(decision => entry(decision, insertion(decision, report, issued)))
 
   var lines = heading("Draft Notice to Mariners", report)
-  for decision in named { lines.append(entry(decision, insertion(decision, report))) }
+  for decision in named {
+    lines.append(entry(decision, insertion(decision, report, issued)))
+  }
 
   lines
 }
 
-fn insertion(decision: Decision, report: Report) -> Text {
-  proved require decision == decisions.decide_for(decision.chart, report)
+fn insertion(decision: Decision, report: Report, issued: [Amendment]) -> Text {
+  proved require decision == decisions.decide_for(decision.chart, report, issued)
   claim never panics
   claim terminates
   spec style = decision.chart.style
@@ -222,20 +236,22 @@ fn replaces_sounding(decision: Decision, report: Report) -> Bool {
   sounding.depth > report.depth() and gap * plane.sheet_units_per_mile(decision.chart) < least_gap
 }
 
-fn file_note(report: Report, named: [Decision]) -> List<Text> {
-  proved require are_for(report, named)
+fn file_note(report: Report, named: [Decision], issued: [Amendment]) -> List<Text> {
+  proved require are_for(report, named, issued)
   claim result
     == heading("Note for the next edition", report)
-      + named.flat_map(decision => entry(decision, advice(decision, report)))
+      + named.flat_map(decision => entry(decision, advice(decision, report, issued)))
 
   var lines = heading("Note for the next edition", report)
-  for decision in named { lines.append(entry(decision, advice(decision, report))) }
+  for decision in named {
+    lines.append(entry(decision, advice(decision, report, issued)))
+  }
 
   lines
 }
 
-fn advice(decision: Decision, report: Report) -> Text {
-  proved require decision == decisions.decide_for(decision.chart, report)
+fn advice(decision: Decision, report: Report, issued: [Amendment]) -> Text {
+  proved require decision == decisions.decide_for(decision.chart, report, issued)
   claim never panics
   claim terminates
   spec new_depth = legend(found_in(decision.chart.style, report), report)

@@ -3,7 +3,7 @@ import ../rules/depth { Hundredths, Unit }
 import ../rules/fixtures { in_the_channel }
 import ../rules/position { Position }
 
-fn texts(report: Report) -> List<Text> { draft(report).map(drafted => drafted.text) }
+fn texts(report: Report) -> List<Text> { draft(report, []).map(drafted => drafted.text) }
 
 test "a warning names its charts, and gives the depth in fathoms too if one needs that" {
   expect texts(in_the_channel)[0] == """
@@ -77,7 +77,7 @@ test "a warned chart is named in two drafts, and any other that covers the spot 
   drafts = texts(report)
   is_on_land = decisions.chart_showing_land(position) is not none
   for chart in Chart.all {
-    is_warned = decisions.decide_for(chart, report).action() == :warning
+    is_warned = decisions.decide_for(chart, report, []).action() == :warning
     expect drafts.count(text => text.contains(" {chart.number}"))
       == if is_on_land or not chart.covers(position) { 0 } else if is_warned { 2 } else { 1 }
   }
@@ -96,7 +96,7 @@ test "no notice puts deep water on Widow Sand" {
   // Chart 712 draws this spot inside its 5 m line. Its nearest sounding is 28 m, off the sand.
   on_the_sand = Report { ..in_the_channel, position: Position { north: 6.72, west: 15.27 } }
   for reading in [Hundredths.units(835), Hundredths.units(2235)] {
-    drafts = draft(Report { ..on_the_sand, reading })
+    drafts = draft(Report { ..on_the_sand, reading }, [])
     expect drafts.map(drafted => drafted.action) == [Action.next_edition]
     expect drafts[0].text.contains("Chart 712, Approaches to Port Ansey\nKeep 5.0 m, and file ")
   }

@@ -140,13 +140,13 @@ table decisions_in(drafted: Action) -> List<Action> {
 
 // Returns the actions that were drafted.
 fn read_back(report: Report) -> List<Action> {
-  drafts = notices.draft(report)
+  drafts = notices.draft(report, [])
   if decisions.chart_showing_land(report.position) is not none {
     expect drafts.is_empty()
     return []
   }
 
-  decided = decisions.decide(report).sorted_by(decision => decision.chart.number)
+  decided = decisions.decide(report, []).sorted_by(decision => decision.chart.number)
   for action in Action.all {
     named = decided.filter(decision => decisions_in(action).has(decision.action()))
     drafted = drafts.first_where(other => other.action == action) else {

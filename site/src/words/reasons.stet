@@ -37,6 +37,7 @@ pub fn source(decision: Decision, report: Report) -> Text {
   claim never panics
   claim terminates
 
+  if decision.charted.notice is some(number) { return "by Notice {number.text()}" }
   if decision.charted.depth < decision.charted.sounding.depth { return "at most, by the contour" }
   if decision.charted.is_from_contour() { return "by the contour" }
   distance = report.position.metres_to(decision.charted.sounding.position)

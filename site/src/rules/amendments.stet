@@ -1,0 +1,25 @@
+// What the entries of issued Notices have put on the charts.
+import time
+import ./charts { Chart }
+import ./depth { Depth }
+import ./position { Position }
+
+// The number of a Notice, a warning or a bulletin, within its year.
+pub data Number { serial: Int, year: time.Year }
+
+pub fn Number.text(self) -> Text { "{@serial}/{@year}" }
+
+// An issued figure. Its depth has already been rounded in its chart's style, and `is_told` says
+// that its Notice has been published or broadcast. A list of these begins with the earliest.
+pub data Amendment { chart: Chart, position: Position, depth: Depth, notice: Number, is_told: Bool }
+
+// The greatest separation that's within 100 m.
+const reach = 116
+
+pub fn Amendment.is_near(self, chart: Chart, position: Position) -> Bool {
+  // A separation is a square, in units of 926 cm.
+  claim result
+    == (@chart == chart and position.separation(@position) * 926 * 926 <= 10_000 * 10_000)
+
+  @chart == chart and position.separation(@position) <= reach
+}
