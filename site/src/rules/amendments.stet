@@ -1,5 +1,6 @@
 // What the entries of issued Notices have put on the charts.
 import time
+import ../sea/soundings { Sounding }
 import ./charts { Chart }
 import ./depth { Depth }
 import ./position { Position }
@@ -11,7 +12,27 @@ pub fn Number.text(self) -> Text { "{@serial}/{@year}" }
 
 // An issued figure. Its depth has already been rounded in its chart's style, and `is_told` says
 // that its Notice has been published or broadcast. A list of these begins with the earliest.
-pub data Amendment { chart: Chart, position: Position, depth: Depth, notice: Number, is_told: Bool }
+pub data Amendment { chart: Chart, position: Position, depth: Depth, notice: Number, is_told: Bool, replaces: Replaced? }
+
+// What an entry strikes through on its own chart.
+pub type Replaced = sounding(Sounding) | figure(notice: Number, depth: Depth)
+
+pub fn Amendment.as_replaced(self) -> Replaced { :figure(@notice, @depth) }
+
+pub spec fn is_struck(target: Replaced, chart: Chart, issued: [Amendment]) -> Bool {
+  any other in issued { other.chart == chart and other.replaces == target }
+}
+
+pub fn struck_on(chart: Chart, issued: [Amendment]) -> Set<Replaced> {
+  claim every target: Replaced { result.has(target) == is_struck(target, chart, issued) }
+
+  var struck = Set<Replaced>()
+  for amendment in issued {
+    if amendment.chart == chart and amendment.replaces is some(target) { struck.add(target) }
+  }
+
+  struck
+}
 
 // The greatest separation that's within 100 m.
 const reach = 116

@@ -28,6 +28,7 @@ pub fn issued_figure(serial: Int, depth: Depth) -> Amendment {
     depth,
     notice: Number { serial, year: 2027 },
     is_told: true,
+    replaces: none,
   }
 }
 

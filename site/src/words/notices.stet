@@ -3,6 +3,7 @@ import time
 import ../rules/amendments { Amendment }
 import ../rules/decisions { Decision }
 import ../rules/policy { Action }
+import ../rules/replacing
 import ../rules/report { Report, exact_depth }
 import ../rules/rounding { Figure, Style }
 import ../sea/places
@@ -210,30 +211,26 @@ fn insertion(decision: Decision, report: Report, issued: [Amendment]) -> Text {
   claim terminates
   spec style = decision.chart.style
   spec found = legend(found_in(style, report), report)
-  spec old_depth = decision.charted.sounding.depth
-  claim result == "Insert {found}."
-    or (result == "Insert {found}, replacing {rounding.figure(old_depth, style).text()} close by."
-      and old_depth.units > exact_depth(report))
-
-  replacing = if replaces_sounding(decision, report) {
-    ", replacing {reasons.printed(decision.charted.sounding.depth, decision.chart)} close by"
-  } else {
-    ""
+  claim match replacing.target(decision, report, issued) {
+    none => result == "Insert {found}."
+    some(:sounding(sounding)) => result
+        == "Insert {found}, replacing {rounding.figure(sounding.depth, style).text()} close by."
+      and sounding == decision.charted.sounding
+      and sounding.depth.units > exact_depth(report)
+    some(:figure(notice, depth)) => result
+        == "Insert {found}, replacing {rounding.figure(depth, style).text()} from Notice {notice.text()}."
+      and depth.units > rounding.meaning(decision.figure)
   }
 
-  "Insert {legend(decision.figure, report)}{replacing}."
-}
+  ending = match replacing.target(decision, report, issued) {
+    none => ""
+    some(:sounding(sounding)) =>
+      ", replacing {reasons.printed(sounding.depth, decision.chart)} close by"
+    some(:figure(notice, depth)) =>
+      ", replacing {reasons.printed(depth, decision.chart)} from Notice {notice.text()}"
+  }
 
-// Two soundings that are nearer than this on a sheet would be printed over each other.
-const least_gap = 14.0
-
-fn replaces_sounding(decision: Decision, report: Report) -> Bool {
-  // A correction never rubs out a sounding that's shallower than the one it adds.
-  claim if result { decision.charted.sounding.depth > report.depth() }
-
-  sounding = decision.charted.sounding
-  gap = point_of(sounding.position).distance_to(point_of(report.position))
-  sounding.depth > report.depth() and gap * plane.sheet_units_per_mile(decision.chart) < least_gap
+  "Insert {legend(decision.figure, report)}{ending}."
 }
 
 fn file_note(report: Report, named: [Decision], issued: [Amendment]) -> List<Text> {

@@ -1,6 +1,6 @@
 import ../rules/charts { Chart }
 import ../rules/depth { Hundredths, Unit }
-import ../rules/fixtures { in_the_channel }
+import ../rules/fixtures { in_the_channel, issued_figure }
 import ../rules/position { Position }
 
 fn texts(report: Report) -> List<Text> { draft(report, []).map(drafted => drafted.text) }
@@ -100,4 +100,36 @@ test "no notice puts deep water on Widow Sand" {
     expect drafts.map(drafted => drafted.action) == [Action.next_edition]
     expect drafts[0].text.contains("Chart 712, Approaches to Port Ansey\nKeep 5.0 m, and file ")
   }
+}
+
+// How the entry for chart 724 ends. Its figure is 7.4 m, and its nearest sounding is 18.8 m.
+fn ending(issued: [Amendment]) -> Text {
+  texts = draft(in_the_channel, issued).map(drafted => drafted.text)
+  texts[1].cut_text("Selkie Channel\nInsert depth 7.4 m marked “R”").1 else panic("it has an entry")
+}
+
+test "an entry replaces the nearest deeper figure, and the earliest of two that are as near" {
+  further = Amendment { ..issued_figure(1, 8), position: Position { north: 7.7, west: 17.21 } }
+  expect ending([further]) == ", replacing 8.0 m from Notice 1/2027."
+  expect ending([further, issued_figure(2, 10), issued_figure(3, 9)])
+    == ", replacing 10.0 m from Notice 2/2027."
+}
+
+test "it replaces the sounding if no deeper figure is within 100 m on its own chart" {
+  expect ending([
+    Amendment { ..issued_figure(1, 7.4), is_told: false },
+    Amendment { ..issued_figure(2, 9), chart: :approaches },
+    Amendment { ..issued_figure(3, 9), position: Position { north: 7.7, west: 17.31 } },
+  ]) == ", replacing 18.8 m close by."
+}
+
+test "nothing is replaced twice on a chart" {
+  first = issued_figure(1, 10)
+  away = Amendment { ..issued_figure(2, 9), position: Position { north: 7.7, west: 17.31 } }
+  sounding = decisions.decide_for(:channel, in_the_channel, []).charted.sounding
+  expect ending([Amendment { ..away, replaces: :sounding(sounding) }]) == "."
+  expect ending([first, Amendment { ..away, replaces: first.as_replaced() }])
+    == ", replacing 18.8 m close by."
+  expect ending([first, Amendment { ..away, chart: :approaches, replaces: first.as_replaced() }])
+    == ", replacing 10.0 m from Notice 1/2027."
 }

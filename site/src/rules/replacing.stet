@@ -1,0 +1,69 @@
+// Finds what a Notice's entry takes the place of on its chart.
+import ../sea/plane { point_of }
+import ./amendments { Amendment, Replaced, is_struck }
+import ./decisions { Decision }
+import ./report { Report }
+import ./rounding
+
+// Whether the entry could replace this issued figure.
+spec fn is_open_to(decision: Decision, report: Report, issued: [Amendment], figure: Amendment) -> Bool {
+  figure.is_near(decision.chart, report.position)
+    and figure.depth > rounding.round_down(report.depth(), decision.chart.style)
+    and not is_struck(figure.as_replaced(), decision.chart, issued)
+}
+
+pub fn target(decision: Decision, report: Report, issued: [Amendment]) -> Replaced? {
+  claim never panics
+  claim terminates
+
+  // Nothing is replaced twice.
+  claim if result is some(replaced) { not is_struck(replaced, decision.chart, issued) }
+
+  // It's the nearest figure that it could be, the earliest on a tie, and otherwise the sounding.
+  spec printed = Replaced.sounding(decision.charted.sounding)
+  claim if any figure in issued { is_open_to(decision, report, issued, figure) } {
+    any i, figure in issued {
+      gap = report.position.separation(figure.position)
+      result == figure.as_replaced()
+        and is_open_to(decision, report, issued, figure)
+        and every k, other in issued {
+          other_gap = report.position.separation(other.position)
+          if is_open_to(decision, report, issued, other) {
+            gap < other_gap or (gap == other_gap and i <= k)
+          }
+        }
+    }
+  } else if replaces_sounding(decision, report) and not is_struck(printed, decision.chart, issued) {
+    result == printed
+  } else {
+    result is none
+  }
+
+  struck = amendments.struck_on(decision.chart, issued)
+  own_depth = rounding.round_down(report.depth(), decision.chart.style)
+  open = issued.filter(figure => {
+    figure.is_near(decision.chart, report.position)
+      and figure.depth > own_depth
+      and not struck.has(figure.as_replaced())
+  })
+
+  if open.min_by(figure => report.position.separation(figure.position)) is some(nearest) {
+    return nearest.as_replaced()
+  }
+
+  sounding = Replaced.sounding(decision.charted.sounding)
+  if replaces_sounding(decision, report) and not struck.has(sounding) { sounding } else { none }
+}
+
+// Two soundings that are nearer than this on a sheet would be printed over each other.
+const least_gap = 14.0
+
+fn replaces_sounding(decision: Decision, report: Report) -> Bool {
+  // A correction never rubs out a sounding that's shallower than the one it adds.
+  claim if result { decision.charted.sounding.depth > report.depth() }
+
+  sounding = decision.charted.sounding
+  gap = point_of(sounding.position).distance_to(point_of(report.position))
+  sounding.depth > report.depth() and gap * plane.sheet_units_per_mile(decision.chart) < least_gap
+}
+
