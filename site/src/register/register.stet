@@ -1,0 +1,115 @@
+// All that the office has issued, and the ways in which that can change.
+import time { Date }
+import ../rules/amendments { Amendment, Number, Replaced }
+import ../rules/charts { Chart }
+import ../rules/decisions
+import ../rules/depth { Depth }
+import ../rules/position { Position }
+import ../rules/replacing
+import ../rules/report { Report }
+import ../rules/rounding
+import ../words/notices
+
+// A Notice, a warning or a bulletin, as it went out. The day is in UTC.
+pub data Paper { number: Number, day: Date, text: Text }
+
+pub data Entry { chart: Chart, depth: Depth, replaces: Replaced? }
+pub type State = waiting | published(bulletin: Number) | withdrawn
+
+// A warning has no state of its own, since it's in force just while its Notice waits.
+pub data Notice {
+  paper: Paper,
+  warning: Paper?,
+  position: Position,
+  entries: List<Entry>,
+  state: State,
+}
+
+pub table Refusal  | advice: Str {
+  nothing_to_issue | "There's nothing to issue."
+}
+
+// The oldest comes first.
+pub type Register { pub readonly notices: List<Notice> }
+  claim is_in_sequence(notice_numbers(@notices))
+  claim is_in_sequence(warning_numbers(@notices))
+
+pub fn Register.new() -> Register { Register { notices: [] } }
+
+fn notice_numbers(listed: [Notice]) -> List<Number> { listed.map(notice => notice.paper.number) }
+
+fn warning_numbers(listed: [Notice]) -> List<Number> {
+  listed.filter_map(notice => notice.warning?.number)
+}
+
+// Each year's numbers count up from 1, so none is skipped or used twice.
+fn is_in_sequence(numbers: [Number]) -> Bool {
+  every i, number in numbers {
+    number.serial == numbers[..i].count(earlier => earlier.year == number.year) + 1
+  }
+}
+
+// This counts the whole year, and doesn't go by the last number, since a clock can be set back.
+fn next_number(numbers: [Number], day: Date) -> Number {
+  Number { serial: numbers.count(earlier => earlier.year == day.year) + 1, year: day.year }
+}
+
+fn Notice.amendments(self) -> List<Amendment> {
+  if @state == :withdrawn { return [] }
+  @entries.map(entry => Amendment {
+    chart: entry.chart,
+    position: @position,
+    depth: entry.depth,
+    notice: @paper.number,
+    is_told: @state != :waiting or @warning is not none,
+    replaces: entry.replaces,
+  })
+}
+
+pub fn Register.amendments(self) -> List<Amendment> {
+  @notices.flat_map(notice => notice.amendments())
+}
+
+// This drafts for itself, so it can't record a text that was drafted for other charts.
+pub fn Register.issue(edit self, report: Report, day: Date) -> Notice {
+  issued = @amendments()
+  drafts = notices.draft(report, issued)
+  written = drafts.first_where(it => it.action == :correction) else fail Refusal.nothing_to_issue
+  notice = Notice {
+    paper: numbered(
+      written.text,
+      "Notice to Mariners",
+      next_number(notice_numbers(@notices), day),
+      day,
+    ),
+    warning: drafts.first_where(it => it.action == :warning).map(broadcast => {
+      numbered(
+        broadcast.text,
+        "NAVIGATIONAL WARNING",
+        next_number(warning_numbers(@notices), day),
+        day,
+      )
+    }),
+    position: report.position,
+    entries: entries_for(report, issued),
+    state: :waiting,
+  }
+
+  @notices.push(notice)
+  notice
+}
+
+// A draft with a new first line.
+fn numbered(draft: Str, title: Str, number: Number, day: Date) -> Paper {
+  body = draft.cut('\n').1 else panic("a draft has several lines")
+  Paper { number, day, text: "{title} {number.text()}\n{body}" }
+}
+
+fn entries_for(report: Report, issued: [Amendment]) -> List<Entry> {
+  corrected = decisions.decide(report, issued).filter(it => it.action() != :next_edition)
+  corrected.map(decision => Entry {
+    chart: decision.chart,
+    depth: rounding.round_down(report.depth(), decision.chart.style),
+    replaces: replacing.target(decision, report, issued),
+  })
+}

@@ -1,0 +1,43 @@
+import ../rules/fixtures { in_the_channel }
+
+const today = Date { year: 2027, month: 1, day: 8 }
+
+// Small craft clear this, so it needs a Notice but no warning.
+const harmless = Report { ..in_the_channel, reading: 12, ships: :small_craft }
+
+test "issuing changes only the first line of each draft, and keeps each chart's own figure" {
+  var register = Register()
+  drafts = notices.draft(in_the_channel, [])
+  notice = register.issue(in_the_channel, today)
+  expect register.notices == [notice] and notice.state == :waiting
+  expect notice.warning?.text
+    == drafts[0].text.replace("DRAFT NAVIGATIONAL WARNING", "NAVIGATIONAL WARNING 1/2027")
+  expect notice.paper.text
+    == drafts[1].text.replace("Draft Notice to Mariners", "Notice to Mariners 1/2027")
+  expect register.amendments().map(it => (it.chart.number, it.depth))
+    == [(701, 7), (712, 7.4), (713, 7.3152), (724, 7.4)]
+}
+
+test "there's nothing to issue twice, on land, off the charts or for the next edition" {
+  var register = Register()
+  first = register.issue(in_the_channel, today)
+  for report in [
+    in_the_channel,
+    Report { ..in_the_channel, position: Position { north: 9, west: 18.56 }, reading: 1 },
+    Report { ..in_the_channel, position: Position { north: 30, west: 10 } },
+    Report { ..in_the_channel, position: Position { north: 1, west: 10 }, reading: 500 },
+  ] {
+    expect register.issue(report, today) fails Refusal.nothing_to_issue
+  }
+
+  expect register.notices == [first]
+}
+
+test "Notices and warnings are numbered apart in each year, even if the clock is set back" {
+  var register = Register()
+  _ = register.issue(harmless, today)
+  _ = register.issue(in_the_channel, Date { year: 2028, month: 1, day: 1 })
+  _ = register.issue(Report { ..in_the_channel, reading: 9 }, today)
+  expect notice_numbers(register.notices).map(it => it.text()) == ["1/2027", "1/2028", "2/2027"]
+  expect warning_numbers(register.notices).map(it => it.text()) == ["1/2028", "1/2027"]
+}
