@@ -9,6 +9,7 @@ import ../rules/replacing
 import ../rules/report { Report }
 import ../rules/rounding
 import ../words/notices
+import ../words/phrases
 
 // A Notice, a warning or a bulletin, as it went out. The day is in UTC.
 pub data Paper { number: Number, day: Date, text: Text }
@@ -25,21 +26,34 @@ pub data Notice {
   state: State,
 }
 
-pub table Refusal  | advice: Str {
-  nothing_to_issue | "There's nothing to issue."
+// `notices_before` is how many Notices had ever been issued by then, which places it in the list.
+pub data Bulletin { paper: Paper, notices_before: Int }
+
+pub table Refusal    | advice: Str {
+  nothing_to_issue   | "There's nothing to issue."
+  nothing_to_publish | "No Notice is waiting, so there's nothing to publish."
+  not_the_newest     | "That's no longer the newest waiting Notice, so it wasn't withdrawn."
 }
 
 // The oldest comes first.
-pub type Register { pub readonly notices: List<Notice> }
+pub type Register { pub readonly notices: List<Notice>, pub readonly bulletins: List<Bulletin> }
   claim is_in_sequence(notice_numbers(@notices))
   claim is_in_sequence(warning_numbers(@notices))
+  claim is_in_sequence(bulletin_numbers(@bulletins))
+  claim every notice in @notices {
+    if notice.state is :published(number) { bulletin_numbers(@bulletins).has(number) }
+  }
 
-pub fn Register.new() -> Register { Register { notices: [] } }
+pub fn Register.new() -> Register { Register { notices: [], bulletins: [] } }
 
 fn notice_numbers(listed: [Notice]) -> List<Number> { listed.map(notice => notice.paper.number) }
 
 fn warning_numbers(listed: [Notice]) -> List<Number> {
   listed.filter_map(notice => notice.warning?.number)
+}
+
+fn bulletin_numbers(listed: [Bulletin]) -> List<Number> {
+  listed.map(bulletin => bulletin.paper.number)
 }
 
 // Each year's numbers count up from 1, so none is skipped or used twice.
@@ -112,4 +126,43 @@ fn entries_for(report: Report, issued: [Amendment]) -> List<Entry> {
     depth: rounding.round_down(report.depth(), decision.chart.style),
     replaces: replacing.target(decision, report, issued),
   })
+}
+
+pub fn Register.waiting(self) -> List<Notice> {
+  @notices.filter(notice => notice.state == :waiting)
+}
+
+pub fn Register.publish(edit self, day: Date) -> Paper {
+  waiting = @waiting()
+  if waiting.is_empty() { fail Refusal.nothing_to_publish }
+  number = next_number(bulletin_numbers(@bulletins), day)
+  paper = Paper { number, day, text: bulletin_text(number, day, waiting) }
+  @bulletins.push(Bulletin { paper, notices_before: @notices.size })
+  for edit notice in @notices {
+    if notice.state == :waiting { notice.state = :published(number) }
+  }
+
+  paper
+}
+
+fn bulletin_text(number: Number, day: Date, held: [Notice]) -> Text {
+  heading = "Weekly Notices {number.text()}\n{phrases.date(day)}"
+  index = Chart.all.filter_map(chart => index_line(chart, held)).join("\n")
+  "{heading}\n\n{index}\n\n{held.map(notice => notice.paper.text).join("\n\n")}"
+}
+
+// As in "Chart 701: 1/2027, 2/2027". It's none if the chart isn't affected.
+fn index_line(chart: Chart, held: [Notice]) -> Text? {
+  affecting = held.filter(notice => notice.entries.any(entry => entry.chart == chart))
+  if affecting.is_empty() { return none }
+  "Chart {chart.number}: {affecting.map(notice => notice.paper.number.text()).join(", ")}"
+}
+
+// Only the newest can go, since a later Notice may have been decided by an earlier one. It's known
+// by its whole paper, as a register that has been emptied uses the same numbers again.
+pub fn Register.withdraw(edit self, paper: Paper) {
+  newest =
+    @notices.find_last_where(notice => notice.state == :waiting) else fail Refusal.not_the_newest
+  if @notices[newest].paper != paper { fail Refusal.not_the_newest }
+  @notices[newest].state = :withdrawn
 }

@@ -41,3 +41,46 @@ test "Notices and warnings are numbered apart in each year, even if the clock is
   expect notice_numbers(register.notices).map(it => it.text()) == ["1/2027", "1/2028", "2/2027"]
   expect warning_numbers(register.notices).map(it => it.text()) == ["1/2028", "1/2027"]
 }
+
+test "a bulletin holds the waiting Notices whole, and each only once" {
+  var register = Register()
+  expect register.publish(today) fails Refusal.nothing_to_publish
+  first = register.issue(Report { ..harmless, position: Position { north: 1, west: 10 } }, today)
+  second = register.issue(harmless, today)
+  expect register.publish(today).text == """
+    Weekly Notices 1/2027
+    8 January 2027
+
+    Chart 701: 1/2027, 2/2027
+    Chart 712: 2/2027
+    Chart 713: 2/2027
+    Chart 724: 2/2027
+
+    {first.paper.text}
+
+    {second.paper.text}
+    """
+  expect register.publish(today) fails Refusal.nothing_to_publish
+
+  _ = register.issue(in_the_channel, today)
+  expect register.publish(Date { year: 2028, month: 1, day: 1 }).text
+    .starts_with("Weekly Notices 1/2028\n1 January 2028\n\nChart 701: 3/2027\n")
+}
+
+test "waiting Notices are withdrawn from the newest back, and leave the charts as they were" {
+  var register = Register()
+  first = register.issue(harmless, today)
+  before = register.amendments()
+  second = register.issue(in_the_channel, today)
+  expect register.withdraw(first.paper) fails Refusal.not_the_newest
+  register.withdraw(second.paper)
+  expect register.amendments() == before
+  expect register.withdraw(second.paper) fails Refusal.not_the_newest
+  register.withdraw(first.paper)
+  expect register.amendments() == []
+  expect register.publish(today) fails Refusal.nothing_to_publish
+
+  third = register.issue(harmless, today)
+  _ = register.publish(today)
+  expect register.withdraw(third.paper) fails Refusal.not_the_newest
+}
