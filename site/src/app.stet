@@ -10,6 +10,7 @@ import ./interview/in_tray { InTray }
 import ./interview/interview { Interview }
 import ./interview/link
 import ./interview/samples
+import ./register/keeping
 import ./results/results { Results }
 import ./results/verdict { NoVerdict, Verdict }
 import ./rules/answers { Answers, Question }
@@ -24,7 +25,7 @@ var viewed = best_chart(@answers)
 var now = Clock.now()
 
 live report = @answers.report(@now)
-live decided = if @report is some(complete) { decisions.decide(complete, []) } else { [] }
+live decided = if @report is some(complete) { decisions.decide(complete, keeping.issued) } else { [] }
 
 // The time is kept fresh so that a reading taken this minute isn't refused as being in the future.
 task keep_time {
@@ -133,7 +134,7 @@ view Page() {
     }
     <Desk/>
     if @report is some(complete) and not @decided.is_empty() {
-      <Results report={complete} decided={@decided} issued={[]}/>
+      <Results report={complete} decided={@decided} issued={keeping.issued}/>
     }
     <Handbook decided={@decided}/>
     <footer>

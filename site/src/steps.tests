@@ -1,5 +1,24 @@
 // Steps that the page tests share.
+import clock { FakeClock }
+import time { Date }
 import test_tabs { BrowserTab, css, open_tab }
+
+pub fn on_8_january() -> FakeClock {
+  FakeClock { ms: (Date { year: 2027, month: 1, day: 8 }.start_of_day() + 12h).ms() }
+}
+
+pub fn issue_the_rock() -> BrowserTab {
+  tab = open_tab("/")
+  tab.click("Issue")
+  tab
+}
+
+pub fn headline(tab: BrowserTab) -> Text { tab.texts(css(".verdict strong"))[0] }
+
+pub fn copied(tab: BrowserTab, title: Str) -> Text {
+  tab.click("Copy {title}")
+  tab.copied() else panic("something was copied")
+}
 
 pub fn open_blank_report() -> BrowserTab {
   tab = open_tab("/")

@@ -1,4 +1,5 @@
 // All that the office has issued, and the ways in which that can change.
+import json { Json }
 import time { Date }
 import ../rules/amendments { Amendment, Number, Replaced }
 import ../rules/charts { Chart }
@@ -33,6 +34,9 @@ pub table Refusal    | advice: Str {
   nothing_to_issue   | "There's nothing to issue."
   nothing_to_publish | "No Notice is waiting, so there's nothing to publish."
   not_the_newest     | "That's no longer the newest waiting Notice, so it wasn't withdrawn."
+  drafts_changed | "The register changed in another tab, so nothing was issued. Check the drafts again."
+  unreadable | "The register couldn't be read. Nothing can be issued until it's emptied."
+  not_saved | "That change couldn't be saved, so it wasn't made. This browser's storage may be full."
 }
 
 // The oldest comes first.
@@ -43,6 +47,14 @@ pub type Register { pub readonly notices: List<Notice>, pub readonly bulletins: 
   claim every notice in @notices {
     if notice.state is :published(number) { bulletin_numbers(@bulletins).has(number) }
   }
+
+// Saved text that breaks one of those claims can't be read.
+pub Register is Json { is_saved = true }
+Notice is Json
+Bulletin is Json
+Paper is Json
+Entry is Json
+State is Json
 
 pub fn Register.new() -> Register { Register { notices: [], bulletins: [] } }
 

@@ -2,6 +2,7 @@
 import browser
 import icons { Icon }
 import ../copying { copy_text }
+import ../register/issue_bar { IssueBar }
 import ../rules/amendments { Amendment }
 import ../rules/decisions
 import ../rules/report { Report }
@@ -10,12 +11,15 @@ import ../words/notices { Draft }
 import ./action_marks { ActionIcon }
 
 pub view Drafts(report: Report, issued: [Amendment]) {
+  live drafts = notices.draft(report, issued)
+
   if decisions.chart_showing_land(report.position) is some(chart) {
     <p class="alert">{cautions.on_land(chart)}</p>
   }
   for caution in cautions.about(report) { <p class="alert warning">{caution}</p> }
+  <IssueBar report={report} drafts={@drafts}/>
   <div class="drafts">
-    for draft in notices.draft(report, issued) { <Slip draft={draft}/> }
+    for draft in @drafts { <Slip draft={draft}/> }
   </div>
 }
 

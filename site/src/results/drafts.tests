@@ -1,12 +1,7 @@
-import test_tabs { BrowserTab, css, open_tab }
-import ../steps { answer_reading, ask }
+import test_tabs { css, open_tab }
+import ../steps { answer_reading, ask, copied }
 
 with test_tabs
-
-fn copied(tab: BrowserTab, title: Str) -> Text {
-  tab.click("Copy {title}")
-  tab.copied() else panic("a draft was copied")
-}
 
 test "the charts that get a warning are corrected too" {
   tab = open_tab("/")

@@ -1,4 +1,5 @@
 // What the entries of issued Notices have put on the charts.
+import json { Json }
 import time
 import ../sea/soundings { Sounding }
 import ./charts { Chart }
@@ -6,7 +7,7 @@ import ./depth { Depth }
 import ./position { Position }
 
 // The number of a Notice, a warning or a bulletin, within its year.
-pub data Number { serial: Int, year: time.Year }
+pub data Number is Json { serial: Int, year: time.Year }
 
 pub fn Number.text(self) -> Text { "{@serial}/{@year}" }
 
@@ -16,6 +17,7 @@ pub data Amendment { chart: Chart, position: Position, depth: Depth, notice: Num
 
 // What an entry strikes through on its own chart.
 pub type Replaced = sounding(Sounding) | figure(notice: Number, depth: Depth)
+Replaced is Json
 
 pub fn Amendment.as_replaced(self) -> Replaced { :figure(@notice, @depth) }
 

@@ -1,6 +1,7 @@
 // The office's five made-up charts.
 must not panic
 
+import json { Json }
 import time { Date }
 import ./position { Limits, Minutes, Position }
 import ./rounding { Style }
@@ -13,6 +14,8 @@ pub table Chart | number: Int | title: Str                 | scale: Int | style:
   channel       | 724         | "Selkie Channel"           | 60_000     | :decimetres   | 2019
   harbour       | 735         | "Port Ansey"               | 30_000     | :decimetres   | 2024
 }
+
+Chart is Json
 
 pub table limits(chart: Chart) -> Limits {
   :sea        => Limits { south: 0, north: 15, east: 0, west: 40 }

@@ -1,10 +1,11 @@
 // Places in the made-up sea, all of which lies within the degree north of 60°N and west of 21°W.
 must not panic
 
+import json { Json }
 import ./depth { Hundredths }
 
 pub type Minutes = Hundredths where 0 <= it <= 59.99
-pub data Position { north: Minutes, west: Minutes }
+pub data Position is Json { north: Minutes, west: Minutes }
 
 // A chart's limits. A position on the very edge counts as inside.
 pub data Limits { south: Minutes, north: Minutes, east: Minutes, west: Minutes }

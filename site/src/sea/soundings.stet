@@ -1,5 +1,6 @@
 // The soundings that are printed on each chart. They're picked from the seabed when the page is
 // built, and a chart at a smaller scale has room for fewer.
+import json { Json }
 import ../rules/charts { Chart }
 import ../rules/depth { Depth, Metres }
 import ../rules/position { Position }
@@ -9,7 +10,7 @@ import ./plane { Point, at, point_of }
 import ./seabed
 
 // The depth has already been rounded in its chart's style.
-pub data Sounding { position: Position, depth: Depth }
+pub data Sounding is Json { position: Position, depth: Depth }
 
 const columns = 17
 const rows = 14

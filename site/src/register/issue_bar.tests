@@ -1,0 +1,74 @@
+// What the page decides and drafts once a Notice has been issued.
+import test_tabs { BrowserTab, css, open_tab }
+import ../steps { answer_position, answer_reading, copied, issue_the_rock, on_8_january }
+
+with Clock = on_8_january()
+with test_tabs
+
+fn actions(tab: BrowserTab) -> List<Text> { tab.texts(css(".decision .action-badge")) }
+
+fn entries(tab: BrowserTab) -> List<Text> {
+  copied(tab, "Notice to Mariners")
+    .lines()
+    .filter(it => it.starts_with("Insert"))
+    .map(it => Text(it))
+}
+
+fn expect_covered(tab: BrowserTab) {
+  expect tab.is_disabled("Issue") and tab.is_visible("There's nothing to issue.")
+  expect actions(tab) == List.filled(4, Text("Next edition"))
+  expect tab.texts(css(".reason b")) == List.filled(4, Text("Rule 1."))
+  expect tab.texts(css("dd.charted")) == ["6 m", "6.4 m", "3 fm", "6.4 m"]
+  for card in [1, 2, 4] {
+    expect tab.texts(css(".decision:nth-child({card}) .charted ~ .note")) == ["by Notice 1/2027"]
+  }
+}
+
+test "a rock that's been issued is covered, after a reload and in every tab" {
+  earlier = open_tab("/")
+  tab = issue_the_rock()
+  expect_covered(tab)
+  tab.reload()
+  for shown in [tab, earlier, open_tab("/")] { expect_covered(shown) }
+}
+
+test "the file note, the slider and the policy follow the issued figures" {
+  tab = issue_the_rock()
+  expect copied(tab, "Note for the next edition").contains("Selkie Channel\nKeep 6.4 m, and file")
+  expect tab.texts(css(".rules small")) == ["This decided 701, 712, 713 and 724."]
+  expect tab.texts(css(".rung .action-badge")) == actions(tab)
+  expect tab.texts(css(".limits")) == [
+    "Correction up to 8.59 m.",
+    "Urgent warning up to 8.99 m.",
+    "Urgent warning up to 8.08 m.",
+    "Urgent warning up to 8.99 m.",
+  ]
+}
+
+test "it's covered 99.7 m away, but not 100.2 m away" {
+  tab = issue_the_rock()
+  answer_position(tab, "07.98", "18.46")
+  expect_covered(tab)
+  answer_position(tab, "07.97", "18.47")
+  expect tab.texts(css("dd.charted")) == ["17 m", "10.0 m", "3 fm", "12.6 m"]
+  expect actions(tab) == ["Correction", "Urgent warning", "Next edition", "Urgent warning"]
+  expect entries(tab)[1] == "Insert depth 6.4 m marked “R”."
+}
+
+test "a reading that's a centimetre shallower than an issued figure replaces it" {
+  tab = issue_the_rock()
+  answer_reading(tab, "9.00")
+  expect_covered(tab)
+  answer_reading(tab, "8.99")
+  expect actions(tab) == ["Next edition", "Urgent warning", "Next edition", "Urgent warning"]
+  expect entries(tab)
+    == List.filled(2, Text("Insert depth 6.3 m marked “R”, replacing 6.4 m from Notice 1/2027."))
+}
+
+test "there's nothing to issue on land, whatever the reading" {
+  tab = open_tab("/")
+  tab.type("Latitude", "09.00")
+  expect tab.is_disabled("Issue")
+  answer_reading(tab, "1")
+  expect tab.is_disabled("Issue")
+}

@@ -1,0 +1,47 @@
+import test_tabs { BrowserTab, css, open_tab, role }
+import ../steps { headline, issue_the_rock, on_8_january }
+
+with Clock = on_8_january()
+with test_tabs
+
+fn saved_text(tab: BrowserTab) -> Text { tab.stored(:local, key) else panic("it was saved") }
+
+test "a Notice that can't be saved isn't issued, and uses no number" {
+  tab = open_tab("/")
+  tab.set_storage_full(true)
+  tab.click("Issue")
+  expect tab.is_visible(Refusal.not_saved.advice) and tab.stored(:local, key) is none
+  expect headline(tab) == "Yes. Warn ships by radio now."
+  tab.set_storage_full(false)
+  tab.click("Issue")
+  expect tab.is_visible("Issued Notice 1/2027, with warning 1/2027.")
+  expect not tab.is_visible(Refusal.not_saved.advice)
+}
+
+// A tab that hasn't heard that another has just issued the rock.
+fn open_stale_tab() -> BrowserTab {
+  tab = open_tab("/", browser: "stale")
+  tab.store(:local, key, saved_text(issue_the_rock()), is_heard: false)
+  tab
+}
+
+test "two tabs that issue the same rock at once broadcast it once" {
+  tab = open_stale_tab()
+  before = saved_text(tab)
+  tab.click("Issue")
+  expect tab.is_visible(Refusal.drafts_changed.advice) and saved_text(tab) == before
+  expect tab.is_disabled("Issue")
+}
+
+test "two tabs that issue different reports at once get a number each" {
+  tab = open_stale_tab()
+  tab.click("A rock that dries")
+  tab.click("Issue")
+  expect tab.is_visible("Issued Notice 2/2027, with warning 2/2027.")
+}
+
+test "a link carries none of the register" {
+  tab = issue_the_rock()
+  tab.click("Copy link")
+  expect headline(open_tab(tab.address(), browser: "other")) == "Yes. Warn ships by radio now."
+}
