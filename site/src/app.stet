@@ -161,7 +161,7 @@ view Desk() {
       />
     </div>
     if @report is some(complete) {
-      <Verdict report={complete} decided={@decided} on.explain={show_decisions()}/>
+      <Verdict report={complete} decided={@decided} issued={keeping.issued} is_register_unreadable={keeping.is_unreadable} on.explain={show_decisions()}/>
     } else {
       <NoVerdict open={@answers.open_questions(@now)} on.ask={ask(value)}/>
     }

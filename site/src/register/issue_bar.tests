@@ -1,6 +1,8 @@
 // What the page decides and drafts once a Notice has been issued.
 import test_tabs { BrowserTab, css, open_tab }
-import ../steps { answer_position, answer_reading, copied, issue_the_rock, on_8_january }
+import ../steps {
+  answer_position, answer_reading, ask, copied, headline, issue_the_rock, on_8_january,
+}
 
 with Clock = on_8_january()
 with test_tabs
@@ -15,6 +17,7 @@ fn entries(tab: BrowserTab) -> List<Text> {
 }
 
 fn expect_covered(tab: BrowserTab) {
+  expect headline(tab) == "No. Notice 1/2027 already covers it." and tab.count(css(".caution")) == 0
   expect tab.is_disabled("Issue") and tab.is_visible("There's nothing to issue.")
   expect actions(tab) == List.filled(4, Text("Next edition"))
   expect tab.texts(css(".reason b")) == List.filled(4, Text("Rule 1."))
@@ -71,4 +74,30 @@ test "there's nothing to issue on land, whatever the reading" {
   expect tab.is_disabled("Issue")
   answer_reading(tab, "1")
   expect tab.is_disabled("Issue")
+}
+
+test "a Notice that has told nobody doesn't stop a warning, and is pointed out" {
+  tab = open_tab("/")
+  ask(tab, "traffic")
+  tab.click("Small craft")
+  tab.click("Issue")
+  expect tab.is_visible("Issued Notice 1/2027.")
+  expect_covered(tab)
+
+  tab.click("Ferries")
+  expect headline(tab) == "Yes. Warn ships by radio now."
+  expect tab.texts(css("dd.charted")) == ["6 m", "9.9 m", "3 fm", "10.0 m"]
+  expect tab.texts(css(".charted ~ .note"))[..2] == ["by Notice 1/2027", "sounding 166 m away"]
+  expect actions(tab) == ["Next edition", "Urgent warning", "Next edition", "Urgent warning"]
+  expect tab.texts(css(".caution, .part .alert"))
+    == List.filled(2, Text("Notice 1/2027 is close by, but isn't published yet."))
+  expect entries(tab) == List.filled(2, Text("Insert depth 6.4 m marked “R”."))
+}
+
+test "the headline goes by the largest-scale chart that has an issued depth" {
+  tab = issue_the_rock()
+  answer_reading(tab, "8.99")
+  tab.click("Issue")
+  expect tab.texts(css(".charted ~ .note"))[0] == "by Notice 1/2027"
+  expect headline(tab) == "No. Notice 2/2027 already covers it."
 }

@@ -45,3 +45,39 @@ test "a link carries none of the register" {
   tab.click("Copy link")
   expect headline(open_tab(tab.address(), browser: "other")) == "Yes. Warn ships by radio now."
 }
+
+const unread = "The register couldn't be read, so this goes by the printed charts."
+
+test "a register that's cut short is left alone, and the verdict goes by the printed charts" {
+  tab = issue_the_rock()
+  damaged = Text(saved_text(tab).first_bytes(200))
+  tab.store(:local, key, damaged, is_heard: false)
+  tab.reload()
+  expect tab.texts(css(".verdict p"))
+    == ["Urgent warning for 712 and 724. Correction for 701. Next edition for 713.", unread]
+  expect tab.is_disabled("Issue") and saved_text(tab) == damaged
+}
+
+test "nor is one read that has lost a part, skips a number or names a missing bulletin" {
+  tab = issue_the_rock()
+  whole = saved_text(tab)
+  for damaged in [
+    Text(""),
+    `{}`,
+    "null",
+    whole.replace(`"serial":1`, `"serial":2`),
+    whole.replace(`"waiting"`, `{"published":{"serial":1,"year":2027}}`),
+  ] {
+    tab.store(:local, key, damaged)
+    expect tab.is_visible(unread)
+    tab.store(:local, key, whole)
+    expect not tab.is_visible(unread)
+  }
+}
+
+test "damage that a tab hasn't heard of isn't written over" {
+  tab = open_tab("/")
+  tab.store(:local, key, "damaged", is_heard: false)
+  tab.click("Issue")
+  expect tab.is_visible(unread) and saved_text(tab) == "damaged"
+}

@@ -16,7 +16,7 @@ pub view Drafts(report: Report, issued: [Amendment]) {
   if decisions.chart_showing_land(report.position) is some(chart) {
     <p class="alert">{cautions.on_land(chart)}</p>
   }
-  for caution in cautions.about(report) { <p class="alert warning">{caution}</p> }
+  for caution in cautions.about(report, issued) { <p class="alert warning">{caution}</p> }
   <IssueBar report={report} drafts={@drafts}/>
   <div class="drafts">
     for draft in @drafts { <Slip draft={draft}/> }

@@ -19,6 +19,9 @@ strong { color: var(--action, inherit); font: 700 1.35rem/1.3 var(--font-heading
 p { margin: 0 }
 button { flex: none }
 
+/* However many cautions there are, the bar leaves room for the questions. */
+[role="status"]:has(.caution) { max-height: 30vh; overflow-y: auto }
+
 .caution {
   flex-basis: 100%;
   display: flex;

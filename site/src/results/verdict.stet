@@ -1,5 +1,6 @@
 // The office's answer in a line, which stays in sight while the questions are answered.
 import icons { Icon }
+import ../rules/amendments { Amendment }
 import ../rules/answers { Question }
 import ../rules/decisions { Decision }
 import ../rules/policy { Action }
@@ -27,7 +28,13 @@ fn breakdown(decided: [Decision]) -> Text {
   sentences.join(" ")
 }
 
-pub view Verdict(report: Report, decided: [Decision], on.explain) {
+pub view Verdict(
+  report: Report,
+  decided: [Decision],
+  issued: [Amendment],
+  is_register_unreadable: Bool,
+  on.explain,
+) {
   live outcome = decisions.outcome(report.position, decided)
   live overall: Action? = if @outcome is :decided(action) { action } else { none }
 
@@ -36,7 +43,11 @@ pub view Verdict(report: Report, decided: [Decision], on.explain) {
     <div role="status">
       match @outcome {
         :decided(action) => {
-          <strong>{headline(action)}</strong>
+          if action == :next_edition and decisions.covering_notice(decided) is some(number) {
+            <strong>"No. Notice {number.text()} already covers it."</strong>
+          } else {
+            <strong>{headline(action)}</strong>
+          }
           <p>{breakdown(decided)}</p>
         }
         :on_land(chart) => <strong>{cautions.on_land(chart)}</strong>
@@ -45,14 +56,19 @@ pub view Verdict(report: Report, decided: [Decision], on.explain) {
           <p>"Check it, or pass the report at once to the office that charts those waters."</p>
         }
       }
-      for caution in cautions.about(report) {
-        <p class="caution"><Icon name={icons.triangle_alert}/>{caution}</p>
+      if is_register_unreadable {
+        <Caution text="The register couldn't be read, so this goes by the printed charts."/>
       }
+      for caution in cautions.about(report, issued) { <Caution text={caution}/> }
     </div>
     if @outcome != :off_the_charts {
       <button on.click={on.explain()}>"See why"<Icon name={icons.arrow_down}/></button>
     }
   </div>
+}
+
+view Caution(text: Str) {
+  <p class="caution"><Icon name={icons.triangle_alert}/>{text}</p>
 }
 
 pub view NoVerdict(open: [Question], on.ask: Question) {

@@ -1,6 +1,6 @@
 // Puts a report to each chart that covers it.
 import ../sea/layers
-import ./amendments { Amendment }
+import ./amendments { Amendment, Number }
 import ./charted { Charted, Depths }
 import ./charts { Chart }
 import ./depth { Reading, Tide }
@@ -164,6 +164,21 @@ pub fn outcome(position: Position, decisions: [Decision]) -> Outcome {
 
   if chart_showing_land(position) is some(chart) { return :on_land(chart) }
   :decided(most_urgent(decisions) else return :off_the_charts)
+}
+
+// The Notice that a verdict of no points to.
+pub fn covering_notice(decisions: [Decision]) -> Number? {
+  claim never panics
+  claim terminates
+  claim (result is none) == every decision in decisions { decision.charted.notice is none }
+  claim result is none or any best in decisions {
+    best.charted.notice == result and every other in decisions {
+      other.charted.notice is none or other.chart.scale >= best.chart.scale
+    }
+  }
+
+  amended = decisions.filter(decision => decision.charted.notice is not none)
+  (try amended.min_by(decision => decision.chart.scale)).charted.notice
 }
 
 fn most_urgent(decisions: [Decision]) -> Action? {

@@ -1,10 +1,13 @@
-// Answers that are allowed but look like slips. They're pointed out, and change no decision.
+// What's pointed out beside a verdict: answers that are allowed but look like slips, and Notices
+// that it leaves out.
+import ../rules/amendments { Amendment, Number }
 import ../rules/charts { Chart }
+import ../rules/decisions
 import ../rules/report { Report }
 import ../sea/tide_table
 import ./phrases
 
-pub fn about(report: Report) -> List<Text> {
+pub fn about(report: Report, issued: [Amendment]) -> List<Text> {
   claim never panics
   claim terminates
 
@@ -15,7 +18,9 @@ pub fn about(report: Report) -> List<Text> {
     }
   }
 
-  var cautions = List<Text>()
+  claim every number in left_out(report, issued) { result.has(unpublished(number)) }
+
+  var cautions = left_out(report, issued).map(number => unpublished(number))
   if charts.covering(report.position).any(chart => chart.was_surveyed_after(report.day)) {
     cautions.push(old_reading(report))
   }
@@ -28,6 +33,33 @@ pub fn about(report: Report) -> List<Text> {
   }
 
   cautions
+}
+
+// The Notices that a chart was decided without, from the earliest.
+fn left_out(report: Report, issued: [Amendment]) -> List<Number> {
+  claim never panics
+  claim terminates
+  claim every number: Number {
+    result.has(number) == any figure in issued {
+      figure.notice == number and not figure.is_told and any decision in decisions.decide(report, issued) {
+        decision.action() == :warning and figure.is_near(decision.chart, report.position)
+      }
+    }
+  }
+
+  decided = decisions.decide(report, issued)
+  var numbers = List<Number>()
+  for figure in issued {
+    if figure.is_told { continue }
+    is_left_out = decided.any(it => it.action() == :warning and figure.is_near(it.chart, report.position))
+    if is_left_out and not numbers.has(figure.notice) { numbers.push(figure.notice) }
+  }
+
+  numbers
+}
+
+fn unpublished(number: Number) -> Text {
+  "Notice {number.text()} is close by, but isn't published yet."
 }
 
 // A position on land is the one slip that takes the place of the verdict and the drafts.
