@@ -11,6 +11,7 @@ import ./interview/interview { Interview }
 import ./interview/link
 import ./interview/samples
 import ./register/keeping
+import ./register/ledger { Ledger }
 import ./results/results { Results }
 import ./results/verdict { NoVerdict, Verdict }
 import ./rules/answers { Answers, Question }
@@ -136,6 +137,7 @@ view Page() {
     if @report is some(complete) and not @decided.is_empty() {
       <Results report={complete} decided={@decided} issued={keeping.issued}/>
     }
+    <Ledger/>
     <Handbook decided={@decided}/>
     <footer>
       "The sea, its charts, its tides and the policy are all made up. Never use this page for navigation."

@@ -1,7 +1,5 @@
 // The drafted notices, ready to copy or download.
-import browser
-import icons { Icon }
-import ../copying { copy_text }
+import ../copying { TakeAway }
 import ../register/issue_bar { IssueBar }
 import ../rules/amendments { Amendment }
 import ../rules/decisions
@@ -30,21 +28,7 @@ view Slip(draft: Draft) {
     <header>
       <ActionIcon action={draft.action}/>
       <h3>{@title}</h3>
-      <button
-        class="small ghost"
-        aria-label="Copy {@title}"
-        on.click={await copy_text(draft.text, @title)}
-      >
-        <Icon name={icons.clipboard}/>"Copy"
-      </button>
-      <button
-        class="small ghost icon"
-        aria-label="Download {@title}"
-        title="Download"
-        on.click={Files.download(File([draft.text, "\n"], "{draft.action.name}.txt"))}
-      >
-        <Icon name={icons.download}/>
-      </button>
+      <TakeAway title={@title} text={draft.text} file_name="{draft.action.name}.txt"/>
     </header>
     <pre>{draft.text}</pre>
   </article>
