@@ -1,6 +1,7 @@
 // The page's state, and the order of its parts.
 import browser
 import router
+import widgets/dialog
 import widgets/toasts
 import ./chart/chart_table { ChartTable }
 import ./copying { copy_text }
@@ -18,6 +19,10 @@ import ./rules/answers { Answers, Question }
 import ./rules/charts { Chart }
 import ./rules/decisions
 import ./rules/position { Position }
+
+// Nothing that was issued is taken back without asking.
+claim before keeping.withdraw(_) { dialog.confirm returned true }
+claim before keeping.empty() { dialog.confirm returned true }
 
 var answers = answers_in_address()
 var is_link_refused = link.is_cut_short()
@@ -142,6 +147,7 @@ view Page() {
     <footer>
       "The sea, its charts, its tides and the policy are all made up. Never use this page for navigation."
     </footer>
+    <dialog.ConfirmDialog/>
     <toasts.ToastList/>
   </main>
 }

@@ -15,6 +15,8 @@ pub fn issue_the_rock() -> BrowserTab {
 
 pub fn headline(tab: BrowserTab) -> Text { tab.texts(css(".verdict strong"))[0] }
 
+pub fn confirm(tab: BrowserTab) { tab.click(css(".confirm-buttons .danger")) }
+
 pub fn copied(tab: BrowserTab, title: Str) -> Text {
   tab.click("Copy {title}")
   tab.copied() else panic("something was copied")

@@ -92,6 +92,8 @@ test "a Notice that has told nobody doesn't stop a warning, and is pointed out" 
   expect tab.texts(css(".caution, .part .alert"))
     == List.filled(2, Text("Notice 1/2027 is close by, but isn't published yet."))
   expect entries(tab) == List.filled(2, Text("Insert depth 6.4 m marked “R”."))
+  tab.click("Publish the week")
+  expect_covered(tab)
 }
 
 test "the headline goes by the largest-scale chart that has an issued depth" {

@@ -5,7 +5,7 @@ import storage
 import time
 import ../rules/report { Report }
 import ../words/notices
-import ./register { Notice, Refusal, Register }
+import ./register { Notice, Paper, Refusal, Register }
 
 const key = "register"
 
@@ -37,4 +37,15 @@ pub fn issue(report: Report) -> Notice {
     if notices.draft(report, latest.amendments()) != shown { fail Refusal.drafts_changed }
     latest.issue(report, time.date(Clock.now()))
   })
+}
+
+pub fn publish() -> Paper {
+  change((edit latest) => latest.publish(time.date(Clock.now())))
+}
+
+pub fn withdraw(paper: Paper) { change((edit latest) => latest.withdraw(paper)) }
+
+pub fn empty() {
+  if not Storage.set(:local, key, none) { fail Refusal.not_saved }
+  @saved = none
 }

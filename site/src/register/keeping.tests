@@ -1,5 +1,5 @@
 import test_tabs { BrowserTab, css, open_tab, role }
-import ../steps { headline, issue_the_rock, on_8_january }
+import ../steps { confirm, headline, issue_the_rock, on_8_january }
 
 with Clock = on_8_january()
 with test_tabs
@@ -11,7 +11,7 @@ test "a Notice that can't be saved isn't issued, and uses no number" {
   tab.set_storage_full(true)
   tab.click("Issue")
   expect tab.is_visible(Refusal.not_saved.advice) and tab.stored(:local, key) is none
-  expect headline(tab) == "Yes. Warn ships by radio now."
+  expect headline(tab) == "Yes. Warn ships by radio now." and tab.count(css(".record")) == 0
   tab.set_storage_full(false)
   tab.click("Issue")
   expect tab.is_visible("Issued Notice 1/2027, with warning 1/2027.")
@@ -56,6 +56,11 @@ test "a register that's cut short is left alone, and the verdict goes by the pri
   expect tab.texts(css(".verdict p"))
     == ["Urgent warning for 712 and 724. Correction for 701. Next edition for 713.", unread]
   expect tab.is_disabled("Issue") and saved_text(tab) == damaged
+
+  tab.click("Empty the register")
+  confirm(tab)
+  tab.click("Issue")
+  expect headline(tab) == "No. Notice 1/2027 already covers it." and not tab.is_visible(unread)
 }
 
 test "nor is one read that has lost a part, skips a number or names a missing bulletin" {

@@ -1,4 +1,4 @@
-.alert, .empty { margin: 0 0 0.75rem }
+.tools, .alert, .empty { margin: 0 0 0.75rem; outline: none }
 
 .items {
   display: grid;
