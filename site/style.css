@@ -19,6 +19,7 @@
   --drying: light-dark(#b9cfa0, #31503a);
   --land: light-dark(#f5e3ab, #443c26);
   --magenta: light-dark(#b5177e, #f582c9);
+  --issued: light-dark(#0b6b35, #74dc9c);
 }
 
 html, body { background: light-dark(#f6f2e8, #100f0d) }

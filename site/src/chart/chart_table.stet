@@ -8,6 +8,7 @@ import ../rules/decisions { Decision }
 import ../rules/position { Position }
 import ../sea/plane { at, point_of, sheet_height, sheet_width }
 import ./frame { margin }
+import ./overprint { Overprint }
 import ./sheet
 
 const paper_width = sheet_width + margin * 2.0
@@ -80,6 +81,7 @@ pub view ChartTable(
         if @viewed.style == :decimetres { "Depths are in metres, and 7₄ is 7.4 m." }
         if @viewed.style == :whole_metres { "Depths are in whole metres." }
         " Underlined figures dry at low water."
+        if not overprint.by_chart[Int(@viewed)].labels.is_empty() { " Boxed ones are from Notices." }
       }
     </p>
   </section>
@@ -94,6 +96,8 @@ fn position_under(click: PointerEvent, chart: Chart) -> Position? {
 }
 
 view Paper(chart: Chart, position: Position?) {
+  live lettered = overprint.by_chart[Int(chart)]
+
   // The width is only an upper limit, without which the zooming frame would shrink the chart.
   <svg
     class="chart"
@@ -107,6 +111,7 @@ view Paper(chart: Chart, position: Position?) {
     <frame.LargerCharts chart={chart}/>
     <sheet.Soundings chart={chart}/>
     <sheet.Names chart={chart}/>
+    <Overprint labels={@lettered.labels} struck_soundings={@lettered.struck_soundings}/>
     <frame.Border chart={chart}/>
     if position is some(place) and chart.covers(place) {
       spot = point_of(place).on_sheet(chart)

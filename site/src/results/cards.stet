@@ -1,5 +1,6 @@
 // A card for each chart that covers the position, with its decision and the reason for it.
 import ../chart/extract { Extract }
+import ../chart/overprint
 import ../rules/charts { Chart }
 import ../rules/decisions { Decision }
 import ../rules/report { Report }
@@ -17,6 +18,9 @@ pub view Cards(report: Report, decided: [Decision]) {
   </ul>
   <p class="key muted">
     "The new depth is in magenta, and the sounding that it's compared with is ringed. "
+    if decided.any(it => not overprint.by_chart[Int(it.chart)].labels.is_empty()) {
+      "Issued figures are boxed in green, and what they replace is struck through. "
+    }
     if @others.size == 1 { "Chart {@others[0]} doesn't cover the position." }
     if @others.size > 1 { "Charts {phrases.listed(@others)} don't cover the position." }
   </p>
