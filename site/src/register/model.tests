@@ -1,0 +1,168 @@
+// Runs the register beside a plain model of its rules, on reports that crowd round the rock.
+import json
+import random
+import time { Date }
+import ../rules/charted
+import ../rules/charts { Chart }
+import ../rules/decisions
+import ../rules/depth { Depth, Hundredths }
+import ../rules/fixtures { in_the_channel }
+import ../rules/policy { Action, Setting }
+import ../rules/position { Position }
+import ../rules/report { Report, Ships }
+import ../rules/rounding
+import ../sea/plane
+import ../words/cautions
+import ../words/reasons
+import ./listing
+import ./register { Refusal, Register }
+
+// `struck` names what it replaced: a Notice's number, or a sounding's position.
+data Ink { chart: Chart, depth: Depth, struck: Text }
+data Slip { number: Text, warning: Text?, position: Position, inks: List<Ink>, state: Text }
+
+fn Slip.is_untold(self) -> Bool { @state == "Waiting" and @warning is none }
+
+fn inks_on(chart: Chart, slips: [Slip]) -> List<(Slip, Ink)> {
+  slips.filter(slip => slip.state != "Withdrawn").flat_map(slip => {
+    slip.inks.filter(ink => ink.chart == chart).map(ink => (slip, ink))
+  })
+}
+
+fn action_at(shown: Depth, chart: Chart, report: Report) -> Action {
+  policy.rule_for(report.depth(), Setting {
+    charted: shown,
+    doubt: report.method.doubt,
+    needed: report.ships.needed(),
+    is_resurveyed: chart.survey_year > report.day.year,
+    is_overview: chart == :sea,
+  }).action
+}
+
+// All that the rules say about one chart.
+data Finding { action: Action, shown: (Depth, Text?), left_out: List<Text>, ink: Ink, entry: Text }
+
+fn find(chart: Chart, report: Report, slips: [Slip]) -> Finding {
+  printed = charted.on(chart, report.position)
+  near = inks_on(chart, slips).filter(it => it.0.position.metres_to(report.position) <= 100.0)
+  var told: List<(Depth, Text?)> = [(printed.depth, none)]
+  var all = copy told
+  for (slip, ink) in near {
+    all.push((ink.depth, slip.number))
+    if not slip.is_untold() { told.push((ink.depth, slip.number)) }
+  }
+
+  is_warned = action_at(told.sorted_by(it => it.0)[0].0, chart, report) == :warning
+  shown = (if is_warned { told } else { all }).sorted_by(it => it.0)[0]
+
+  own: Depth = rounding.round_down(report.depth(), chart.style)
+  gone = inks_on(chart, slips).map(it => it.1.struck)
+  deeper = near.filter(it => it.1.depth > own and not gone.has(it.0.number))
+  sounding = printed.sounding
+  gap = sounding.position.metres_to(report.position) / 1852.0 * plane.sheet_units_per_mile(chart)
+  var struck = "", ending = ""
+  if deeper.sorted_by(it => it.0.position.separation(report.position)).first()
+      is some((slip, ink)) {
+    struck = slip.number
+    ending = ", replacing {reasons.printed(ink.depth, chart)} from Notice {slip.number}"
+  } else if sounding.depth > own and gap < 14.0 and not gone.has(sounding.position.text()) {
+    struck = sounding.position.text()
+    ending = ", replacing {reasons.printed(sounding.depth, chart)} close by"
+  }
+
+  Finding {
+    action: action_at(shown.0, chart, report),
+    shown,
+    left_out: near.filter(it => is_warned and it.0.is_untold()).map(it => it.0.number),
+    ink: Ink { chart, depth: own, struck },
+    entry: "Insert depth {reasons.printed(own, chart)} marked “R”{ending}.",
+  }
+}
+
+fn next(numbers: [Text], day: Date) -> Text {
+  "{numbers.count(number => number.ends_with("/{day.year}")) + 1}/{day.year}"
+}
+
+fn issue_both(edit kept: Register, edit slips: List<Slip>, report: Report, day: Date) {
+  found = charts.covering(report.position).map(chart => find(chart, report, slips))
+  decided = decisions.decide(report, kept.amendments())
+  expect decided.map(it => it.action()) == found.map(it => it.action)
+  expect decided.map(it => (it.charted.depth, it.charted.notice?.text()))
+    == found.map(it => it.shown)
+  left_out = slips.filter(slip => found.any(it => it.left_out.has(slip.number)))
+  expect cautions.about(report, kept.amendments()).filter(it => it.starts_with("Notice"))
+    == left_out.map(slip => "Notice {slip.number} is close by, but isn't published yet.")
+
+  corrected = found.filter(it => it.action != :next_edition)
+  if corrected.is_empty() {
+    expect kept.issue(report, day) fails Refusal.nothing_to_issue
+    return
+  }
+
+  text = kept.issue(report, day).paper.text
+  expect text.lines().filter(it => it.starts_with("Insert")).join("\n")
+    == corrected.map(it => it.entry).join("\n")
+  is_warned = found.any(it => it.action == :warning)
+  slip = Slip {
+    number: next(slips.map(it => it.number), day),
+    warning: if is_warned { next(slips.filter_map(it => it.warning), day) } else { none },
+    position: report.position,
+    inks: corrected.map(it => it.ink),
+    state: "Waiting",
+  }
+
+  slips.push(slip)
+}
+
+test "any run of issuing, withdrawing and publishing matches the model, and can be saved" {
+  set_time_limit(120s)
+  var dice = random.new(each(0..25))
+  var kept = Register(), slips = List<Slip>(), bulletins = List<Text>()
+  for step in 0..50 {
+    day = Date { year: 2027 + dice.below(2), month: 1, day: 8 }
+    newest = slips.find_last_where(slip => slip.state == "Waiting")
+    match (dice.below(8), newest) {
+      (0, some(at)) => {
+        kept.withdraw(copy kept.notices[at].paper)
+        slips[at].state = "Withdrawn"
+      }
+      (1, some(_)) => {
+        number = next(bulletins, day)
+        text = kept.publish(day).text
+        for edit slip in slips {
+          expect text.count("Mariners {slip.number}\n")
+            == if slip.state == "Waiting" { 1 } else { 0 }
+          if slip.state == "Waiting" { slip.state = "Published in Weekly Notices {number}" }
+        }
+
+        bulletins.push(number)
+      }
+      else => {
+        report = Report {
+          ..in_the_channel,
+          position: Position {
+            north: Hundredths.units(796 + dice.below(4) * 2),
+            west: Hundredths.units(1846 + dice.below(4) * 5),
+          },
+          day: Date { year: if dice.below(5) == 0 { 2015 } else { 2026 }, month: 9, day: 14 },
+          reading: Hundredths.units(1200 - step * 15 + dice.below(40) * 5),
+          ships: Ships.all[dice.below(4)],
+        }
+
+        issue_both(edit kept, edit slips, report, day)
+      }
+    }
+
+    var expected = bulletins.map(number => "Weekly Notices {number}: Published")
+    for slip in slips {
+      expected.push("Notice {slip.number}: {slip.state}")
+      number = slip.warning else continue
+      expected.push(
+        "Warning {number}: {if slip.state == "Waiting" { "In force" } else { "Cancelled" }}"
+      )
+    }
+
+    expect listing.of(kept).map(it => "{it.title()}: {it.state}").sorted() == expected.sorted()
+    expect json.try_decode<Register>(json.encode(kept)) == kept
+  }
+}
