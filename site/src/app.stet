@@ -31,7 +31,12 @@ var viewed = best_chart(@answers)
 var now = Clock.now()
 
 live report = @answers.report(@now)
-live decided = if @report is some(complete) { decisions.decide(complete, keeping.issued) } else { [] }
+
+live decided = if @report is some(complete) {
+  decisions.decide(complete, keeping.issued)
+} else {
+  []
+}
 
 // The time is kept fresh so that a reading taken this minute isn't refused as being in the future.
 task keep_time {
@@ -169,7 +174,13 @@ view Desk() {
       />
     </div>
     if @report is some(complete) {
-      <Verdict report={complete} decided={@decided} issued={keeping.issued} is_register_unreadable={keeping.is_unreadable} on.explain={show_decisions()}/>
+      <Verdict
+        report={complete}
+        decided={@decided}
+        issued={keeping.issued}
+        is_register_unreadable={keeping.is_unreadable}
+        on.explain={show_decisions()}
+      />
     } else {
       <NoVerdict open={@answers.open_questions(@now)} on.ask={ask(value)}/>
     }

@@ -1,7 +1,7 @@
 // Steps that the page tests share.
 import clock { FakeClock }
-import time { Date }
 import test_tabs { BrowserTab, css, open_tab }
+import time { Date }
 
 pub fn on_8_january() -> FakeClock {
   FakeClock { ms: (Date { year: 2027, month: 1, day: 8 }.start_of_day() + 12h).ms() }

@@ -81,7 +81,9 @@ pub view ChartTable(
         if @viewed.style == :decimetres { "Depths are in metres, and 7₄ is 7.4 m." }
         if @viewed.style == :whole_metres { "Depths are in whole metres." }
         " Underlined figures dry at low water."
-        if not overprint.by_chart[Int(@viewed)].labels.is_empty() { " Boxed ones are from Notices." }
+        if not overprint.by_chart[Int(@viewed)].labels.is_empty() {
+          " Boxed ones are from Notices."
+        }
       }
     </p>
   </section>

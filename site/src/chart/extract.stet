@@ -27,10 +27,12 @@ fn is_within(spot: Point, corner: Point) -> Bool {
 // there as little as it takes to clear the issued figures.
 fn label_spot(spot: Point, nearest: Point, corner: Point, issued: [Label]) -> Point {
   away = (spot.y - nearest.y).atan2(spot.x - nearest.x)
-  places = [0.0, 0.8, -0.8, 1.6, -1.6, 2.4, -2.4].map(turn => at(
-    (spot.x + (away + turn).cos() * 25.0).clamp(corner.x + 16.0, corner.x + width - 16.0),
-    (spot.y + (away + turn).sin() * 25.0).clamp(corner.y + 16.0, corner.y + height - 16.0),
-  ))
+  places = [0.0, 0.8, -0.8, 1.6, -1.6, 2.4, -2.4].map(
+    turn => at(
+      (spot.x + (away + turn).cos() * 25.0).clamp(corner.x + 16.0, corner.x + width - 16.0),
+      (spot.y + (away + turn).sin() * 25.0).clamp(corner.y + 16.0, corner.y + height - 16.0),
+    )
+  )
 
   places.first_where(place => issued.all(it => it.place.distance_to(place) > 27.0)) else places[0]
 }
@@ -64,9 +66,17 @@ pub view Extract(decision: Decision, position: Position) {
         <sheet.Numerals figure={rounding.figure(sounding.depth, @chart.style)} spot={printed_at}/>
       }
     }
-    <Overprint labels={@issued} struck_soundings={@lettered.struck_soundings.filter(it => is_within(it, @corner))}/>
+    <Overprint
+      labels={@issued}
+      struck_soundings={@lettered.struck_soundings.filter(it => is_within(it, @corner))}
+    />
     if @compared is some(place) {
-      <circle class="compared" cx={place.x} cy={place.y} r={if decision.charted.notice is none { 13 } else { 15 }}/>
+      <circle
+        class="compared"
+        cx={place.x}
+        cy={place.y}
+        r={if decision.charted.notice is none { 13 } else { 15 }}
+      />
     }
     <g class="found">
       <path d="M{@spot.x} {@spot.y}L{@label.x} {@label.y}"/>

@@ -12,7 +12,9 @@ pub data Item { kind: Kind, paper: Paper, state: Text, cancellation: Text? = non
 
 pub fn Item.title(self) -> Text { "{@kind.label} {@paper.number.text()}" }
 
-pub fn Item.file_name(self) -> Text { "{@kind.name}-{@paper.number.serial}-{@paper.number.year}.txt" }
+pub fn Item.file_name(self) -> Text {
+  "{@kind.name}-{@paper.number.serial}-{@paper.number.year}.txt"
+}
 
 pub fn of(kept: Register) -> List<Item> {
   var placed = kept.bulletins.map(bulletin => {

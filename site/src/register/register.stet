@@ -34,9 +34,9 @@ pub table Refusal    | advice: Str {
   nothing_to_issue   | "There's nothing to issue."
   nothing_to_publish | "No Notice is waiting, so there's nothing to publish."
   not_the_newest     | "That's no longer the newest waiting Notice, so it wasn't withdrawn."
-  drafts_changed | "The register changed in another tab, so nothing was issued. Check the drafts again."
-  unreadable | "The register couldn't be read. Nothing can be issued until it's emptied."
-  not_saved | "That change couldn't be saved, so it wasn't made. This browser's storage may be full."
+  drafts_changed     | "The register changed in another tab, so nothing was issued. Check the drafts again."
+  unreadable         | "The register couldn't be read. Nothing can be issued until it's emptied."
+  not_saved          | "That change couldn't be saved, so it wasn't made. This browser's storage may be full."
 }
 
 // The oldest comes first.
@@ -44,9 +44,22 @@ pub type Register { pub readonly notices: List<Notice>, pub readonly bulletins: 
   claim is_in_sequence(notice_numbers(@notices))
   claim is_in_sequence(warning_numbers(@notices))
   claim is_in_sequence(bulletin_numbers(@bulletins))
+  // allow(slow-guard): a browser has room for only a few thousand Notices.
   claim every notice in @notices {
-    if notice.state is :published(number) { bulletin_numbers(@bulletins).has(number) }
+    if notice.state is :published(number) { @bulletins.any(it => it.paper.number == number) }
   }
+  claim every method { is_kept(old self, self) }
+
+// Nothing that was issued is lost or changed, apart from the state of a Notice that was waiting.
+spec fn is_kept(before: Register, after: Register) -> Bool {
+  before.notices.size <= after.notices.size
+    and before.bulletins.size <= after.bulletins.size
+    and (every i, bulletin in before.bulletins { after.bulletins[i] == bulletin })
+    and every i, notice in before.notices {
+      after.notices[i] == Notice { ..notice, state: after.notices[i].state }
+        and (notice.state == :waiting or after.notices[i].state == notice.state)
+    }
+}
 
 // Saved text that breaks one of those claims can't be read.
 pub Register is Json { is_saved = true }
@@ -80,7 +93,19 @@ fn next_number(numbers: [Number], day: Date) -> Number {
   Number { serial: numbers.count(earlier => earlier.year == day.year) + 1, year: day.year }
 }
 
+proof fn next_number_is_in_sequence(before: [Number], after: [Number], day: Date) {
+  require is_in_sequence(before) and after == before + [next_number(before, day)]
+  claim is_in_sequence(after)
+
+  prove every i in 0..=before.size { after[..i] == before[..i] }
+}
+
 fn Notice.amendments(self) -> List<Amendment> {
+  claim result.size == if @state == :withdrawn { 0 } else { @entries.size }
+  claim every figure in result {
+    figure.is_told == (@state is :published(_) or @warning is not none)
+  }
+
   if @state == :withdrawn { return [] }
   @entries.map(entry => Amendment {
     chart: entry.chart,
@@ -98,35 +123,123 @@ pub fn Register.amendments(self) -> List<Amendment> {
 
 // This drafts for itself, so it can't record a text that was drafted for other charts.
 pub fn Register.issue(edit self, report: Report, day: Date) -> Notice {
+  spec before = old @amendments()
+  spec drafted = notices.draft(report, before)
+  claim succeeds == drafted.any(it => it.action == :correction)
+  claim if fails { identical(self, old self) }
+  claim if succeeds {
+    @notices == old @notices + [result]
+      and @bulletins == old @bulletins
+      and result.state == :waiting
+      and (result.warning is not none) == drafted.any(it => it.action == :warning)
+  }
+
+  // Only the first lines of the drafts change.
+  claim if succeeds {
+    (any draft in drafted {
+      draft.action == :correction
+        and is_issued_as(result.paper, draft.text, "Notice to Mariners", day)
+    })
+      and if result.warning is some(warning) {
+        any draft in drafted {
+          draft.action == :warning
+            and is_issued_as(warning, draft.text, "NAVIGATIONAL WARNING", day)
+        }
+      }
+  }
+
+  claim if succeeds {
+    if @amendments() returns after { decisions.is_dealt_with(report, before, after) }
+  }
+
   issued = @amendments()
   drafts = notices.draft(report, issued)
   written = drafts.first_where(it => it.action == :correction) else fail Refusal.nothing_to_issue
+  broadcast = drafts.first_where(it => it.action == :warning)
+  notice = @record(written.text, broadcast?.text, report.position, entries_for(report, issued), day)
+  proof {
+    if @amendments() returns after { entries_deal_with_the_report(report, issued, notice, after) }
+  }
+
+  notice
+}
+
+spec fn is_issued_as(paper: Paper, draft: Str, title: Str, day: Date) -> Bool {
+  opaque
+
+  paper.day == day
+    and paper.number.year == day.year
+    and draft.cut('\n').1 is some(body)
+    and paper.text == "{title} {paper.number.serial}/{day.year}\n{body}"
+}
+
+proof fn entries_deal_with_the_report(
+  report: Report,
+  before: [Amendment],
+  notice: Notice,
+  after: [Amendment],
+) {
+  require after == before + notice.amendments()
+  require notice.entries == entries_for(report, before)
+  require notice.position == report.position and notice.state == :waiting
+  require notice.warning is not none
+    or not decisions.decide(report, before).any(it => it.action() == :warning)
+  claim decisions.is_dealt_with(report, before, after)
+
+  added = notice.amendments()
+  corrected = decisions.decide(report, before).filter(it => it.action() != :next_edition)
+  prove added.size == corrected.size
+  prove every i, decision in corrected {
+    after[before.size + i] == added[i]
+      and added[i].chart == decision.chart
+      and added[i].depth <= report.depth()
+  }
+
+  decisions.issuing_deals_with_a_report(report, before, after)
+}
+
+fn Register.record(
+  edit self,
+  written: Str,
+  broadcast: Text?,
+  position: Position,
+  take entries: List<Entry>,
+  day: Date,
+) -> Notice {
+  claim @notices == old @notices + [result] and @bulletins == old @bulletins
+  claim @amendments() == old @amendments() + result.amendments()
+  claim result.position == position and result.entries == old entries and result.state == :waiting
+  claim (result.warning is none) == (broadcast is none)
+  claim is_issued_as(result.paper, written, "Notice to Mariners", day)
+  claim if result.warning is some(warning) and broadcast is some(text) {
+    is_issued_as(warning, text, "NAVIGATIONAL WARNING", day)
+  }
+
+  (numbers, radio_numbers) = (notice_numbers(@notices), warning_numbers(@notices))
   notice = Notice {
-    paper: numbered(
-      written.text,
-      "Notice to Mariners",
-      next_number(notice_numbers(@notices), day),
-      day,
-    ),
-    warning: drafts.first_where(it => it.action == :warning).map(broadcast => {
-      numbered(
-        broadcast.text,
-        "NAVIGATIONAL WARNING",
-        next_number(warning_numbers(@notices), day),
-        day,
-      )
+    paper: numbered(written, "Notice to Mariners", next_number(numbers, day), day),
+    warning: broadcast.map(text => {
+      numbered(text, "NAVIGATIONAL WARNING", next_number(radio_numbers, day), day)
     }),
-    position: report.position,
-    entries: entries_for(report, issued),
+    position,
+    entries,
     state: :waiting,
   }
 
   @notices.push(notice)
+  proof next_number_is_in_sequence(numbers, notice_numbers(@notices), day)
+  if broadcast is not none {
+    proof next_number_is_in_sequence(radio_numbers, warning_numbers(@notices), day)
+  }
+
   notice
 }
 
 // A draft with a new first line.
 fn numbered(draft: Str, title: Str, number: Number, day: Date) -> Paper {
+  claim result.number == number
+  claim if number.year == day.year { is_issued_as(result, draft, title, day) }
+
   body = draft.cut('\n').1 else panic("a draft has several lines")
   Paper { number, day, text: "{title} {number.text()}\n{body}" }
 }
@@ -145,6 +258,23 @@ pub fn Register.waiting(self) -> List<Notice> {
 }
 
 pub fn Register.publish(edit self, day: Date) -> Paper {
+  claim fails == every notice in old @notices { notice.state != :waiting }
+  claim if fails { identical(self, old self) }
+
+  // The new bulletin holds just the Notices that were waiting, and none of them waits any longer.
+  claim if succeeds {
+    @bulletins == old @bulletins + [Bulletin { paper: result, notices_before: @notices.size }]
+      and result.number.year == day.year
+      and result.text == bulletin_text(result.number, day, old @waiting())
+  }
+
+  claim @notices.size == old @notices.size
+  claim if succeeds {
+    every i, notice in old @notices {
+      if notice.state == :waiting { @notices[i].state == :published(result.number) }
+    }
+  }
+
   waiting = @waiting()
   if waiting.is_empty() { fail Refusal.nothing_to_publish }
   number = next_number(bulletin_numbers(@bulletins), day)
@@ -170,9 +300,24 @@ fn index_line(chart: Chart, held: [Notice]) -> Text? {
   "Chart {chart.number}: {affecting.map(notice => notice.paper.number.text()).join(", ")}"
 }
 
+spec fn is_newest_waiting(listed: [Notice], at: Int) -> Bool {
+  every i, notice in listed {
+    if i >= at { (notice.state == :waiting) == (i == at) }
+  }
+}
+
 // Only the newest can go, since a later Notice may have been decided by an earlier one. It's known
 // by its whole paper, as a register that has been emptied uses the same numbers again.
 pub fn Register.withdraw(edit self, paper: Paper) {
+  spec before = old @notices
+  claim succeeds
+    == any i, notice in before { notice.paper == paper and is_newest_waiting(before, i) }
+  claim @bulletins == old @bulletins and @notices.size == before.size
+  claim every i, notice in before {
+    @notices[i].state
+      == if succeeds and is_newest_waiting(before, i) { State.withdrawn } else { notice.state }
+  }
+
   newest =
     @notices.find_last_where(notice => notice.state == :waiting) else fail Refusal.not_the_newest
   if @notices[newest].paper != paper { fail Refusal.not_the_newest }

@@ -13,7 +13,14 @@ pub fn Number.text(self) -> Text { "{@serial}/{@year}" }
 
 // An issued figure. Its depth has already been rounded in its chart's style, and `is_told` says
 // that its Notice has been published or broadcast. A list of these begins with the earliest.
-pub data Amendment { chart: Chart, position: Position, depth: Depth, notice: Number, is_told: Bool, replaces: Replaced? }
+pub data Amendment {
+  chart: Chart,
+  position: Position,
+  depth: Depth,
+  notice: Number,
+  is_told: Bool,
+  replaces: Replaced?,
+}
 
 // What an entry strikes through on its own chart.
 pub type Replaced = sounding(Sounding) | figure(notice: Number, depth: Depth)
@@ -39,10 +46,13 @@ pub fn struck_on(chart: Chart, issued: [Amendment]) -> Set<Replaced> {
 // The greatest separation that's within 100 m.
 const reach = 116
 
+// A separation is a square, in units of 926 cm.
+pub spec fn are_within_100_m(one: Position, other: Position) -> Bool {
+  one.separation(other) * 926 * 926 <= 10_000 * 10_000
+}
+
 pub fn Amendment.is_near(self, chart: Chart, position: Position) -> Bool {
-  // A separation is a square, in units of 926 cm.
-  claim result
-    == (@chart == chart and position.separation(@position) * 926 * 926 <= 10_000 * 10_000)
+  claim result == (@chart == chart and are_within_100_m(position, @position))
 
   @chart == chart and position.separation(@position) <= reach
 }

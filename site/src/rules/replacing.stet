@@ -6,7 +6,12 @@ import ./report { Report }
 import ./rounding
 
 // Whether the entry could replace this issued figure.
-spec fn is_open_to(decision: Decision, report: Report, issued: [Amendment], figure: Amendment) -> Bool {
+spec fn is_open_to(
+  decision: Decision,
+  report: Report,
+  issued: [Amendment],
+  figure: Amendment,
+) -> Bool {
   figure.is_near(decision.chart, report.position)
     and figure.depth > rounding.round_down(report.depth(), decision.chart.style)
     and not is_struck(figure.as_replaced(), decision.chart, issued)
@@ -66,4 +71,3 @@ fn replaces_sounding(decision: Decision, report: Report) -> Bool {
   gap = point_of(sounding.position).distance_to(point_of(report.position))
   sounding.depth > report.depth() and gap * plane.sheet_units_per_mile(decision.chart) < least_gap
 }
-

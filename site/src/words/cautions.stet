@@ -41,9 +41,11 @@ fn left_out(report: Report, issued: [Amendment]) -> List<Number> {
   claim terminates
   claim every number: Number {
     result.has(number) == any figure in issued {
-      figure.notice == number and not figure.is_told and any decision in decisions.decide(report, issued) {
-        decision.action() == :warning and figure.is_near(decision.chart, report.position)
-      }
+      figure.notice == number
+        and not figure.is_told
+        and any decision in decisions.decide(report, issued) {
+          decision.action() == :warning and figure.is_near(decision.chart, report.position)
+        }
     }
   }
 
@@ -51,7 +53,8 @@ fn left_out(report: Report, issued: [Amendment]) -> List<Number> {
   var numbers = List<Number>()
   for figure in issued {
     if figure.is_told { continue }
-    is_left_out = decided.any(it => it.action() == :warning and figure.is_near(it.chart, report.position))
+    is_left_out =
+      decided.any(it => it.action() == :warning and figure.is_near(it.chart, report.position))
     if is_left_out and not numbers.has(figure.notice) { numbers.push(figure.notice) }
   }
 

@@ -80,6 +80,9 @@ pub fn draft(report: Report, issued: [Amendment]) -> List<Draft> {
   warned = decided.filter(decision => decision.action() == :warning)
   corrected = decided.filter(decision => decision.action() != :next_edition)
   filed = decided.filter(decision => decision.action() == :next_edition)
+  prove warned == decided.filter(decision => needs(decision, :warning))
+  prove corrected == decided.filter(decision => needs(decision, :correction))
+  prove filed == decided.filter(decision => needs(decision, :next_edition))
   prove warned.is_empty() == not decided.any(decision => needs(decision, :warning))
   prove corrected.is_empty() == not decided.any(decision => needs(decision, :correction))
   prove filed.is_empty() == not decided.any(decision => needs(decision, :next_edition))
