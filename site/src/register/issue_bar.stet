@@ -16,10 +16,17 @@ pub view IssueBar(report: Report, drafts: [Draft]) {
     none
   }
 
+  task forget_refusal {
+    restart on report
+
+    @refusal = none
+  }
+
   fn issue() {
     @refusal = none
     notice = keeping.issue(report) catch reason {
-      @refusal = reason
+      // An unread register is pointed out anyway, for just as long as that lasts.
+      if reason != :unreadable { @refusal = reason }
       return
     }
 

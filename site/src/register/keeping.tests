@@ -1,4 +1,4 @@
-import test_tabs { BrowserTab, css, open_tab, role }
+import test_tabs { BrowserTab, css, open_tab }
 import ../steps { confirm, headline, issue_the_rock, on_8_january }
 
 with Clock = on_8_january()
@@ -31,6 +31,8 @@ test "two tabs that issue the same rock at once broadcast it once" {
   tab.click("Issue")
   expect tab.is_visible(Refusal.drafts_changed.advice) and saved_text(tab) == before
   expect tab.is_disabled("Issue")
+  tab.click("A rock that dries")
+  expect not tab.is_visible(Refusal.drafts_changed.advice)
 }
 
 test "two tabs that issue different reports at once get a number each" {
@@ -85,4 +87,8 @@ test "damage that a tab hasn't heard of isn't written over" {
   tab.store(:local, key, "damaged", is_heard: false)
   tab.click("Issue")
   expect tab.is_visible(unread) and saved_text(tab) == "damaged"
+  expect tab.is_visible(Refusal.unreadable.advice)
+  tab.click("Empty the register")
+  confirm(tab)
+  expect not tab.is_visible(Refusal.unreadable.advice)
 }
