@@ -96,8 +96,6 @@ fn next_number(numbers: [Number], day: Date) -> Number {
 proof fn next_number_is_in_sequence(before: [Number], after: [Number], day: Date) {
   require is_in_sequence(before) and after == before + [next_number(before, day)]
   claim is_in_sequence(after)
-
-  prove every i in 0..=before.size { after[..i] == before[..i] }
 }
 
 fn Notice.amendments(self) -> List<Amendment> {

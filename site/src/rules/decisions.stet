@@ -250,6 +250,7 @@ pub proof fn hidden_danger_is_broadcast(report: Report, chart: Chart, issued: [A
   require report.depth() < report.ships.draught
   claim outcome(report.position, decide(report, issued)) == :decided(:warning)
 
+  // That chart gets a warning, and its decision is among those that the verdict goes by.
   prove decide_for(chart, report, issued).action() == :warning
   prove any decision in decide(report, issued) { decision.chart == chart }
 }
