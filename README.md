@@ -1,12 +1,12 @@
 # Does this need a chart notice?
 
-A boat reports a shallow spot. This page interviews you as a hydrographer would, and decides for each of five overlapping charts whether the depth needs an **urgent warning**, a **correction**, or only the **next edition**. Then it drafts the notices.
+A boat reports a shallow spot. This page interviews you as a hydrographer would, and decides for each of five overlapping charts whether the depth needs an **urgent warning**, a **correction**, or only the **next edition**. Then it drafts the notices, and keeps a register of those that you issue.
 
 The sea, its charts, its tide table and the office's policy are all made up. Never use it for navigation.
 
 ## Using it
 
-It opens on a sample report. Try the others, or press **New report** and answer six questions: where (click a chart), when, how deep, how high the tide was, how reliable the reading is, and what ships pass. The verdict follows each change. Below it are a card for each chart, the drafts to copy or download, a slider that shows where each decision would change, and the policy itself.
+It opens on a sample report. Try the others, or press **New report** and answer six questions: where (click a chart), when, how deep, how high the tide was, how reliable the reading is, and what ships pass. The verdict follows each change. Below it are a card for each chart, the drafts to copy, download or issue, a slider that shows where each decision would change, the register, and the policy itself.
 
 The answers are kept in the page's address and nowhere else, so a reload keeps them and **Copy link** shares them. If a sample, a new report or a click on a chart replaces what you typed, the browser's Back button returns to it. A double click or a double tap only zooms.
 
@@ -31,7 +31,7 @@ It's written in Stet, whose pages are experimental. It has no server, and has on
 
 ## The rules that it keeps
 
-These are proved for every report. The claims are in site/src/rules, and beside the code for the soundings, contours, drafts, cautions and bars.
+These are proved for every report, whatever the register holds. The claims are in site/src/rules, and beside the code for the register, soundings, contours, drafts, cautions and bars.
 
 - **The tide is taken off the reading exactly,** whether the reading is in metres, feet or fathoms, and whether the tide is above the datum or below it. The report holds the numbers that were read from the answers. Reading a number from its typed digits is only tested.
 - **Depths are rounded toward the shallower value.** A chart's figure is the last of its steps that isn't deeper than the depth, so ground that dries is rounded higher. Its words, such as "3 fm 4 ft" or "6.7 metres", read back as just that figure, and say whether it dries.
@@ -41,25 +41,35 @@ These are proved for every report. The claims are in site/src/rules, and beside 
 - **Every chart in a radio warning has exactly one entry in the Notice to Mariners,** so a warning always comes with a Notice. The Notice has an entry for each chart that gets a warning or a correction, in order of chart number. The radio warning names just the charts that get a warning, and the file note just those that can wait.
 - **A position on land never gets a yes, a no or a draft,** whatever the reading. That's the only exception to these rules about the verdict and the drafts. A position is on land when the largest-scale chart that covers it draws it inside its coastline, and drying ground isn't land. The page says to check the position, and each chart keeps its card and its decision. Which side of the drawn coastline a position is on is only tested.
 - **With the other answers unchanged, a shallower reading is never less urgent,** on any chart or in the verdict. On any chart, nor is a higher tide, a less reliable method or a deeper ship. The same depth gets the same decisions in any unit.
-- **Each chart is compared with its own depth.** That's its nearest sounding, kept between the contours that it draws on either side of the position. So between two contours, a sounding from beyond the shallower one promises only that contour's depth. Which side of a drawn line a position is on is only tested.
-- **A hidden danger never waits for the next edition.** That's a depth which is less than both the charted depth and the ships' draught. If it's hidden on the largest-scale chart there, the verdict is a warning, unless that chart was surveyed in a later year than the reading. A later survey always raises a caution.
-- **A chart gets a warning exactly when** the depth is shallower than charted, ships could touch, it wasn't surveyed in a later year, and it isn't an overview of a better chart. Any other danger that it hides gets a correction. A harmless depth gets one just when it's shallower than charted by the policy's margin, is under 30 m, and isn't overruled by a later survey.
-- **A notice only makes a chart shallower.** It never replaces a sounding with a deeper one, or puts a depth inside a contour that warns of less water. A file note never says to keep a depth that's deeper than the new one.
+- **Each chart is compared with its own depth.** Its printed depth is its nearest sounding, kept between the contours that it draws on either side of the position. So between two contours, a sounding from beyond the shallower one promises only that contour's depth. Its issued figures within 100 m count too, with the ties and the one exception that are given above. Which side of a drawn line a position is on is only tested.
+- **A hidden danger never waits for the next edition.** That's a depth which is less than both the charted depth and the ships' draught. If it's hidden on the largest-scale chart there, the verdict is a warning, unless that chart was surveyed in a later year than the reading. A Notice that has told nobody makes no difference to that. A later survey always raises a caution.
+- **A chart gets a warning exactly when** the depth is shallower than mariners have been told, ships could touch, it wasn't surveyed in a later year, and it isn't an overview of a better chart. Any other danger that it hides gets a correction. A harmless depth gets one just when it's shallower than charted by the policy's margin, is under 30 m, and isn't overruled by a later survey.
+- **A notice only makes a chart shallower.** It never replaces a sounding or an issued figure with a deeper one, or puts a depth inside a contour that warns of less water. A file note never says to keep a depth that's deeper than the new one.
+- **An entry replaces the figure that the rule above gives it,** and never anything that's already replaced. That the register records the same one as the text names is only tested.
+- **A report that has just been issued needs no further notice.** Issuing never makes a chart's depth deeper for any report, or changes a decision more than 100 m away.
+- **Until the register is emptied, no number is skipped or used twice, and no issued text changes.** An issued text is its draft with a new first line. Only the newest waiting Notice can be withdrawn. Saving the register and reading it back are only tested, and its numbers are checked each time that it's read.
+- **Every published Notice belongs to exactly one bulletin.** Publishing takes just the Notices that wait, and a published or withdrawn one never changes again. That the bulletin's text has them whole is only tested.
+- **A warning is in force exactly while its Notice waits,** and has a cancellation after that. That the list has every item, from the newest, is only tested.
+- **Nothing is withdrawn or emptied without a yes.**
 - **The slider's bars give every reading its chart's decision,** to a hundredth of the reading's unit.
 - **Nothing panics or runs for ever** in making the report from the answers, deciding, or working out the reasons, cautions, drafts and bars. Like any proof, that assumes that memory doesn't run out.
 
 The proofs stop where a view begins. Page tests read back the figures, lists and drawings, and compare the cards, drafts and verdict with the rules in each unit. The claims take the charts' limits, the draughts and the allowances from the code's own tables, so only tests check those numbers.
 
-Also only tested: that good answers are accepted, the drafts' wording, the page's working in centimetres as it's written out, when a sounding is close enough to be replaced, the tide table, the other cautions, the links, and getting replaced answers back. The answers' ranges are checked as they're read, and no rule above relies on any other check at run time.
+Also only tested: that good answers are accepted, the drafts' wording, the page's working in centimetres as it's written out, when a sounding is close enough to be replaced, the tide table, the other cautions, the links, getting replaced answers back, cleaning the reporter, and what happens with several tabs or with storage that's full or damaged. The answers' ranges and a saved register are checked as they're read, and no rule above relies on any other check at run time.
 
 ## Where the brief was silent
 
 - All five charts share one datum, but print depths in three ways. Decisions use the depth before it's rounded.
 - The allowance for doubt counts toward whether ships could touch. It doesn't change the printed depth, or count against the chart: an unconfirmed 8.10 m waits where the chart shows 8.1 m.
 - A chart that was surveyed in a later year than the reading never gets a warning. It gets a correction for a danger, which may replace a newer, deeper sounding, and otherwise waits. The page points out the later survey, in case the date is a slip.
-- A card says "Land" if its own chart draws land there, even where a larger-scale chart doesn't.
+- A card says "Land" if its own chart draws land there, even where a larger-scale chart doesn't, or a Notice has put a figure there.
 - A tide that's over half a metre from the table still gets its decisions, with a caution. A position off every chart gets none, and the page says to pass the report on.
 - A number with more than two decimals is refused and not rounded, since "1,000" could mean two things. So is a time in the future, or a tide outside −5 to 20 m.
+- A Notice with a radio warning has told mariners on all of its charts, even one that the warning doesn't name.
+- Once a Notice is withdrawn, the one that waited before it is the newest, and can be withdrawn in turn. Newest and earliest go by the order of issue, even if the clock was set back.
+- **Issue** is refused if another tab has just changed what the drafts would say. A browser has no lock on its storage, so of two changes within a few milliseconds in different tabs, one could be lost.
+- An issued figure is boxed in green beside its spot, with a line to it, so that what it replaces can still be read. Where there's no room, figures overlap.
 
 ## The code
 
@@ -68,7 +78,8 @@ Also only tested: that good answers are accepted, the drafts' wording, the page'
 | rules | Depths, rounding, the charts, the policy and the answers, with their claims |
 | sea | The seabed, and the contours and soundings that are taken from it when the page is built |
 | words | The notices, reasons and cautions |
+| register | The register with its claims, its storage and its views |
 | interview, chart, results, handbook | The views, each with its styles beside it |
-| app.stet | The state |
+| app.stet | The rest of the state |
 
-It uses Stet's look, icons, tabs, toasts, zoomable, gestures and data_table. The decisions are cards and not a data_table, since each is built round a piece of its chart. The questions aren't tabs, since each shows its answer while it's closed. Undo is a toast and the browser's history, and not extra/undo, since only replacing answers needs it.
+It uses Stet's look, icons, tabs, toasts, dialog, zoomable, gestures and data_table. The register has data_table's pagination but isn't a table, since each item is a whole text to read. It's saved with `Storage` and not a slot or records, since a change mustn't show unless it was saved. The decisions are cards and not a data_table, since each is built round a piece of its chart. The questions aren't tabs, since each shows its answer while it's closed. Undo is a toast and the browser's history, and not extra/undo, since only replacing answers needs it.
