@@ -4,6 +4,10 @@ A boat reports a shallow spot. This page interviews you as a hydrographer would,
 
 The sea, its charts, its tide table and the office's policy are all made up. Never use it for navigation.
 
+## An open question
+
+**When does a chart already show a wreck?** As its ticket words it, rule 1 would ask for the same Notice again as soon as that was issued, for ever. A report that has just been issued needs no further notice, so the rule has the exception that's given below. That reaches 100 m, as issued figures do everywhere else. So a second wreck that's within 100 m of an issued one, and no shallower, is taken to be the same wreck. Should it get its own entry?
+
 ## Using it
 
 It opens on a sample report. Try the others, or press **New report** and answer six questions: where (click a chart), when, how deep, how high the tide was, how reliable the reading is, and what ships pass. The verdict follows each change. Below it are a card for each chart, the drafts to copy, download or issue, a slider that shows where each decision would change, the register, and the policy itself.
@@ -18,6 +22,17 @@ It's written in Stet, whose pages are experimental. It has no server, and has on
     stet test           # runs the tests
     stet prove          # proves the claims
     stet release        # writes the site to site/dist
+
+## Wrecks and obstructions
+
+A sounding doesn't tell anyone that a wreck is there. So rule 1 of the policy gives a chart a correction, though it already shows that little water or less, when all of these are true:
+
+- The report is of a wreck or an obstruction, and ships could touch it.
+- It's the largest-scale chart that covers the position, and wasn't surveyed in a later year than the reading.
+- The new depth is less than the chart's contour on the deep side of the position, if it has one.
+- No Notice has marked it there yet. One has if it put a figure on that chart within 100 m, for the same kind of feature, that's no deeper than the new depth. So a rock's figure doesn't stand for a wreck, nor a wreck's for an obstruction. As with depths, a waiting Notice and a replaced figure count, and a withdrawn Notice doesn't.
+
+The entry is an ordinary one, with the report's own rounded depth and marks. Once it's issued, the chart waits by rule 2. If the verdict is then no, and no chart's depth is an issued figure, the headline names the Notice that marked it: the shallowest, and the earliest on a tie.
 
 ## The register
 
