@@ -7,7 +7,7 @@ import ../rules/decisions
 import ../rules/depth { Depth }
 import ../rules/position { Position }
 import ../rules/replacing
-import ../rules/report { Report }
+import ../rules/report { Feature, Report }
 import ../rules/rounding
 import ../words/notices
 import ../words/phrases
@@ -23,6 +23,8 @@ pub data Notice {
   paper: Paper,
   warning: Paper?,
   position: Position,
+  // It's none if the Notice was saved before this was recorded.
+  feature: Feature?,
   entries: List<Entry>,
   state: State,
 }
@@ -98,6 +100,14 @@ proof fn next_number_is_in_sequence(before: [Number], after: [Number], day: Date
   claim is_in_sequence(after)
 }
 
+// What the Notice's entries mark. An older one has that only in its text, at the start of the
+// second line.
+fn Notice.marked_feature(self) -> Feature? {
+  if @feature is not none { return @feature }
+  body = try @paper.text.cut('\n').1
+  Feature.all.first_where(feature => body.starts_with(feature.label))
+}
+
 fn Notice.amendments(self) -> List<Amendment> {
   claim result.size == if @state == :withdrawn { 0 } else { @entries.size }
   claim every figure in result {
@@ -105,10 +115,12 @@ fn Notice.amendments(self) -> List<Amendment> {
   }
 
   if @state == :withdrawn { return [] }
+  feature = @marked_feature()
   @entries.map(entry => Amendment {
     chart: entry.chart,
     position: @position,
     depth: entry.depth,
+    feature,
     notice: @paper.number,
     is_told: @state != :waiting or @warning is not none,
     replaces: entry.replaces,
@@ -154,7 +166,7 @@ pub fn Register.issue(edit self, report: Report, day: Date) -> Notice {
   drafts = notices.draft(report, issued)
   written = drafts.first_where(it => it.action == :correction) else fail Refusal.nothing_to_issue
   broadcast = drafts.first_where(it => it.action == :warning)
-  notice = @record(written.text, broadcast?.text, report.position, entries_for(report, issued), day)
+  notice = @record(written.text, broadcast?.text, report, entries_for(report, issued), day)
   proof {
     if @amendments() returns after { entries_deal_with_the_report(report, issued, notice, after) }
   }
@@ -200,13 +212,14 @@ fn Register.record(
   edit self,
   written: Str,
   broadcast: Text?,
-  position: Position,
+  report: Report,
   take entries: List<Entry>,
   day: Date,
 ) -> Notice {
   claim @notices == old @notices + [result] and @bulletins == old @bulletins
   claim @amendments() == old @amendments() + result.amendments()
-  claim result.position == position and result.entries == old entries and result.state == :waiting
+  claim result.position == report.position and result.feature == report.feature
+  claim result.entries == old entries and result.state == :waiting
   claim (result.warning is none) == (broadcast is none)
   claim is_issued_as(result.paper, written, "Notice to Mariners", day)
   claim if result.warning is some(warning) and broadcast is some(text) {
@@ -219,7 +232,8 @@ fn Register.record(
     warning: broadcast.map(text => {
       numbered(text, "NAVIGATIONAL WARNING", next_number(radio_numbers, day), day)
     }),
-    position,
+    position: report.position,
+    feature: report.feature,
     entries,
     state: :waiting,
   }

@@ -84,3 +84,14 @@ test "waiting Notices are withdrawn from the newest back, and leave the charts a
   _ = register.publish(today)
   expect register.withdraw(third.paper) fails Refusal.not_the_newest
 }
+
+test "each figure has its report's feature, even in a register that was saved without that" {
+  feature = each(Feature.all)
+  var register = Register()
+  _ = register.issue(Report { ..in_the_channel, feature, reporter: "Wreck Survey Ltd" }, today)
+  expect register.amendments().size == 4 and register.amendments().all(it => it.feature == feature)
+
+  older = json.encode(register).replace("\"feature\":\"{feature.name}\",", "")
+  reopened = json.decode<Register>(older)
+  expect reopened.notices[0].feature is none and reopened.amendments() == register.amendments()
+}

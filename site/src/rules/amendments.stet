@@ -5,6 +5,7 @@ import ../sea/soundings { Sounding }
 import ./charts { Chart }
 import ./depth { Depth }
 import ./position { Position }
+import ./report { Feature }
 
 // The number of a Notice, a warning or a bulletin, within its year.
 pub data Number is Json { serial: Int, year: time.Year }
@@ -17,6 +18,7 @@ pub data Amendment {
   chart: Chart,
   position: Position,
   depth: Depth,
+  feature: Feature?,
   notice: Number,
   is_told: Bool,
   replaces: Replaced?,

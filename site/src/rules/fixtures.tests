@@ -26,6 +26,7 @@ pub fn issued_figure(serial: Int, depth: Depth) -> Amendment {
     chart: :channel,
     position: in_the_channel.position,
     depth,
+    feature: in_the_channel.feature,
     notice: Number { serial, year: 2027 },
     is_told: true,
     replaces: none,

@@ -1,4 +1,5 @@
 // A complete report of a depth, which is what the interview collects.
+import json { Json }
 import time { Date, TimeOfDay }
 import ./depth { Depth, Reading, Tide, Unit }
 import ./position { Position }
@@ -9,6 +10,8 @@ pub table Feature | label: Str    | abbreviation: Str {
   wreck           | "Wreck"       | "Wk"
   obstruction     | "Obstruction" | "Obstn"
 }
+
+Feature is Json
 
 // `doubt` is how much shallower the spot could be than it was measured.
 pub table Method | label: Str           | detail: Str                             | doubt: Depth {
