@@ -22,6 +22,13 @@ pub fn copied(tab: BrowserTab, title: Str) -> Text {
   tab.copied() else panic("something was copied")
 }
 
+pub fn entries(tab: BrowserTab) -> List<Text> {
+  copied(tab, "Notice to Mariners")
+    .lines()
+    .filter(it => it.starts_with("Insert"))
+    .map(it => Text(it))
+}
+
 pub fn open_blank_report() -> BrowserTab {
   tab = open_tab("/")
   tab.click("New report")

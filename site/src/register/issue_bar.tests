@@ -1,7 +1,7 @@
 // What the page decides and drafts once a Notice has been issued.
 import test_tabs { BrowserTab, css, open_tab }
 import ../steps {
-  answer_position, answer_reading, ask, copied, headline, issue_the_rock, on_8_january,
+  answer_position, answer_reading, ask, copied, entries, headline, issue_the_rock, on_8_january,
 }
 
 with Clock = on_8_january()
@@ -9,18 +9,11 @@ with test_tabs
 
 fn actions(tab: BrowserTab) -> List<Text> { tab.texts(css(".decision .action-badge")) }
 
-fn entries(tab: BrowserTab) -> List<Text> {
-  copied(tab, "Notice to Mariners")
-    .lines()
-    .filter(it => it.starts_with("Insert"))
-    .map(it => Text(it))
-}
-
 fn expect_covered(tab: BrowserTab) {
   expect headline(tab) == "No. Notice 1/2027 already covers it." and tab.count(css(".caution")) == 0
   expect tab.is_disabled("Issue") and tab.is_visible("There's nothing to issue.")
   expect actions(tab) == List.filled(4, Text("Next edition"))
-  expect tab.texts(css(".reason b")) == List.filled(4, Text("Rule 1."))
+  expect tab.texts(css(".reason b")) == List.filled(4, Text("Rule 2."))
   expect tab.texts(css("dd.charted")) == ["6 m", "6.4 m", "3 fm", "6.4 m"]
   for card in [1, 2, 4] {
     expect tab.texts(css(".decision:nth-child({card}) .charted ~ .note")) == ["by Notice 1/2027"]

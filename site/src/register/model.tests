@@ -36,6 +36,10 @@ fn action_at(shown: Depth, chart: Chart, report: Report) -> Action {
     needed: report.ships.needed(),
     is_resurveyed: chart.survey_year > report.day.year,
     is_overview: chart == :sea,
+    is_best_chart: chart == :channel,
+    fouls_gear: false,
+    deep_contour: none,
+    marked: none,
   }).action
 }
 

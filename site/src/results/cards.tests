@@ -45,10 +45,10 @@ test "the reasons for harmless changes give the difference and the threshold" {
   report_the_rock(tab)
   answer_reading(tab, "20.35")
   expect tab.texts(css(".reason")) == [
-    "Rule 1. The chart already shows no more water than was found.",
-    "Rule 7. Ferries clear it, but it's 2.00 m shallower than charted, and 1 m earns a correction.",
-    "Rule 8. Ferries clear it, and it's only 0.28 m shallower than charted. A correction takes 1 m.",
-    "Rule 8. Ferries clear it, and it's only 0.80 m shallower than charted. A correction takes 1 m.",
+    "Rule 2. The chart already shows no more water than was found.",
+    "Rule 8. Ferries clear it, but it's 2.00 m shallower than charted, and 1 m earns a correction.",
+    "Rule 9. Ferries clear it, and it's only 0.28 m shallower than charted. A correction takes 1 m.",
+    "Rule 9. Ferries clear it, and it's only 0.80 m shallower than charted. A correction takes 1 m.",
   ]
 }
 
@@ -56,15 +56,15 @@ test "the reasons for an old report name the later survey" {
   tab = open_tab("/")
   tab.click("An old logbook")
   expect tab.texts(css(".reason")) == [
-    "Rule 3. Ferries could touch, but they steer by a larger-scale chart here.",
-    "Rule 4. Ferries could touch, and the chart promises more water than there is.",
-    "Rule 4. Ferries could touch, and the chart promises more water than there is.",
-    "Rule 2. Ferries could touch, but this chart's 2024 survey is later than the reading.",
+    "Rule 4. Ferries could touch, but they steer by a larger-scale chart here.",
+    "Rule 5. Ferries could touch, and the chart promises more water than there is.",
+    "Rule 5. Ferries could touch, and the chart promises more water than there is.",
+    "Rule 3. Ferries could touch, but this chart's 2024 survey is later than the reading.",
   ]
   ask(tab, "traffic")
   tab.click("Small craft")
   expect tab.texts(css(".decision:last-child .reason"))
-    == ["Rule 5. Small craft clear it, and this chart's 2024 survey is later than the reading."]
+    == ["Rule 6. Small craft clear it, and this chart's 2024 survey is later than the reading."]
 }
 
 test "a rock that dries 0.74 m is printed higher still, and underlined" {
@@ -87,5 +87,5 @@ test "a bump in deep water can wait" {
   tab = open_tab("/")
   tab.click("A bump, deep down")
   expect tab.texts(css(".reason"))[0]
-    == "Rule 6. Cargo ships clear it, and depths of 30 m or more can wait."
+    == "Rule 7. Cargo ships clear it, and depths of 30 m or more can wait."
 }

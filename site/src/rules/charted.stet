@@ -5,10 +5,12 @@ import ./amendments { Amendment, Number }
 import ./charts { Chart }
 import ./depth { Depth }
 import ./position { Position }
+import ./report { Feature }
 
 // `sounding` is the nearest one, and `depth` is its own unless the contours rule that out. If
-// there's a `notice`, the depth is that Notice's figure instead.
-pub data Charted { depth: Depth, sounding: Sounding, notice: Number? = none }
+// there's a `notice`, the depth is that Notice's figure instead. `deep_contour` is the contour on
+// the deep side of the position.
+pub data Charted { depth: Depth, sounding: Sounding, deep_contour: Depth?, notice: Number? = none }
 
 pub fn Charted.is_from_contour(self) -> Bool { @notice is none and @depth != @sounding.depth }
 
@@ -33,7 +35,10 @@ pub spec fn is_read_from(chart: Chart, position: Position, shown: Charted) -> Bo
     else => shown.depth == promised
   }
 
-  printed.has(shown.sounding) and is_nearest and is_between_contours
+  printed.has(shown.sounding)
+    and is_nearest
+    and is_between_contours
+    and shown.deep_contour == span.most
 }
 
 // The printed depth, which no Notice changes.
@@ -69,9 +74,12 @@ pub spec fn is_least(
     }
   }
 
-  shown.sounding == printed.sounding and has_its_source and every other in issued {
-    if counts(other, chart, position, counting) { shown.depth <= other.depth }
-  }
+  shown.sounding == printed.sounding
+    and shown.deep_contour == printed.deep_contour
+    and has_its_source
+    and every other in issued {
+      if counts(other, chart, position, counting) { shown.depth <= other.depth }
+    }
 }
 
 spec fn counts(amendment: Amendment, chart: Chart, position: Position, counting: Counting) -> Bool {
@@ -97,13 +105,21 @@ pub fn amended(
   shown
 }
 
-// A chart's depth by each way of counting. Neither depends on the reading.
-pub data Depths { everything: Charted, told: Charted }
+// The shallowest issued figure that marks this wreck or obstruction, and the earliest on a tie.
+fn marking(chart: Chart, position: Position, feature: Feature, issued: [Amendment]) -> Amendment? {
+  if not feature.fouls_gear() { return none }
+  issued.filter(it => it.feature == feature and it.is_near(chart, position)).min_by(it => it.depth)
+}
 
-pub fn depths(chart: Chart, position: Position, issued: [Amendment]) -> Depths {
+// A chart's depth by each way of counting, and the figure that marks the feature. None of them
+// depends on the reading.
+pub data Depths { everything: Charted, told: Charted, marking: Amendment? }
+
+pub fn depths(chart: Chart, position: Position, feature: Feature, issued: [Amendment]) -> Depths {
   Depths {
     everything: amended(chart, position, issued, :everything),
     told: amended(chart, position, issued, :told),
+    marking: marking(chart, position, feature, issued),
   }
 }
 
@@ -128,7 +144,7 @@ fn interpret(printed: [Sounding], span: Span, position: Position) -> Charted {
   sounding = printed.min_by(sounding => (position.separation(sounding.position), -sounding.depth))
     else panic("a list that isn't empty has a least item")
   promised = max(sounding.depth, span.least else sounding.depth)
-  Charted { depth: min(promised, span.most else promised), sounding }
+  Charted { depth: min(promised, span.most else promised), sounding, deep_contour: span.most }
 }
 
 const here = Position { north: 5, west: 5 }

@@ -46,6 +46,10 @@ pub fn covering(position: Position) -> List<Chart> {
   Chart.all.filter(chart => chart.covers(position))
 }
 
+pub fn Chart.is_best_at(self, position: Position) -> Bool {
+  @covers(position) and not Chart.all.any(other => other.scale < @scale and other.covers(position))
+}
+
 // Mariners steer by the largest scale that there is, so they leave an overview for that.
 pub fn Chart.is_overview_at(self, position: Position) -> Bool {
   claim result

@@ -78,10 +78,12 @@ pub fn decide_for(chart: Chart, report: Report, issued: [Amendment]) -> Decision
   // Nobody is alarmed by radio about a depth that every ship clears.
   claim if result.action() == :warning { report.endangers_ships() }
 
-  // A notice only ever makes a chart shallower.
-  claim if result.action() != :next_edition { printed < result.charted.depth.units }
+  // A notice makes a chart shallower, unless it's there to mark a wreck or an obstruction.
+  claim if result.action() != :next_edition and result.rule != :unmarked_wreck {
+    printed < result.charted.depth.units
+  }
 
-  // Nor does it put a depth inside a contour that warns of less water than that.
+  // No notice puts a depth inside a contour that warns of less water than that.
   claim every level in layers.contour_levels(chart) {
     if result.action() != :next_edition
         and layers.is_inside_contour(chart, level, report.position) {
@@ -119,31 +121,39 @@ pub fn decide_for(chart: Chart, report: Report, issued: [Amendment]) -> Decision
       == (policy.is_enough_shallower(report.depth(), result.charted.depth) and report.depth() < 30)
   }
 
-  decide_by(chart, report, charted.depths(chart, report.position, issued))
+  decide_by(chart, report, charted.depths(chart, report.position, report.feature, issued))
 }
 
 // A Notice that has told nobody can't stand in the way of a warning.
 pub fn decide_by(chart: Chart, report: Report, depths: Depths) -> Decision {
-  as_told = compare(chart, report, depths.told)
-  if as_told.action() == :warning { as_told } else { compare(chart, report, depths.everything) }
+  as_told = compare(chart, report, depths.told, depths.marking)
+  if as_told.action() == :warning {
+    as_told
+  } else {
+    compare(chart, report, depths.everything, depths.marking)
+  }
 }
 
-fn compare(chart: Chart, report: Report, shown: Charted) -> Decision {
+fn compare(chart: Chart, report: Report, shown: Charted, marking: Amendment?) -> Decision {
   Decision {
     chart,
     charted: shown,
     figure: rounding.figure(report.depth(), chart.style),
-    rule: policy.rule_for(report.depth(), setting(chart, report, shown)),
+    rule: policy.rule_for(report.depth(), setting(chart, report, shown, marking)),
   }
 }
 
-fn setting(chart: Chart, report: Report, shown: Charted) -> Setting {
+fn setting(chart: Chart, report: Report, shown: Charted, marking: Amendment?) -> Setting {
   Setting {
     charted: shown.depth,
     doubt: report.method.doubt,
     needed: report.ships.needed(),
     is_resurveyed: chart.was_surveyed_after(report.day),
     is_overview: chart.is_overview_at(report.position),
+    is_best_chart: chart.is_best_at(report.position),
+    fouls_gear: report.feature.fouls_gear(),
+    deep_contour: shown.deep_contour,
+    marked: marking?.depth,
   }
 }
 
@@ -255,11 +265,14 @@ pub proof fn hidden_danger_is_broadcast(report: Report, chart: Chart, issued: [A
   prove any decision in decide(report, issued) { decision.chart == chart }
 }
 
-// A depth gets the same decisions whatever its unit, its tide, its time of day or its reporter.
+// A depth gets the same decisions whatever its unit, its tide, its time of day or its reporter,
+// and whether it's called a shoal or a rock.
 pub proof fn only_the_depth_matters(report: Report, other: Report, issued: [Amendment]) {
   require other.depth() == report.depth() and other.position == report.position
   require other.day.year == report.day.year
   require other.method == report.method and other.ships == report.ships
+  require other.feature == report.feature
+    or (other.feature is :shoal | :rock and report.feature is :shoal | :rock)
   claim decide(other, issued) == decide(report, issued)
 }
 

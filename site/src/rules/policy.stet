@@ -18,6 +18,7 @@ pub fn Action.urgency(self) -> Int {
 
 // The first rule that applies decides, in the order of this table.
 pub table Rule       | action: Action {
+  unmarked_wreck     | :correction
   already_shown      | :next_edition
   danger_resurveyed  | :correction
   danger_on_overview | :correction
@@ -42,6 +43,14 @@ pub data Setting {
   is_resurveyed: Bool,
   // The chart is only for planning here, since there's one at a larger scale.
   is_overview: Bool,
+  // No chart at a larger scale covers the position.
+  is_best_chart: Bool,
+  // The report is of a wreck or an obstruction.
+  fouls_gear: Bool,
+  // The chart's contour on the deep side of the position.
+  deep_contour: Depth?,
+  // The least depth at which a Notice has marked that same feature there.
+  marked: Depth?,
 }
 
 pub const deep_water: Metres = 30
@@ -57,6 +66,17 @@ pub spec fn is_enough_shallower(depth: Depth, charted: Depth) -> Bool {
   gain >= 2 or (gain >= 1 and charted <= 30) or (gain >= 0.5 and charted <= 10)
 }
 
+// Whether this is a wreck or an obstruction that the chart has to mark, though its depth is no
+// news.
+fn needs_marking(depth: Depth, setting: Setting) -> Bool {
+  setting.fouls_gear
+    and depth - setting.doubt < setting.needed
+    and depth >= setting.charted
+    and setting.is_best_chart
+    and not setting.is_resurveyed
+    and not (setting.deep_contour is some(contour) and depth >= contour)
+}
+
 pub fn rule_for(depth: Depth, setting: Setting) -> Rule {
   spec is_news = depth < setting.charted
   spec could_touch = depth - setting.doubt < setting.needed
@@ -66,11 +86,12 @@ pub fn rule_for(depth: Depth, setting: Setting) -> Rule {
   // A danger that a chart hides is never left for years, whatever else is true.
   claim if is_news and could_touch { result.action != :next_edition }
 
-  // No notice ever tells mariners that there's more water than they thought.
-  claim if not is_news { result.action == :next_edition }
+  // Only a wreck or an obstruction gets a notice for a depth that's no less than mariners thought.
+  claim if not is_news { result == :unmarked_wreck or result.action == :next_edition }
+  claim if result == :unmarked_wreck { setting.fouls_gear and could_touch and not is_news }
 
   // The office is only told to keep a chart's depth if that's no deeper than the new one.
-  claim (result == :already_shown) == not is_news
+  claim (result == :already_shown) == (not is_news and result != :unmarked_wreck)
 
   // A harmless depth earns a correction on the terms that the page's handbook gives.
   spec is_enough = is_enough_shallower(depth, setting.charted)
@@ -78,6 +99,9 @@ pub fn rule_for(depth: Depth, setting: Setting) -> Rule {
     (result.action == :correction) == (is_enough and depth < 30 and not setting.is_resurveyed)
   }
 
+  // Without this, a wreck that had just been issued would need the same Notice again.
+  is_marked = setting.marked is some(least) and least <= depth
+  if needs_marking(depth, setting) and not is_marked { return :unmarked_wreck }
   if depth >= setting.charted { return :already_shown }
   if depth - setting.doubt < setting.needed {
     if setting.is_resurveyed { return :danger_resurveyed }

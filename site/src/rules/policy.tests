@@ -1,5 +1,15 @@
 fn charted_at(charted: Depth) -> Setting {
-  Setting { charted, doubt: 0.5, needed: 7.5, is_resurveyed: false, is_overview: false }
+  Setting {
+    charted,
+    doubt: 0.5,
+    needed: 7.5,
+    is_resurveyed: false,
+    is_overview: false,
+    is_best_chart: true,
+    fouls_gear: false,
+    deep_contour: none,
+    marked: none,
+  }
 }
 
 expect Action.warning.urgency() > Action.correction.urgency() > Action.next_edition.urgency()
@@ -39,4 +49,17 @@ test "a harmless change has to be larger in deeper water" {
 test "nothing at 30 m or deeper needs a notice" {
   expect rule_for(30, charted_at(60)) == :deep_water
   expect rule_for(29.99, charted_at(60)) == :significant
+}
+
+test "a wreck is marked though its depth is no news, but only on all of the rule's terms" {
+  wreck = Setting { ..charted_at(5), fouls_gear: true }
+  expect rule_for(4.99, wreck) == :danger
+  expect rule_for(5, wreck) == :unmarked_wreck and rule_for(7.99, wreck) == :unmarked_wreck
+  expect rule_for(8, wreck) == :already_shown
+  expect rule_for(6, Setting { ..wreck, is_best_chart: false }) == :already_shown
+  expect rule_for(6, Setting { ..wreck, is_resurveyed: true }) == :already_shown
+  expect rule_for(5.99, Setting { ..wreck, deep_contour: 6 }) == :unmarked_wreck
+  expect rule_for(6, Setting { ..wreck, deep_contour: 6 }) == :already_shown
+  expect rule_for(5.99, Setting { ..wreck, marked: 6 }) == :unmarked_wreck
+  expect rule_for(6, Setting { ..wreck, marked: 6 }) == :already_shown
 }

@@ -13,6 +13,9 @@ pub table Feature | label: Str    | abbreviation: Str {
 
 Feature is Json
 
+// A wreck or an obstruction fouls anchors and nets, which no sounding warns of.
+pub fn Feature.fouls_gear(self) -> Bool { self is :wreck | :obstruction }
+
 // `doubt` is how much shallower the spot could be than it was measured.
 pub table Method | label: Str           | detail: Str                             | doubt: Depth {
   multibeam      | "Multibeam survey"   | "The whole seabed was swept"            | 0.2

@@ -27,7 +27,7 @@ pub fn deepest_reading_for(
       == (result is some(limit) and reading <= limit)
   }
 
-  depths = charted.depths(chart, report.position, issued)
+  depths = charted.depths(chart, report.position, report.feature, issued)
 
   // Halving works because a shallower reading is never less urgent.
   var reached = -1, missed = 1_000_000

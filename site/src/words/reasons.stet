@@ -16,6 +16,7 @@ pub fn reason(decision: Decision, report: Report) -> Text {
   change = metres(decision.charted.depth - report.depth())
   enough = short_metres(policy.significant_change(decision.charted.depth))
   match decision.rule {
+    :unmarked_wreck => "{ships} could touch, and the chart shows that little water but not the {report.feature.label.lower_ascii()}."
     :already_shown => "The chart already shows no more water than was found."
     :danger_resurveyed => "{ships} could touch, but {later_survey}."
     :danger_on_overview => "{ships} could touch, but they steer by a larger-scale chart here."
