@@ -9,8 +9,9 @@ import ./position { Position }
 import ./report { Method, Report, Ships, exact_depth }
 import ./rounding { Figure }
 
-// `figure` is the new depth as this chart would print it.
-pub data Decision { chart: Chart, charted: Charted, figure: Figure, rule: Rule }
+// `figure` is the new depth as this chart would print it. `marked_by` is the Notice that has already
+// marked a wreck or an obstruction, if only that saves the chart a correction.
+pub data Decision { chart: Chart, charted: Charted, figure: Figure, rule: Rule, marked_by: Number? }
 
 pub fn Decision.action(self) -> Action { @rule.action }
 
@@ -135,11 +136,15 @@ pub fn decide_by(chart: Chart, report: Report, depths: Depths) -> Decision {
 }
 
 fn compare(chart: Chart, report: Report, shown: Charted, marking: Amendment?) -> Decision {
+  facts = setting(chart, report, shown, marking)
+  rule = policy.rule_for(report.depth(), facts)
+  is_spared = rule == :already_shown and policy.needs_marking(report.depth(), facts)
   Decision {
     chart,
     charted: shown,
     figure: rounding.figure(report.depth(), chart.style),
-    rule: policy.rule_for(report.depth(), setting(chart, report, shown, marking)),
+    rule,
+    marked_by: if is_spared { marking?.notice } else { none },
   }
 }
 
@@ -176,19 +181,27 @@ pub fn outcome(position: Position, decisions: [Decision]) -> Outcome {
   :decided(most_urgent(decisions) else return :off_the_charts)
 }
 
-// The Notice that a verdict of no points to.
+// The Notice that a verdict of no points to. A marked wreck may be no chart's depth, and so is
+// looked for last.
 pub fn covering_notice(decisions: [Decision]) -> Number? {
   claim never panics
   claim terminates
-  claim (result is none) == every decision in decisions { decision.charted.notice is none }
-  claim result is none or any best in decisions {
+  spec are_all_printed = every decision in decisions { decision.charted.notice is none }
+  claim (result is none)
+    == (are_all_printed and every decision in decisions { decision.marked_by is none })
+  claim if are_all_printed and result is not none {
+    any decision in decisions { decision.marked_by == result }
+  }
+
+  claim are_all_printed or any best in decisions {
     best.charted.notice == result and every other in decisions {
       other.charted.notice is none or other.chart.scale >= best.chart.scale
     }
   }
 
   amended = decisions.filter(decision => decision.charted.notice is not none)
-  (try amended.min_by(decision => decision.chart.scale)).charted.notice
+  if amended.min_by(decision => decision.chart.scale) is some(best) { return best.charted.notice }
+  decisions.filter_map(decision => decision.marked_by).first()
 }
 
 fn most_urgent(decisions: [Decision]) -> Action? {
