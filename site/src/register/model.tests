@@ -1,4 +1,4 @@
-// Runs the register beside a plain model of its rules, on reports that crowd round the rock.
+// Runs the register beside a plain model of its rules, on reports that crowd round one spot.
 import json
 import random
 import time { Date }
@@ -9,8 +9,9 @@ import ../rules/depth { Depth, Hundredths }
 import ../rules/fixtures { in_the_channel }
 import ../rules/policy { Action, Setting }
 import ../rules/position { Position }
-import ../rules/report { Report, Ships }
+import ../rules/report { Feature, Report, Ships }
 import ../rules/rounding
+import ../sea/layers
 import ../sea/plane
 import ../words/cautions
 import ../words/reasons
@@ -18,7 +19,7 @@ import ./listing
 import ./register { Refusal, Register }
 
 // `struck` names what it replaced: a Notice's number, or a sounding's position.
-data Ink { chart: Chart, depth: Depth, struck: Text }
+data Ink { chart: Chart, depth: Depth, mark: Text, struck: Text }
 data Slip { number: Text, warning: Text?, position: Position, inks: List<Ink>, state: Text }
 
 fn Slip.is_untold(self) -> Bool { @state == "Waiting" and @warning is none }
@@ -29,6 +30,7 @@ fn inks_on(chart: Chart, slips: [Slip]) -> List<(Slip, Ink)> {
   })
 }
 
+// This leaves out rule 1, which `is_wreck_to_mark` has.
 fn action_at(shown: Depth, chart: Chart, report: Report) -> Action {
   policy.rule_for(report.depth(), Setting {
     charted: shown,
@@ -36,11 +38,22 @@ fn action_at(shown: Depth, chart: Chart, report: Report) -> Action {
     needed: report.ships.needed(),
     is_resurveyed: chart.survey_year > report.day.year,
     is_overview: chart == :sea,
-    is_best_chart: chart == :channel,
+    is_best_chart: false,
     fouls_gear: false,
     deep_contour: none,
     marked: none,
   }).action
+}
+
+fn is_wreck_to_mark(shown: Depth, chart: Chart, report: Report) -> Bool {
+  round_it = layers.contour_levels(chart)
+    .filter(level => layers.is_inside_contour(chart, level, report.position))
+  report.feature is :wreck | :obstruction
+    and report.endangers_ships()
+    and shown <= report.depth()
+    and charts.covering(report.position).min_by(it => it.scale) == chart
+    and chart.survey_year <= report.day.year
+    and round_it.all(level => report.depth() < level)
 }
 
 // All that the rules say about one chart.
@@ -74,12 +87,15 @@ fn find(chart: Chart, report: Report, slips: [Slip]) -> Finding {
     ending = ", replacing {reasons.printed(sounding.depth, chart)} close by"
   }
 
+  mark = report.feature.abbreviation
+  is_marked = near.any(it => it.1.mark == mark and it.1.depth <= report.depth())
+  needs_mark = is_wreck_to_mark(shown.0, chart, report) and not is_marked
   Finding {
-    action: action_at(shown.0, chart, report),
+    action: if needs_mark { :correction } else { action_at(shown.0, chart, report) },
     shown,
     left_out: near.filter(it => is_warned and it.0.is_untold()).map(it => it.0.number),
-    ink: Ink { chart, depth: own, struck },
-    entry: "Insert depth {reasons.printed(own, chart)} marked “R”{ending}.",
+    ink: Ink { chart, depth: own, mark, struck },
+    entry: "Insert depth {reasons.printed(own, chart)} marked “{mark}”{ending}.",
   }
 }
 
@@ -118,9 +134,39 @@ fn issue_both(edit kept: Register, edit slips: List<Slip>, report: Report, day: 
   slips.push(slip)
 }
 
+// These get shallower as a run goes on.
+fn rock(edit dice: random.Rng, step: Int) -> Report {
+  Report {
+    ..in_the_channel,
+    position: Position {
+      north: Hundredths.units(796 + dice.below(4) * 2),
+      west: Hundredths.units(1846 + dice.below(4) * 5),
+    },
+    day: Date { year: if dice.below(5) == 0 { 2015 } else { 2026 }, month: 9, day: 14 },
+    reading: Hundredths.units(1200 - step * 15 + dice.below(40) * 5),
+    ships: Ships.all[dice.below(4)],
+  }
+}
+
+// These come in any order of depth, so that many are no news. Each run keeps to one of three spots.
+fn any_feature(edit dice: random.Rng, seed: Int) -> Report {
+  (north, west) = [(796, 1846), (990, 1310), (736, 985)][seed % 3]
+  Report {
+    ..rock(edit dice, 0),
+    position: Position {
+      north: Hundredths.units(north + dice.below(4) * 2),
+      west: Hundredths.units(west + dice.below(4) * 5),
+    },
+    reading: Hundredths.units(700 + dice.below(120) * 5),
+    feature: [Feature.rock, :wreck, :obstruction][dice.below(3)],
+  }
+}
+
 test "any run of issuing, withdrawing and publishing matches the model, and can be saved" {
   set_time_limit(120s)
-  var dice = random.new(each(0..25))
+  seed = each(0..25)
+  has_wrecks = each(false, true)
+  var dice = random.new(seed)
   var kept = Register(), slips = List<Slip>(), bulletins = List<Text>()
   for step in 0..50 {
     day = Date { year: 2027 + dice.below(2), month: 1, day: 8 }
@@ -142,17 +188,7 @@ test "any run of issuing, withdrawing and publishing matches the model, and can 
         bulletins.push(number)
       }
       else => {
-        report = Report {
-          ..in_the_channel,
-          position: Position {
-            north: Hundredths.units(796 + dice.below(4) * 2),
-            west: Hundredths.units(1846 + dice.below(4) * 5),
-          },
-          day: Date { year: if dice.below(5) == 0 { 2015 } else { 2026 }, month: 9, day: 14 },
-          reading: Hundredths.units(1200 - step * 15 + dice.below(40) * 5),
-          ships: Ships.all[dice.below(4)],
-        }
-
+        report = if has_wrecks { any_feature(edit dice, seed) } else { rock(edit dice, step) }
         issue_both(edit kept, edit slips, report, day)
       }
     }
