@@ -191,7 +191,8 @@ proof fn entries_deal_with_the_report(
 ) {
   require after == before + notice.amendments()
   require notice.entries == entries_for(report, before)
-  require notice.position == report.position and notice.state == :waiting
+  require notice.position == report.position and notice.feature == report.feature
+  require notice.state == :waiting
   require notice.warning is not none
     or not decisions.decide(report, before).any(it => it.action() == :warning)
   claim decisions.is_dealt_with(report, before, after)
@@ -202,6 +203,7 @@ proof fn entries_deal_with_the_report(
   prove every i, decision in corrected {
     after[before.size + i] == added[i]
       and added[i].chart == decision.chart
+      and added[i].feature == report.feature
       and added[i].depth <= report.depth()
   }
 

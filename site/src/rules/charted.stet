@@ -105,8 +105,23 @@ pub fn amended(
   shown
 }
 
+pub spec fn marks(figure: Amendment, chart: Chart, position: Position, feature: Feature) -> Bool {
+  figure.is_near(chart, position) and figure.feature == feature
+}
+
 // The shallowest issued figure that marks this wreck or obstruction, and the earliest on a tie.
 fn marking(chart: Chart, position: Position, feature: Feature, issued: [Amendment]) -> Amendment? {
+  claim (result is none)
+    == not (feature is :wreck | :obstruction
+      and any it in issued { marks(it, chart, position, feature) })
+  claim result is none or any i, found in issued {
+    result == found and marks(found, chart, position, feature) and every k, other in issued {
+      if marks(other, chart, position, feature) {
+        found.depth < other.depth or (found.depth == other.depth and i <= k)
+      }
+    }
+  }
+
   if not feature.fouls_gear() { return none }
   issued.filter(it => it.feature == feature and it.is_near(chart, position)).min_by(it => it.depth)
 }

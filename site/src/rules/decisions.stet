@@ -3,14 +3,14 @@ import ../sea/layers
 import ./amendments { Amendment, Number }
 import ./charted { Charted, Depths }
 import ./charts { Chart }
-import ./depth { Reading, Tide }
+import ./depth { Depth, Reading, Tide }
 import ./policy { Action, Rule, Setting }
 import ./position { Position }
-import ./report { Method, Report, Ships, exact_depth }
+import ./report { Feature, Method, Report, Ships, exact_depth }
 import ./rounding { Figure }
 
-// `figure` is the new depth as this chart would print it. `marked_by` is the Notice that has already
-// marked a wreck or an obstruction, if only that saves the chart a correction.
+// `figure` is the new depth as this chart would print it. `marked_by` is the Notice that has
+// already marked a wreck or an obstruction, if only that saves the chart a correction.
 pub data Decision { chart: Chart, charted: Charted, figure: Figure, rule: Rule, marked_by: Number? }
 
 pub fn Decision.action(self) -> Action { @rule.action }
@@ -57,6 +57,24 @@ pub fn chart_showing_land(position: Position) -> Chart? {
 
   best = try charts.covering(position).last()
   if layers.is_inside_coastline(best, position) { best } else { none }
+}
+
+// The terms of rule 1, for a chart that shows this depth.
+spec fn is_wreck_to_mark(chart: Chart, report: Report, shown: Depth) -> Bool {
+  report.feature is :wreck | :obstruction
+    and report.endangers_ships()
+    and shown <= report.depth()
+    and chart.covers(report.position)
+    and is_largest_scale(chart, report.position)
+    and chart.survey_year <= report.day.year
+    and every level in layers.contour_levels(chart) {
+      if layers.is_inside_contour(chart, level, report.position) { report.depth() < level }
+    }
+}
+
+// Whether this figure has put the report's feature on the chart, no deeper than it was found.
+spec fn marks(figure: Amendment, chart: Chart, report: Report) -> Bool {
+  charted.marks(figure, chart, report.position, report.feature) and figure.depth <= report.depth()
 }
 
 pub fn decide_for(chart: Chart, report: Report, issued: [Amendment]) -> Decision {
@@ -110,6 +128,16 @@ pub fn decide_for(chart: Chart, report: Report, issued: [Amendment]) -> Decision
   // Any other danger is corrected, even if it's only one by the doubt or the clearance.
   spec is_danger = report.depth() < result.charted.depth and report.endangers_ships()
   claim if is_danger { result.action() != :next_edition }
+
+  // A wreck or an obstruction is marked just on the policy's terms, and only until a Notice has it.
+  spec is_to_mark = is_wreck_to_mark(chart, report, result.charted.depth)
+  spec is_marked = any figure in issued { marks(figure, chart, report) }
+  claim (result.rule == :unmarked_wreck) == (is_to_mark and not is_marked)
+  claim if is_to_mark and not is_marked { result.action() == :correction }
+  claim (result.marked_by is not none) == (is_to_mark and is_marked)
+  claim if result.marked_by is some(number) {
+    any figure in issued { marks(figure, chart, report) and figure.notice == number }
+  }
 
   // A later survey overrules anything that's harmless.
   claim if chart.survey_year > report.day.year and not is_danger {
@@ -249,6 +277,24 @@ pub proof fn worse_answers_are_never_less_urgent(
   )
 }
 
+// Calling a shoal anything else is never less urgent, and warns of the same charts. It changes only
+// the largest-scale chart's decision, and only if that would have waited.
+pub proof fn naming_a_shoal_only_adds_a_correction(
+  report: Report,
+  feature: Feature,
+  chart: Chart,
+  issued: [Amendment],
+) {
+  require report.feature == :shoal
+
+  spec shoal = decide_for(chart, report, issued)
+  spec named = decide_for(chart, Report { ..report, feature }, issued)
+  claim named.action().urgency() >= shoal.action().urgency()
+  claim (named.action() == :warning) == (shoal.action() == :warning)
+  claim named == shoal
+    or (shoal.action() == :next_edition and is_largest_scale(chart, report.position))
+}
+
 // The verdict at the top of the page follows the same rule as each chart.
 pub proof fn shallower_reading_never_eases_the_verdict(
   report: Report,
@@ -299,6 +345,7 @@ pub spec fn is_issue_of(report: Report, before: [Amendment], after: [Amendment])
       decision.action() == :next_edition or any figure in after {
         figure.chart == decision.chart
           and figure.position == report.position
+          and figure.feature == report.feature
           and figure.depth <= report.depth()
           and (figure.is_told or decision.action() != :warning)
       }

@@ -238,6 +238,7 @@ fn insertion(decision: Decision, report: Report, issued: [Amendment]) -> Text {
 
 fn file_note(report: Report, named: [Decision], issued: [Amendment]) -> List<Text> {
   proved require are_for(report, named, issued)
+  proved require every decision in named { decision.action() == :next_edition }
   claim result
     == heading("Note for the next edition", report)
       + named.flat_map(decision => entry(decision, advice(decision, report, issued)))
@@ -252,6 +253,7 @@ fn file_note(report: Report, named: [Decision], issued: [Amendment]) -> List<Tex
 
 fn advice(decision: Decision, report: Report, issued: [Amendment]) -> Text {
   proved require decision == decisions.decide_for(decision.chart, report, issued)
+  proved require decision.action() == :next_edition
   claim never panics
   claim terminates
   spec new_depth = legend(found_in(decision.chart.style, report), report)
