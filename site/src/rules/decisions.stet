@@ -258,6 +258,12 @@ pub proof fn shallower_reading_is_never_less_urgent(
 ) {
   require reading <= report.reading
   claim is_at_least_as_urgent(decide(Report { ..report, reading }, issued), decide(report, issued))
+
+  // It holds for each chart by itself.
+  prove every chart: Chart {
+    decide_for(chart, Report { ..report, reading }, issued).action().urgency()
+      >= decide_for(chart, report, issued).action().urgency()
+  }
 }
 
 // The same goes for a higher tide, a less reliable method and deeper ships.
