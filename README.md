@@ -42,7 +42,7 @@ The entry is an ordinary one, with the report's own rounded depth and marks. Onc
 - **Replacing.** An entry replaces its chart's nearest issued figure within 100 m that's deeper than its own, the earliest on a tie. Failing that, it replaces the nearest printed sounding, if that's deeper and close by. What's replaced is struck through and can't be replaced again, but still counts in decisions.
 - **Publishing.** **Publish the week** puts all the waiting Notices in one bulletin, and cancels their warnings. A cancelled warning has a message to copy.
 - **Mistakes.** Only the newest waiting Notice can be withdrawn. It keeps its number and stays listed, its warning is cancelled, and the charts are as if it had never been issued. **Empty the register** starts everything over. Both ask first.
-- **Keeping.** The register stays in this browser, and is the same in every tab. Links don't carry it. A change that can't be saved isn't made, and the page says so. If the register can't be read, the verdict says so and goes by the printed charts, and the saved text is left alone until the register is emptied.
+- **Keeping.** The register stays in this browser, and is the same in every tab. Links don't carry it. Each Notice records what it's of, and one that was saved before that goes by its own text. A change that can't be saved isn't made, and the page says so. If the register can't be read, the verdict says so and goes by the printed charts, and the saved text is left alone until the register is emptied.
 
 ## The rules that it keeps
 
@@ -59,10 +59,12 @@ These are proved for every report, whatever the register holds. The claims are i
 - **Each chart is compared with its own depth.** Its printed depth is its nearest sounding, kept between the contours that it draws on either side of the position. So between two contours, a sounding from beyond the shallower one promises only that contour's depth. Its issued figures within 100 m count too, with the ties and the one exception that are given above. Which side of a drawn line a position is on is only tested.
 - **A hidden danger never waits for the next edition.** That's a depth which is less than both the charted depth and the ships' draught. If it's hidden on the largest-scale chart there, the verdict is a warning, unless that chart was surveyed in a later year than the reading. A Notice that has told nobody makes no difference to that. A later survey always raises a caution.
 - **A chart gets a warning exactly when** the depth is shallower than mariners have been told, ships could touch, it wasn't surveyed in a later year, and it isn't an overview of a better chart. Any other danger that it hides gets a correction. A harmless depth gets one just when it's shallower than charted by the policy's margin, is under 30 m, and isn't overruled by a later survey.
-- **A notice only makes a chart shallower.** It never replaces a sounding or an issued figure with a deeper one, or puts a depth inside a contour that warns of less water. A file note never says to keep a depth that's deeper than the new one.
+- **A chart gets a correction by rule 1 exactly on the terms that are given above.** No other rule gives one for a depth that the chart already shows.
+- **Calling a shoal a wreck or an obstruction never makes a chart's decision less urgent, or changes which charts get a radio warning.** It can only change a wait on the largest-scale chart.
+- **A notice only makes a chart shallower, unless it marks a wreck or an obstruction by rule 1.** Even then it never replaces a sounding or an issued figure with a deeper one, or puts a depth inside a contour that warns of less water. A file note never says to keep a depth that's deeper than the new one.
 - **An entry replaces the figure that the rule above gives it,** and never anything that's already replaced. That the register records the same one as the text names is only tested.
 - **A report that has just been issued needs no further notice.** Issuing never makes a chart's depth deeper for any report, or changes a decision more than 100 m away.
-- **Until the register is emptied, no number is skipped or used twice, and no issued text changes.** An issued text is its draft with a new first line. Only the newest waiting Notice can be withdrawn. Saving the register and reading it back are only tested, and its numbers are checked each time that it's read.
+- **Until the register is emptied, no number is skipped or used twice, and no issued text changes.** An issued text is its draft with a new first line. Only the newest waiting Notice can be withdrawn. Saving the register and reading it back are only tested, as is finding the feature in the text of a Notice that was saved without one, and its numbers are checked each time that it's read.
 - **Every published Notice belongs to exactly one bulletin.** Publishing takes just the Notices that wait, and a published or withdrawn one never changes again. That the bulletin's text has them whole is only tested.
 - **A warning is in force exactly while its Notice waits,** and has a cancellation after that. That the list has every item, from the newest, is only tested.
 - **Nothing is withdrawn or emptied without a yes.**
@@ -71,7 +73,7 @@ These are proved for every report, whatever the register holds. The claims are i
 
 The proofs stop where a view begins. Page tests read back the figures, lists and drawings, and compare the cards, drafts and verdict with the rules in each unit. The claims take the charts' limits, the draughts and the allowances from the code's own tables, so only tests check those numbers.
 
-Also only tested: that good answers are accepted, the drafts' wording, the page's working in centimetres as it's written out, when a sounding is close enough to be replaced, the tide table, the other cautions, the links, getting replaced answers back, cleaning the reporter, and what happens with several tabs or with storage that's full or damaged. The answers' ranges and a saved register are checked as they're read, and no rule above relies on any other check at run time.
+Also only tested: that good answers are accepted, the wording of the drafts and the reasons, which Notice the headline names if several have marked a wreck, the page's working in centimetres as it's written out, when a sounding is close enough to be replaced, the tide table, the other cautions, the links, getting replaced answers back, cleaning the reporter, and what happens with several tabs or with storage that's full or damaged. The answers' ranges and a saved register are checked as they're read, and no rule above relies on any other check at run time.
 
 ## Where the brief was silent
 
