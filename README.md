@@ -46,34 +46,59 @@ The entry is an ordinary one, with the report's own rounded depth and marks. Onc
 
 ## The rules that it keeps
 
-These are proved for every report, whatever the register holds. The claims are in site/src/rules, and beside the code for the register, soundings, contours, drafts, cautions and bars.
+These are proved for every report, whatever the register holds. The proofs have limits, which are listed after the rules. The claims are in site/src/rules, and beside the code for the register, soundings, contours, drafts, cautions and bars.
 
-- **The tide is taken off the reading exactly,** whether the reading is in metres, feet or fathoms, and whether the tide is above the datum or below it. The report holds the numbers that were read from the answers. Reading a number from its typed digits is only tested.
-- **Depths are rounded toward the shallower value.** A chart's figure is the last of its steps that isn't deeper than the depth, so ground that dries is rounded higher. Its words, such as "3 fm 4 ft" or "6.7 metres", read back as just that figure, and say whether it dries.
-- **The drafts give those figures.** The radio warning has the depth in metres and tenths, and in fathoms for a chart that's in fathoms. The Notice and the file note have each chart's own figure, and round the old depth by the same rule. That no other line gives a depth is only tested, by reading every depth back out of the finished text.
-- **Every draft gives the report's own position and date.** The helpers that write out a position, and the date in the Notice and the file note, are only tested. So are the time of day, the distance from a named place, and the year in "Rep (2026)". Tests read all of these back out of each kind of draft, for every feature, unit, method and month.
+### Depths
+
+- **The tide is taken off the reading exactly,** in metres, feet or fathoms, and whether the tide is above the datum or below it.
+- **Depths are rounded toward the shallower value.** A chart gets the deepest figure that it can print without overstating the water, so ground that dries is rounded higher. Words such as "3 fm 4 ft" or "6.7 metres" mean just that figure, and say whether it dries.
+- **Each chart is compared with its own depth.** That's its nearest sounding, kept between the contours on either side of the position, or a shallower issued figure within 100 m. A figure still counts after it's been replaced. For a warning, a waiting Notice that had no radio warning doesn't count.
+
+### Decisions
+
 - **Every chart that covers the position gets exactly one decision,** and no other chart gets one. A chart's edge counts as covered.
-- **Every chart in a radio warning has exactly one entry in the Notice to Mariners,** so a warning always comes with a Notice. The Notice has an entry for each chart that gets a warning or a correction, in order of chart number. The radio warning names just the charts that get a warning, and the file note just those that can wait.
-- **A position on land never gets a yes, a no or a draft,** whatever the reading. That's the only exception to these rules about the verdict and the drafts. A position is on land when the largest-scale chart that covers it draws it inside its coastline, and drying ground isn't land. The page says to check the position, and each chart keeps its card and its decision. Which side of the drawn coastline a position is on is only tested.
-- **With the other answers unchanged, a shallower reading is never less urgent,** on any chart or in the verdict. On any chart, nor is a higher tide, a less reliable method or a deeper ship. The same depth gets the same decisions in any unit.
-- **Each chart is compared with its own depth.** Its printed depth is its nearest sounding, kept between the contours that it draws on either side of the position. So between two contours, a sounding from beyond the shallower one promises only that contour's depth. Its issued figures within 100 m count too, with the ties and the one exception that are given above. Which side of a drawn line a position is on is only tested.
-- **A hidden danger never waits for the next edition.** That's a depth which is less than both the charted depth and the ships' draught. If it's hidden on the largest-scale chart there, the verdict is a warning, unless that chart was surveyed in a later year than the reading. A Notice that has told nobody makes no difference to that. A later survey always raises a caution.
-- **A chart gets a warning exactly when** the depth is shallower than mariners have been told, ships could touch, it wasn't surveyed in a later year, and it isn't an overview of a better chart. Any other danger that it hides gets a correction. A harmless depth gets one just when it's shallower than charted by the policy's margin, is under 30 m, and isn't overruled by a later survey.
-- **A chart gets a correction by rule 1 exactly on the terms that are given above.** No other rule gives one for a depth that the chart already shows.
-- **Calling a shoal a wreck or an obstruction never makes a chart's decision less urgent, or changes which charts get a radio warning.** It can only change a wait on the largest-scale chart.
-- **A notice only makes a chart shallower, unless it marks a wreck or an obstruction by rule 1.** Even then it never replaces a sounding or an issued figure with a deeper one, or puts a depth inside a contour that warns of less water. A file note never says to keep a depth that's deeper than the new one.
-- **An entry replaces the figure that the rule above gives it,** and never anything that's already replaced. That the register records the same one as the text names is only tested.
-- **A report that has just been issued needs no further notice.** Issuing never makes a chart's depth deeper for any report, or changes a decision more than 100 m away.
-- **Until the register is emptied, no number is skipped or used twice, and no issued text changes.** An issued text is its draft with a new first line. Only the newest waiting Notice can be withdrawn. Saving the register and reading it back are only tested, as is finding the feature in the text of a Notice that was saved without one, and its numbers are checked each time that it's read.
-- **Every published Notice belongs to exactly one bulletin.** Publishing takes just the Notices that wait, and a published or withdrawn one never changes again. That the bulletin's text has them whole is only tested.
-- **A warning is in force exactly while its Notice waits,** and has a cancellation after that. That the list has every item, from the newest, is only tested.
-- **Nothing is withdrawn or emptied without a yes.**
+- **With the other answers unchanged, a shallower reading is never less urgent,** on any chart or in the verdict. A higher tide, a less reliable method or a deeper ship is never less urgent on any chart. The same depth gets the same decisions in any unit.
+- **A hidden danger never waits for the next edition.** That's a depth which is less than both the chart's depth and the ships' draught. If the largest-scale chart hides it, the verdict is a warning, unless that chart was surveyed in a later year than the reading. A later survey always raises a caution.
+- **A chart gets a warning exactly when** the new depth is less than the chart's, ships could touch, it wasn't surveyed in a later year, and it isn't an overview of a better chart. Any other depth that's less than the chart's, and that ships could touch, gets a correction.
+- **A depth that ships clear gets a correction exactly when** it's shallower than the chart's by the policy's margin, it's under 30 m, and the chart wasn't surveyed in a later year.
+- **Rule 1 applies exactly on the terms under "Wrecks and obstructions".** No other rule gives a correction for a depth that the chart already shows.
+- **Calling a shoal a wreck or an obstruction never makes a chart's decision less urgent, or changes which charts get a radio warning.** All that it can change is a wait on the largest-scale chart.
+- **A position on land never gets a yes, a no or a draft,** whatever the reading. It's on land when the largest-scale chart there draws it inside its coastline, and drying ground isn't land. Each chart still has its decision. This is the only exception to the rules here about the verdict and the drafts.
 - **The slider's bars give every reading its chart's decision,** to a hundredth of the reading's unit.
-- **Nothing panics or runs for ever** in making the report from the answers, deciding, or working out the reasons, cautions, drafts and bars. Like any proof, that assumes that memory doesn't run out.
 
-The proofs stop where a view begins. Page tests read back the figures, lists and drawings, and compare the cards, drafts and verdict with the rules in each unit. The claims take the charts' limits, the draughts and the allowances from the code's own tables, so only tests check those numbers.
+### Drafts
 
-Also only tested: that good answers are accepted, the wording of the drafts and the reasons, which Notice the headline names if several have marked a wreck, the page's working in centimetres as it's written out, when a sounding is close enough to be replaced, the tide table, the other cautions, the links, getting replaced answers back, cleaning the reporter, and what happens with several tabs or with storage that's full or damaged. The answers' ranges and a saved register are checked as they're read, and no rule above relies on any other check at run time.
+- **Each draft names just the charts that need it.** The radio warning names those that get a warning, and the file note those that can wait. The Notice to Mariners has one entry for each chart that gets a warning or a correction, in order of chart number. So a warning always comes with a Notice.
+- **The drafts give the rounded depths.** The radio warning has metres and tenths, and also fathoms for a chart that's in fathoms. The Notice and the file note have each chart's own figures, old and new.
+- **Every draft gives the report's own position and date.**
+- **An entry's figure is shallower than the depth that its chart was compared with,** unless it marks a wreck or an obstruction by rule 1. That doesn't always make the chart shallower, in two cases:
+  - With a warning, the entry may be deeper than the figure of a waiting Notice that had none.
+  - A chart that draws land is compared as if it showed 0 m, or its nearest sounding if that dries. So it can get a warning and an entry for ground that's lower than land. REVIEWS.md lists that as a bug.
+- **An entry never replaces a sounding or an issued figure with a deeper one,** or puts a depth inside a contour that warns of less water. It replaces what "The register" says, and nothing is replaced twice.
+- **A file note never says to keep a depth that's deeper than the new one.**
+
+### Issuing
+
+- **A report that has just been issued needs no further notice.** Issuing never makes a chart's depth deeper for any report, or changes a decision more than 100 m away.
+- **Until the register is emptied, no number is skipped or used twice, and no issued text changes.** An issued text is its draft with a new first line. This is proved of one register, so two tabs that issue at the same instant can still be given one number, and only one of their Notices is kept.
+- **Every published Notice belongs to exactly one bulletin.** Publishing takes just the Notices that wait. Only the newest of those can be withdrawn, and a published or withdrawn one never changes again.
+- **A warning is in force exactly while its Notice waits,** and has a cancellation after that.
+- **Nothing is withdrawn or emptied until it's been confirmed.**
+
+It's also proved that **nothing panics or runs for ever** in reading the answers, deciding, or working out the reasons, cautions, drafts and bars, so long as memory doesn't run out.
+
+### What's only tested
+
+The rules above rest on these, which have tests but no proof.
+
+- **What the page shows.** The proofs stop where a view begins. Page tests read back the cards, drafts, verdict, sums, lists and drawings.
+- **Reading the answers:** turning typed digits into a number, accepting good answers, cleaning the reporter, the links, and getting replaced answers back.
+- **The charts and the policy's numbers:** which side of a drawn coastline or contour a position is on, when a sounding is close enough to be replaced, the charts' limits, the draughts, the allowances for doubt and the tide table.
+- **The wording.** That includes how a position, a date and a time are written out, the distance from a named place, marks such as "Wk" and "Rep (2026)", and that a draft gives no other depth. Tests read these back out of the finished drafts. It also includes the reasons, the caution about the tide, and which Notice the headline names if several have marked a wreck.
+- **That the charts get what a Notice says.** It's proved that issuing records a figure for each entry, at the report's position and no deeper than was found. It's only tested that this is the figure in the Notice's text, that it strikes out what the text names, and that it stays on the chart once it's published.
+- **The register's texts and storage:** that a bulletin has its Notices whole, that the list has every item, saving and reading back, finding the feature in an older Notice's text, several tabs, and storage that's full or damaged.
+
+The answers' ranges and a saved register's numbering are checked each time that they're read. No rule above relies on any other check at run time.
 
 ## Where the brief was silent
 
