@@ -52,6 +52,16 @@ pub fn answer_reading(tab: BrowserTab, reading: Str) {
   tab.type("Reading", reading)
 }
 
+pub fn answer_feature(tab: BrowserTab, feature: Str) {
+  ask(tab, "reading")
+  tab.type("What's down there", feature)
+}
+
+pub fn answer_ships(tab: BrowserTab, ships: Str) {
+  ask(tab, "traffic")
+  tab.click(ships)
+}
+
 // Reports a rock that's 7.45 m below datum, where charts 701, 712, 713 and 724 show 17 m, the 20 m
 // line, the 10-fathom line and 18.8 m.
 pub fn report_the_rock(tab: BrowserTab) {

@@ -1,7 +1,8 @@
 // What the page decides and drafts once a Notice has been issued.
 import test_tabs { BrowserTab, css, open_tab }
 import ../steps {
-  answer_position, answer_reading, ask, copied, entries, headline, issue_the_rock, on_8_january,
+  answer_feature, answer_position, answer_reading, ask, copied, entries, headline, issue_the_rock,
+  on_8_january,
 }
 
 with Clock = on_8_january()
@@ -59,6 +60,42 @@ test "a reading that's a centimetre shallower than an issued figure replaces it"
   expect actions(tab) == ["Next edition", "Urgent warning", "Next edition", "Urgent warning"]
   expect entries(tab)
     == List.filled(2, Text("Insert depth 6.3 m marked “R”, replacing 6.4 m from Notice 1/2027."))
+
+  answer_feature(tab, "Wreck")
+  expect entries(tab)
+    == List.filled(2, Text("Insert depth 6.3 m marked “Wk”, replacing 6.4 m from Notice 1/2027."))
+}
+
+test "a shallower rock that's 9 m from an issued figure leaves it alone" {
+  tab = issue_the_rock()
+  answer_reading(tab, "8.99")
+  answer_position(tab, "08.00", "18.55")
+  expect entries(tab) == List.filled(2, Text("Insert depth 6.3 m marked “R”."))
+}
+
+test "a figure that spares a chart its warning isn't struck out by a rock close by" {
+  tab = open_tab("/")
+  answer_position(tab, "07.95", "18.56")
+  tab.click("Issue")
+  answer_position(tab, "08.00", "18.56")
+  answer_reading(tab, "8.9")
+  expect actions(tab) == ["Next edition", "Urgent warning", "Next edition", "Urgent warning"]
+  expect entries(tab) == List.filled(2, Text("Insert depth 6.3 m marked “R”."))
+  tab.click("Issue")
+  tab.click("Publish the week")
+  for number in [712, 724] {
+    tab.click(css("[role=tab]", text: "Chart {number}"))
+    expect tab.texts(css(".chart .issued text")) == ["64", "63"]
+    expect tab.count(css(".chart .issued .struck")) == 0
+  }
+
+  answer_position(tab, "07.90", "18.56")
+  answer_reading(tab, "9.07")
+  expect actions(tab) == ["Next edition", "Next edition", "Urgent warning", "Next edition"]
+  for card in [2, 4] {
+    expect tab.texts(css(".decision:nth-child({card}) :is(.charted, .charted ~ .note)"))
+      == ["6.4 m", "by Notice 1/2027"]
+  }
 }
 
 test "there's nothing to issue on land, whatever the reading" {

@@ -1,21 +1,12 @@
 // A wreck or an obstruction where the charts already show that little water.
 import test_tabs { BrowserTab, css, open_tab }
 import ../steps {
-  answer_position, answer_reading, ask, confirm, copied, entries, headline, on_8_january,
+  answer_feature, answer_position, answer_reading, answer_ships, ask, confirm, copied, entries,
+  headline, on_8_january,
 }
 
 with Clock = on_8_january()
 with test_tabs
-
-fn answer_feature(tab: BrowserTab, feature: Str) {
-  ask(tab, "reading")
-  tab.type("What's down there", feature)
-}
-
-fn answer_ships(tab: BrowserTab, ships: Str) {
-  ask(tab, "traffic")
-  tab.click(ships)
-}
 
 // It's 6.82 m below datum, where charts 701, 712 and 724 all show 5 m.
 fn open_the_wreck() -> BrowserTab {
