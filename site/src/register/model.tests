@@ -2,6 +2,7 @@
 import json
 import random
 import time { Date }
+import ../rules/amendments { Amendment }
 import ../rules/charted
 import ../rules/charts { Chart }
 import ../rules/decisions
@@ -134,6 +135,18 @@ fn issue_both(edit kept: Register, edit slips: List<Slip>, report: Report, day: 
   slips.push(slip)
 }
 
+// Mariners can't read a figure that's struck out, so its spot must have a shallower one that isn't.
+fn expect_no_danger_rubbed_out(issued: [Amendment]) {
+  for chart in Chart.all {
+    struck = amendments.struck_on(chart, issued)
+    drawn = issued.filter(it => it.chart == chart)
+    standing = drawn.filter(it => not struck.has(it.as_replaced()))
+    for gone in drawn.filter(it => struck.has(it.as_replaced())) {
+      expect standing.any(it => it.position == gone.position and it.depth < gone.depth)
+    }
+  }
+}
+
 // These get shallower as a run goes on.
 fn rock(edit dice: random.Rng, step: Int) -> Report {
   Report {
@@ -193,6 +206,7 @@ test "any run of issuing, withdrawing and publishing matches the model, and can 
       }
     }
 
+    expect_no_danger_rubbed_out(kept.amendments())
     var expected = bulletins.map(number => "Weekly Notices {number}: Published")
     for slip in slips {
       expected.push("Notice {slip.number}: {slip.state}")

@@ -162,6 +162,10 @@ pub fn Register.issue(edit self, report: Report, day: Date) -> Notice {
     if @amendments() returns after { decisions.is_dealt_with(report, before, after) }
   }
 
+  claim if succeeds {
+    every figure in result.amendments() { amendments.rubs_out_no_danger(figure, before) }
+  }
+
   issued = @amendments()
   drafts = notices.draft(report, issued)
   written = drafts.first_where(it => it.action == :correction) else fail Refusal.nothing_to_issue

@@ -34,6 +34,16 @@ pub spec fn is_struck(target: Replaced, chart: Chart, issued: [Amendment]) -> Bo
   any other in issued { other.chart == chart and other.replaces == target }
 }
 
+// Whether this figure warns of all that any issued figure which it strikes out did.
+pub spec fn rubs_out_no_danger(figure: Amendment, before: [Amendment]) -> Bool {
+  figure.replaces is not some(:figure(_, _)) or any struck in before {
+    figure.replaces == struck.as_replaced()
+      and figure.chart == struck.chart
+      and figure.position == struck.position
+      and figure.depth < struck.depth
+  }
+}
+
 pub fn struck_on(chart: Chart, issued: [Amendment]) -> Set<Replaced> {
   claim every target: Replaced { result.has(target) == is_struck(target, chart, issued) }
 
