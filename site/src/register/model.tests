@@ -75,12 +75,12 @@ fn find(chart: Chart, report: Report, slips: [Slip]) -> Finding {
 
   own: Depth = rounding.round_down(report.depth(), chart.style)
   gone = inks_on(chart, slips).map(it => it.1.struck)
-  deeper = near.filter(it => it.1.depth > own and not gone.has(it.0.number))
+  here = near.filter(it => it.0.position == report.position)
+  deeper = here.filter(it => it.1.depth > own and not gone.has(it.0.number))
   sounding = printed.sounding
   gap = sounding.position.metres_to(report.position) / 1852.0 * plane.sheet_units_per_mile(chart)
   var struck = "", ending = ""
-  if deeper.sorted_by(it => it.0.position.separation(report.position)).first()
-      is some((slip, ink)) {
+  if deeper.first() is some((slip, ink)) {
     struck = slip.number
     ending = ", replacing {reasons.printed(ink.depth, chart)} from Notice {slip.number}"
   } else if sounding.depth > own and gap < 14.0 and not gone.has(sounding.position.text()) {

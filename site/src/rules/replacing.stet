@@ -12,7 +12,8 @@ spec fn is_open_to(
   issued: [Amendment],
   figure: Amendment,
 ) -> Bool {
-  figure.is_near(decision.chart, report.position)
+  figure.chart == decision.chart
+    and figure.position == report.position
     and figure.depth > rounding.round_down(report.depth(), decision.chart.style)
     and not is_struck(figure.as_replaced(), decision.chart, issued)
 }
@@ -24,19 +25,13 @@ pub fn target(decision: Decision, report: Report, issued: [Amendment]) -> Replac
   // Nothing is replaced twice.
   claim if result is some(replaced) { not is_struck(replaced, decision.chart, issued) }
 
-  // It's the nearest figure that it could be, the earliest on a tie, and otherwise the sounding.
+  // It's the earliest figure that it could be, and otherwise the sounding.
   spec printed = Replaced.sounding(decision.charted.sounding)
   claim if any figure in issued { is_open_to(decision, report, issued, figure) } {
     any i, figure in issued {
-      gap = report.position.separation(figure.position)
       result == figure.as_replaced()
         and is_open_to(decision, report, issued, figure)
-        and every k, other in issued {
-          other_gap = report.position.separation(other.position)
-          if is_open_to(decision, report, issued, other) {
-            gap < other_gap or (gap == other_gap and i <= k)
-          }
-        }
+        and every k in 0..i { not is_open_to(decision, report, issued, issued[k]) }
     }
   } else if replaces_sounding(decision, report) and not is_struck(printed, decision.chart, issued) {
     result == printed
@@ -46,16 +41,14 @@ pub fn target(decision: Decision, report: Report, issued: [Amendment]) -> Replac
 
   struck = amendments.struck_on(decision.chart, issued)
   own_depth = rounding.round_down(report.depth(), decision.chart.style)
-  open = issued.filter(figure => {
-    figure.is_near(decision.chart, report.position)
+  earliest = issued.first_where(figure => {
+    figure.chart == decision.chart
+      and figure.position == report.position
       and figure.depth > own_depth
       and not struck.has(figure.as_replaced())
   })
 
-  if open.min_by(figure => report.position.separation(figure.position)) is some(nearest) {
-    return nearest.as_replaced()
-  }
-
+  if earliest is some(figure) { return figure.as_replaced() }
   sounding = Replaced.sounding(decision.charted.sounding)
   if replaces_sounding(decision, report) and not struck.has(sounding) { sounding } else { none }
 }

@@ -108,14 +108,14 @@ fn ending(issued: [Amendment]) -> Text {
   texts[1].cut_text("Selkie Channel\nInsert depth 7.4 m marked “R”").1 else panic("it has an entry")
 }
 
-test "an entry replaces the nearest deeper figure, and the earliest of two that are as near" {
+test "an entry replaces only a deeper figure at its own position, and the earliest of two" {
   further = Amendment { ..issued_figure(1, 8), position: Position { north: 7.7, west: 17.21 } }
-  expect ending([further]) == ", replacing 8.0 m from Notice 1/2027."
+  expect ending([further]) == ", replacing 18.8 m close by."
   expect ending([further, issued_figure(2, 10), issued_figure(3, 9)])
     == ", replacing 10.0 m from Notice 2/2027."
 }
 
-test "it replaces the sounding if no deeper figure is within 100 m on its own chart" {
+test "it replaces the sounding if no deeper figure is at that position on its own chart" {
   expect ending([
     Amendment { ..issued_figure(1, 7.4), is_told: false },
     Amendment { ..issued_figure(2, 9), chart: :approaches },
