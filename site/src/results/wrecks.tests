@@ -166,6 +166,22 @@ test "an issued wreck covers a deeper reading, and a shallower one replaces it" 
   expect_covered(tab, "2/2027")
 }
 
+test "only a wreck replaces a wreck's figure, so the chart keeps its mark" {
+  tab = open_the_wreck()
+  tab.click("Issue")
+  answer_reading(tab, "9")
+  expect_correction(tab, "Insert depth 6.4 m marked “Wk”, replacing 6.8 m from Notice 1/2027.")
+  answer_feature(tab, "Obstruction")
+  expect_correction(tab, "Insert depth 6.4 m marked “Obstn”.")
+
+  answer_feature(tab, "Shoal")
+  answer_reading(tab, "7.5")
+  expect entries(tab).last() == "Insert depth 4.9 m."
+  tab.click("Issue")
+  expect tab.texts(css(".chart .issued text")) == ["68", "49"]
+  expect tab.count(css(".chart .struck")) == 0
+}
+
 test "an issued wreck doesn't stand for an obstruction, for one 100.2 m off, or once withdrawn" {
   tab = open_the_wreck()
   tab.click("Issue")
