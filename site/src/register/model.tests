@@ -136,13 +136,18 @@ fn issue_both(edit kept: Register, edit slips: List<Slip>, report: Report, day: 
 }
 
 // Mariners can't read a figure that's struck out, so its spot must have a shallower one that isn't.
+// No depth tells them of a wreck or an obstruction, so that one must have the same mark.
 fn expect_no_danger_rubbed_out(issued: [Amendment]) {
   for chart in Chart.all {
     struck = amendments.struck_on(chart, issued)
     drawn = issued.filter(it => it.chart == chart)
     standing = drawn.filter(it => not struck.has(it.as_replaced()))
     for gone in drawn.filter(it => struck.has(it.as_replaced())) {
-      expect standing.any(it => it.position == gone.position and it.depth < gone.depth)
+      heirs = standing.filter(it => it.position == gone.position and it.depth < gone.depth)
+      expect not heirs.is_empty()
+      if gone.feature is some(:wreck | :obstruction) {
+        expect heirs.any(it => it.feature == gone.feature)
+      }
     }
   }
 }

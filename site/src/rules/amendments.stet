@@ -41,6 +41,7 @@ pub spec fn rubs_out_no_danger(figure: Amendment, before: [Amendment]) -> Bool {
       and figure.chart == struck.chart
       and figure.position == struck.position
       and figure.depth < struck.depth
+      and (figure.feature == struck.feature or struck.feature is not some(:wreck | :obstruction))
   }
 }
 
