@@ -39,8 +39,8 @@ The entry is an ordinary one, with the report's own rounded depth and marks. Onc
 - **Issuing.** **Issue** records the drafted Notice, which then waits for publication, and any radio warning, which is in force while its Notice waits. Notices, warnings and bulletins are each numbered from 1 in each UTC year of issue. Only a draft's first line changes. File notes aren't kept.
 - **Deciding.** Each entry puts its rounded figure on its own chart. A chart's depth is the least of its printed depth and its issued figures within 100 m. Ties go to the printed depth, and then to the earliest Notice. If the verdict is no and some chart's depth is an issued figure, the headline names that Notice, going by the largest-scale such chart.
 - **A waiting Notice with no radio warning has told nobody.** A chart that would get a warning without such Notices is decided without them, and a caution names each that has a figure within 100 m on that chart.
-- **Replacing.** An entry replaces its chart's earliest issued figure that's at the report's own position and deeper than its own. Failing that, it replaces the nearest printed sounding, if that's deeper and close by. What's replaced is struck through and can't be replaced again, but still counts in decisions.
-- **Notices already issued keep what they replaced.** One from an earlier version of the page may have struck out a figure up to 100 m from its own. That figure stays struck through, and can still spare a chart its warning.
+- **Replacing.** An entry replaces its chart's earliest issued figure that's at the report's own position and deeper than its own. Only a wreck replaces a wreck's figure, and only an obstruction replaces an obstruction's. If there's no such figure, it replaces the nearest printed sounding, if that's deeper and close by. What's replaced is struck through and can't be replaced again, but still counts in decisions.
+- **Notices already issued keep what they replaced.** One from an earlier version of the page may have struck out a figure up to 100 m from its own, or a wreck's or an obstruction's for something else. That figure stays struck through, and can still spare a chart its warning or its mark.
 - **Publishing.** **Publish the week** puts all the waiting Notices in one bulletin, and cancels their warnings. A cancelled warning has a message to copy.
 - **Mistakes.** Only the newest waiting Notice can be withdrawn. It keeps its number and stays listed, its warning is cancelled, and the charts are as if it had never been issued. **Empty the register** starts everything over. Both ask first.
 - **Keeping.** The register stays in this browser, and is the same in every tab. Links don't carry it. Each Notice records what it's of, and one that was saved before that goes by its own text. A change that can't be saved isn't made, and the page says so. If the register can't be read, the verdict says so and goes by the printed charts, and the saved text is left alone until the register is emptied.
@@ -76,7 +76,7 @@ These are proved for every report, whatever the register holds. The proofs have 
   - With a warning, the entry may be deeper than the figure of a waiting Notice that had none.
   - A chart that draws land is compared as if it showed 0 m, or its nearest sounding if that dries. So it can get a warning and an entry for ground that's lower than land. REVIEWS.md lists that as a bug.
 - **An entry never replaces a sounding or an issued figure with a deeper one,** or puts a depth inside a contour that warns of less water. It replaces what "The register" says, and nothing is replaced twice.
-- **An issued figure is replaced only by a shallower one at its own position.** That's proved of each Notice as it's issued, and not of those that an earlier version saved.
+- **An issued figure is replaced only by a shallower one at its own position, and a wreck's or an obstruction's only by its own kind.** That's proved of each Notice as it's issued, and not of those that an earlier version saved.
 - **A file note never says to keep a depth that's deeper than the new one.**
 
 ### Issuing

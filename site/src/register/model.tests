@@ -75,8 +75,10 @@ fn find(chart: Chart, report: Report, slips: [Slip]) -> Finding {
 
   own: Depth = rounding.round_down(report.depth(), chart.style)
   gone = inks_on(chart, slips).map(it => it.1.struck)
+  mark = report.feature.abbreviation
   here = near.filter(it => it.0.position == report.position)
-  deeper = here.filter(it => it.1.depth > own and not gone.has(it.0.number))
+  unguarded = here.filter(it => it.1.mark == mark or it.1.mark is not "Wk" | "Obstn")
+  deeper = unguarded.filter(it => it.1.depth > own and not gone.has(it.0.number))
   sounding = printed.sounding
   gap = sounding.position.metres_to(report.position) / 1852.0 * plane.sheet_units_per_mile(chart)
   var struck = "", ending = ""
@@ -88,7 +90,6 @@ fn find(chart: Chart, report: Report, slips: [Slip]) -> Finding {
     ending = ", replacing {reasons.printed(sounding.depth, chart)} close by"
   }
 
-  mark = report.feature.abbreviation
   is_marked = near.any(it => it.1.mark == mark and it.1.depth <= report.depth())
   needs_mark = is_wreck_to_mark(shown.0, chart, report) and not is_marked
   Finding {

@@ -173,6 +173,7 @@ pub fn Register.issue(edit self, report: Report, day: Date) -> Notice {
   notice = @record(written.text, broadcast?.text, report, entries_for(report, issued), day)
   proof {
     if @amendments() returns after { entries_deal_with_the_report(report, issued, notice, after) }
+    entries_rub_out_no_danger(report, issued, notice)
   }
 
   notice
@@ -212,6 +213,12 @@ proof fn entries_deal_with_the_report(
   }
 
   decisions.issuing_deals_with_a_report(report, before, after)
+}
+
+proof fn entries_rub_out_no_danger(report: Report, before: [Amendment], notice: Notice) {
+  require notice.entries == entries_for(report, before)
+  require notice.position == report.position and notice.feature == report.feature
+  claim every figure in notice.amendments() { amendments.rubs_out_no_danger(figure, before) }
 }
 
 fn Register.record(

@@ -95,3 +95,14 @@ test "each figure has its report's feature, even in a register that was saved wi
   reopened = json.decode<Register>(older)
   expect reopened.notices[0].feature is none and reopened.amendments() == register.amendments()
 }
+
+test "a saved Notice keeps what it replaced, though that was a wreck and somewhere else" {
+  var register = Register()
+  wreck = Report { ..in_the_channel, feature: :wreck }
+  first = register.issue(wreck, today)
+  second = register.issue(Report { ..wreck, reading: 9 }, today)
+  moved = Notice { ..second, position: Position { north: 7.72, west: 17.2 }, feature: :shoal }
+
+  reopened = json.decode<Register>(json.encode(Register { notices: [first, moved], bulletins: [] }))
+  expect amendments.struck_on(:channel, reopened.amendments()).has(:figure(first.paper.number, 7.4))
+}

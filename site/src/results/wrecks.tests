@@ -178,6 +178,7 @@ test "only a wreck replaces a wreck's figure, so the chart keeps its mark" {
   answer_reading(tab, "7.5")
   expect entries(tab).last() == "Insert depth 4.9 m."
   tab.click("Issue")
+  tab.click(css("[role=tab]", text: "Chart 724"))
   expect tab.texts(css(".chart .issued text")) == ["68", "49"]
   expect tab.count(css(".chart .struck")) == 0
 }
@@ -244,4 +245,14 @@ test "an older register opens, and its wreck is on the chart but its rock is no 
 
   // It's been saved again by now.
   expect_covered(open_the_wreck(), "1/2027")
+}
+
+test "a shoal doesn't replace the wreck in an older register" {
+  tab = open_the_wreck()
+  tab.store(:local, "register", older_register)
+  answer_reading(tab, "7.4")
+  expect entries(tab).last()
+    == "Insert depth 4.8 m marked “Wk”, replacing 4.9 m from Notice 1/2027."
+  answer_feature(tab, "Shoal")
+  expect entries(tab).last() == "Insert depth 4.8 m."
 }

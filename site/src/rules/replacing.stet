@@ -1,9 +1,18 @@
 // Finds what a Notice's entry takes the place of on its chart.
 import ../sea/plane { point_of }
 import ./amendments { Amendment, Replaced, is_struck }
+import ./charts { Chart }
 import ./decisions { Decision }
 import ./report { Report }
 import ./rounding
+
+// Whether the entry would say all that this issued figure does, and with less water.
+fn supersedes(chart: Chart, report: Report, figure: Amendment) -> Bool {
+  figure.chart == chart
+    and figure.position == report.position
+    and figure.depth > rounding.round_down(report.depth(), chart.style)
+    and not (figure.feature is some(marked) and marked.fouls_gear() and marked != report.feature)
+}
 
 // Whether the entry could replace this issued figure.
 spec fn is_open_to(
@@ -12,9 +21,7 @@ spec fn is_open_to(
   issued: [Amendment],
   figure: Amendment,
 ) -> Bool {
-  figure.chart == decision.chart
-    and figure.position == report.position
-    and figure.depth > rounding.round_down(report.depth(), decision.chart.style)
+  supersedes(decision.chart, report, figure)
     and not is_struck(figure.as_replaced(), decision.chart, issued)
 }
 
@@ -40,12 +47,8 @@ pub fn target(decision: Decision, report: Report, issued: [Amendment]) -> Replac
   }
 
   struck = amendments.struck_on(decision.chart, issued)
-  own_depth = rounding.round_down(report.depth(), decision.chart.style)
   earliest = issued.first_where(figure => {
-    figure.chart == decision.chart
-      and figure.position == report.position
-      and figure.depth > own_depth
-      and not struck.has(figure.as_replaced())
+    supersedes(decision.chart, report, figure) and not struck.has(figure.as_replaced())
   })
 
   if earliest is some(figure) { return figure.as_replaced() }
