@@ -3,11 +3,13 @@
 // change both.
 import random
 import time { Date, TimeOfDay }
+import ../rules/amendments { Amendment }
 import ../rules/charts { Chart }
 import ../rules/decisions { Decision }
-import ../rules/depth { Hundredths, Unit }
-import ../rules/fixtures { in_the_channel, spot_on }
+import ../rules/depth { Hundredths, Metres, Unit }
+import ../rules/fixtures { in_the_channel, issued_figure, spot_on }
 import ../rules/policy { Action }
+import ../rules/position { Position }
 import ../rules/report { Feature, Method, Report, Ships }
 import ../sea/places
 import ./notices
@@ -77,10 +79,11 @@ fn depths_in(text: Str) -> List<Int> {
 expect depths_in("1. DRIES 1 FATHOM 1 FOOT.\nKeep 7.4 m, and file drying height 2 m, 3 miles off")
   == [-7 * foot, 7_400_000, -2 * metre]
 
-fn expect_in_warning(text: Str, depth: Int, named: [Decision]) {
+fn expect_in_warning(text: Str, depth: Int, named: [Decision], least_known: Int? = none) {
   var expected: List<Int> = [as_printed(depth, :channel)]
   if named.any(decision => decision.chart == :isles) { expected.push(as_printed(depth, :isles)) }
-  expect depths_in(text) == expected
+  if least_known is some(least) { expected.push(as_printed(least, :channel)) }
+  expect depths_in(text.replace("WITHIN 100 METRES", "")) == expected
 }
 
 // A written draft is a heading, and then a paragraph for each chart.
@@ -223,4 +226,50 @@ test "every draft gives the report's own position and date, whatever the other a
 
     expect seen.size == 3
   }
+}
+
+// It's on any chart, up to 160 m from the report, and from 3 m shallower than that to 1 m deeper.
+fn figure_round(report: Report, serial: Int, edit dice: random.Rng) -> Amendment {
+  chart = Chart.all[dice.below(5)]
+  depth = as_printed(true_depth(report) + (dice.below(40) - 30) * metre / 10, chart)
+  position = Position {
+    north: Hundredths.units(report.position.north.units + dice.below(7)),
+    west: Hundredths.units(report.position.west.units + dice.below(13)),
+  }
+
+  Amendment {
+    ..issued_figure(serial, Metres.units(depth)),
+    chart,
+    position,
+    is_told: dice.below(4) == 0,
+  }
+}
+
+test "the radio gives the least depth that the office knows of on the charts that it warns" {
+  var dice = random.new(each(0..10)), shallower_count = 0, drying_count = 0
+  for _ in 0..300 {
+    report = Report {
+      ..in_the_channel,
+      position: spot_on(Chart.all[dice.below(5)], u8(dice.below(256)), u8(dice.below(256))),
+      reading: Hundredths.units(dice.below(1100)),
+    }
+
+    var issued = List<Amendment>()
+    for serial in 1..=8 { issued.push(figure_round(report, serial, edit dice)) }
+    radio = notices.draft(report, issued).first_where(it => it.action == :warning) else continue
+    warned = decisions.decide(report, issued).filter(it => it.action() == :warning)
+    shallower = issued.filter(figure => {
+      warned.any(it => it.chart == figure.chart)
+        and figure.position.metres_to(report.position) <= 100.0
+        and figure.depth.units < as_printed(true_depth(report), figure.chart)
+    })
+
+    least_known = shallower.map(it => it.depth.units).min()
+    expect_in_warning(radio.text, true_depth(report), warned, least_known: least_known)
+    least = least_known else continue
+    shallower_count += 1
+    if least < 0 { drying_count += 1 }
+  }
+
+  expect shallower_count > 30 and drying_count > 5
 }
