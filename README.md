@@ -39,6 +39,7 @@ The entry is an ordinary one, with the report's own rounded depth and marks. Onc
 - **Issuing.** **Issue** records the drafted Notice, which then waits for publication, and any radio warning, which is in force while its Notice waits. Notices, warnings and bulletins are each numbered from 1 in each UTC year of issue. Only a draft's first line changes. File notes aren't kept.
 - **Deciding.** Each entry puts its rounded figure on its own chart. A chart's depth is the least of its printed depth and its issued figures within 100 m. Ties go to the printed depth, and then to the earliest Notice. If the verdict is no and some chart's depth is an issued figure, the headline names that Notice, going by the largest-scale such chart.
 - **A waiting Notice with no radio warning has told nobody.** A chart that would get a warning without such Notices is decided without them, and a caution names each that has a figure within 100 m on that chart.
+- **The radio gives the least water that's known.** If a warned chart has an issued figure within 100 m that's shallower than its new figure, the warning gets one more item, just before its last: "ALSO FOUND WITHIN 100 METRES, LEAST DEPTH 5.0 METRES." That's the shallowest such figure on any warned chart, in metres and tenths, rounded toward the shallower value. Ground that dries is worded as in the first item.
 - **Replacing.** An entry replaces its chart's earliest issued figure that's at the report's own position and deeper than its own. Only a wreck replaces a wreck's figure, and only an obstruction replaces an obstruction's. If there's no such figure, it replaces the nearest printed sounding, if that's deeper and close by. What's replaced is struck through and can't be replaced again, but still counts in decisions.
 - **Notices already issued keep what they replaced.** One from an earlier version of the page may have struck out a figure up to 100 m from its own, or a wreck's or an obstruction's for something else. That figure stays struck through, and can still spare a chart its warning or its mark.
 - **Publishing.** **Publish the week** puts all the waiting Notices in one bulletin, and cancels their warnings. A cancelled warning has a message to copy.
@@ -71,6 +72,7 @@ These are proved for every report, whatever the register holds. The proofs have 
 
 - **Each draft names just the charts that need it.** The radio warning names those that get a warning, and the file note those that can wait. The Notice to Mariners has one entry for each chart that gets a warning or a correction, in order of chart number. So a warning always comes with a Notice.
 - **The drafts give the rounded depths.** The radio warning has metres and tenths, and also fathoms for a chart that's in fathoms. The Notice and the file note have each chart's own figures, old and new.
+- **A warning gives the shallowest issued figure within 100 m that's less than a warned chart's new one,** and has no such item if there's none.
 - **Every draft gives the report's own position and date.**
 - **An entry's figure is shallower than the depth that its chart was compared with,** unless it marks a wreck or an obstruction by rule 1. That doesn't always make the chart shallower, in two cases:
   - With a warning, the entry may be deeper than the figure of a waiting Notice that had none.

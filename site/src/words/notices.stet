@@ -2,6 +2,7 @@
 import time
 import ../rules/amendments { Amendment }
 import ../rules/decisions { Decision }
+import ../rules/depth { Depth }
 import ../rules/policy { Action }
 import ../rules/replacing
 import ../rules/report { Report, exact_depth }
@@ -144,10 +145,16 @@ fn warning_items(report: Report, named: [Decision], issued: [Amendment]) -> List
   spec in_metres = spoken(found_in(:decimetres, report))
   spec in_fathoms = spoken(found_in(:fathoms, report))
   spec fathom_charts = named.filter(decision => decision.chart.style == :fathoms)
-  claim result.size == fathom_charts.size + 2
+  spec also = shallower_close_by(report, named, issued)
+  claim result.size == fathom_charts.size + if also is none { 2 } else { 3 }
   claim result[0] == "{report.feature.label}, {in_metres}, {circumstances(report)}."
   claim every i, decision in fathom_charts {
     result[1 + i] == "On chart {decision.chart.number}, {in_fathoms}."
+  }
+
+  claim if also is some(least) {
+    result[result.size - 2]
+      == "Also found within 100 metres, {spoken(rounding.figure(least, :decimetres))}."
   }
 
   depth = spoken(rounding.figure(report.depth(), :decimetres))
@@ -161,8 +168,32 @@ fn warning_items(report: Report, named: [Decision], issued: [Amendment]) -> List
     items.push("On chart {decision.chart.number}, {spoken(decision.figure)}.")
   }
 
+  if shallower_close_by(report, named, issued) is some(least) {
+    items.push("Also found within 100 metres, {spoken(rounding.figure(least, :decimetres))}.")
+  }
+
   items.push("Less water than charted. Mariners keep clear.")
   items
+}
+
+// A warned chart was decided without the Notices that have told nobody, and one of those may have
+// found less water than this report.
+fn shallower_close_by(report: Report, warned: [Decision], issued: [Amendment]) -> Depth? {
+  claim (result is none) == not any figure in issued { undercuts(figure, report, warned) }
+  claim if result is some(least) {
+    (any figure in issued { undercuts(figure, report, warned) and figure.depth == least })
+      and every figure in issued {
+        if undercuts(figure, report, warned) { least <= figure.depth }
+      }
+  }
+
+  issued.filter(figure => undercuts(figure, report, warned)).min_by(figure => figure.depth)?.depth
+}
+
+// Whether the figure is within 100 m on a warned chart, and shallower than that chart's new one.
+fn undercuts(figure: Amendment, report: Report, warned: [Decision]) -> Bool {
+  warned.any(decision => figure.is_near(decision.chart, report.position))
+    and figure.depth < rounding.round_down(report.depth(), figure.chart.style)
 }
 
 fn circumstances(report: Report) -> Text {

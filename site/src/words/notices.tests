@@ -133,3 +133,9 @@ test "nothing is replaced twice on a chart" {
   expect ending([first, Amendment { ..away, chart: :approaches, replaces: first.as_replaced() }])
     == ", replacing 10.0 m from Notice 1/2027."
 }
+
+test "shallower ground that dries is worded as in a warning's first item" {
+  untold = Amendment { ..issued_figure(1, -0.6096), chart: :isles, is_told: false }
+  expect draft(in_the_channel, [untold])[0].text.lines()[5]
+    == "3. ALSO FOUND WITHIN 100 METRES, DRIES 0.7 METRES."
+}
