@@ -181,6 +181,10 @@ test "only a wreck replaces a wreck's figure, so the chart keeps its mark" {
   tab.click(css("[role=tab]", text: "Chart 724"))
   expect tab.texts(css(".chart .issued text")) == ["68", "49"]
   expect tab.count(css(".chart .struck")) == 0
+
+  answer_feature(tab, "Wreck")
+  answer_reading(tab, "9.42")
+  expect_covered(tab, "1/2027")
 }
 
 test "an issued wreck doesn't stand for an obstruction, for one 100.2 m off, or once withdrawn" {
