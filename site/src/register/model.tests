@@ -92,13 +92,26 @@ fn find(chart: Chart, report: Report, slips: [Slip]) -> Finding {
 
   is_marked = near.any(it => it.1.mark == mark and it.1.depth <= report.depth())
   needs_mark = is_wreck_to_mark(shown.0, chart, report) and not is_marked
+  marked = if mark.is_empty() { "" } else { " marked “{mark}”" }
   Finding {
     action: if needs_mark { :correction } else { action_at(shown.0, chart, report) },
     shown,
     left_out: near.filter(it => is_warned and it.0.is_untold()).map(it => it.0.number),
     ink: Ink { chart, depth: own, mark, struck },
-    entry: "Insert depth {reasons.printed(own, chart)} marked “{mark}”{ending}.",
+    entry: "Insert depth {reasons.printed(own, chart)}{marked}{ending}.",
   }
+}
+
+fn Slip.covers(self, report: Report) -> Bool {
+  marks: List<Text> = if report.feature is :shoal | :rock {
+    ["", "R"]
+  } else {
+    [report.feature.abbreviation]
+  }
+
+  @state != "Withdrawn"
+    and @position.metres_to(report.position) <= 100.0
+    and @inks.all(ink => marks.has(ink.mark) and ink.depth <= report.depth())
 }
 
 fn next(numbers: [Text], day: Date) -> Text {
@@ -117,6 +130,8 @@ fn issue_both(edit kept: Register, edit slips: List<Slip>, report: Report, day: 
 
   corrected = found.filter(it => it.action != :next_edition)
   if corrected.is_empty() {
+    expect decisions.covering_notice(decided)?.text()
+      == slips.last_where(slip => slip.covers(report))?.number
     expect kept.issue(report, day) fails Refusal.nothing_to_issue
     return
   }
@@ -177,7 +192,7 @@ fn any_feature(edit dice: random.Rng, seed: Int) -> Report {
       west: Hundredths.units(west + dice.below(4) * 5),
     },
     reading: Hundredths.units(700 + dice.below(120) * 5),
-    feature: [Feature.rock, :wreck, :obstruction][dice.below(3)],
+    feature: Feature.all[dice.below(4)],
   }
 }
 

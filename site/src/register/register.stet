@@ -166,6 +166,11 @@ pub fn Register.issue(edit self, report: Report, day: Date) -> Notice {
     every figure in result.amendments() { amendments.rubs_out_no_danger(figure, before) }
   }
 
+  // The headline then names the new Notice.
+  claim if succeeds and @amendments() returns after {
+    decisions.covering_notice(decisions.decide(report, after)) == result.paper.number
+  }
+
   issued = @amendments()
   drafts = notices.draft(report, issued)
   written = drafts.first_where(it => it.action == :correction) else fail Refusal.nothing_to_issue
