@@ -32,12 +32,13 @@ A sounding doesn't tell anyone that a wreck is there. So rule 1 of the policy gi
 - The new depth is less than the chart's contour on the deep side of the position, if it has one.
 - No Notice has marked it there yet. One has if it put a figure on that chart within 100 m, for the same kind of feature, that's no deeper than the new depth. So a rock's figure doesn't stand for a wreck, nor a wreck's for an obstruction. As with depths, a waiting Notice and a replaced figure count, and a withdrawn Notice doesn't.
 
-The entry is an ordinary one, with the report's own rounded depth and marks. Once it's issued, the chart waits by rule 2. If the verdict is then no, and no chart's depth is an issued figure, the headline names the Notice that marked it: the shallowest, and the earliest on a tie.
+The entry is an ordinary one, with the report's own rounded depth and marks. Once it's issued, the chart waits by rule 2.
 
 ## The register
 
 - **Issuing.** **Issue** records the drafted Notice, which then waits for publication, and any radio warning, which is in force while its Notice waits. Notices, warnings and bulletins are each numbered from 1 in each UTC year of issue. Only a draft's first line changes. File notes aren't kept.
-- **Deciding.** Each entry puts its rounded figure on its own chart. A chart's depth is the least of its printed depth and its issued figures within 100 m. Ties go to the printed depth, and then to the earliest Notice. If the verdict is no and some chart's depth is an issued figure, the headline names that Notice, going by the largest-scale such chart.
+- **Deciding.** Each entry puts its rounded figure on its own chart. A chart's depth is the least of its printed depth and its issued figures within 100 m. Ties go to the printed depth, and then to the earliest Notice.
+- **Covering.** A Notice covers a report if it's within 100 m and isn't withdrawn, it's of the same kind of feature, and none of its figures is deeper than the new depth. Shoals and rocks count as one kind. A verdict of no names the newest Notice that covers the report, and if there's none it says "No. It can wait for the next edition."
 - **A waiting Notice with no radio warning has told nobody.** A chart that would get a warning without such Notices is decided without them, and a caution names each that has a figure within 100 m on that chart.
 - **The radio gives the least water that's known.** If a warned chart has an issued figure within 100 m that's shallower than its new figure, the warning gets one more item, just before its last: "ALSO FOUND WITHIN 100 METRES, LEAST DEPTH 5.0 METRES." That's the shallowest such figure on any warned chart, in metres and tenths, rounded toward the shallower value. Ground that dries is worded as in the first item.
 - **Replacing.** An entry replaces its chart's earliest issued figure that's at the report's own position and deeper than its own. Only a wreck replaces a wreck's figure, and only an obstruction replaces an obstruction's. If there's no such figure, it replaces the nearest printed sounding, if that's deeper and close by. What's replaced is struck through and can't be replaced again, but still counts in decisions.
@@ -84,6 +85,7 @@ These are proved for every report, whatever the register holds. The proofs have 
 ### Issuing
 
 - **A report that has just been issued needs no further notice.** Issuing never makes a chart's depth deeper for any report, or changes a decision more than 100 m away.
+- **The headline names only a Notice that covers the report.** Just after issuing, that's the new one.
 - **Until the register is emptied, no number is skipped or used twice, and no issued text changes.** An issued text is its draft with a new first line. This is proved of one register, so two tabs that issue at the same instant can still be given one number, and only one of their Notices is kept.
 - **Every published Notice belongs to exactly one bulletin.** Publishing takes just the Notices that wait. Only the newest of those can be withdrawn, and a published or withdrawn one never changes again.
 - **A warning is in force exactly while its Notice waits,** and has a cancellation after that.
@@ -98,7 +100,7 @@ The rules above rest on these, which have tests but no proof.
 - **What the page shows.** The proofs stop where a view begins. Page tests read back the cards, drafts, verdict, sums, lists and drawings.
 - **Reading the answers:** turning typed digits into a number, accepting good answers, cleaning the reporter, the links, and getting replaced answers back.
 - **The charts and the policy's numbers:** which side of a drawn coastline or contour a position is on, when a sounding is close enough to be replaced, the charts' limits, the draughts, the allowances for doubt and the tide table.
-- **The wording.** That includes how a position, a date and a time are written out, the distance from a named place, marks such as "Wk" and "Rep (2026)", and that a draft gives no other depth. Tests read these back out of the finished drafts. It also includes the reasons, the caution about the tide, and which Notice the headline names if several have marked a wreck.
+- **The wording.** That includes how a position, a date and a time are written out, the distance from a named place, marks such as "Wk" and "Rep (2026)", and that a draft gives no other depth. Tests read these back out of the finished drafts. It also includes the reasons, the caution about the tide, and that the headline passes over no newer Notice that covers the report.
 - **That the charts get what a Notice says.** It's proved that issuing records a figure for each entry, at the report's position and no deeper than was found. It's only tested that this is the figure in the Notice's text, that it strikes out what the text names, and that it stays on the chart once it's published.
 - **The register's texts and storage:** that a bulletin has its Notices whole, that the list has every item, saving and reading back, finding the feature in an older Notice's text, several tabs, and storage that's full or damaged.
 

@@ -126,10 +126,12 @@ test "a Notice that has told nobody doesn't stop a warning, and is pointed out" 
   expect_covered(tab)
 }
 
-test "the headline goes by the largest-scale chart that has an issued depth" {
+test "the headline names the newest Notice that covers the report" {
   tab = issue_the_rock()
   answer_reading(tab, "8.99")
   tab.click("Issue")
   expect tab.texts(css(".charted ~ .note"))[0] == "by Notice 1/2027"
+  expect headline(tab) == "No. Notice 2/2027 already covers it."
+  answer_reading(tab, "9.07")
   expect headline(tab) == "No. Notice 2/2027 already covers it."
 }

@@ -128,10 +128,10 @@ fn issue_both(edit kept: Register, edit slips: List<Slip>, report: Report, day: 
   expect cautions.about(report, kept.amendments()).filter(it => it.starts_with("Notice"))
     == left_out.map(slip => "Notice {slip.number} is close by, but isn't published yet.")
 
+  expect kept.covering(report)?.text() == slips.last_where(slip => slip.covers(report))?.number
+
   corrected = found.filter(it => it.action != :next_edition)
   if corrected.is_empty() {
-    expect decisions.covering_notice(decided)?.text()
-      == slips.last_where(slip => slip.covers(report))?.number
     expect kept.issue(report, day) fails Refusal.nothing_to_issue
     return
   }

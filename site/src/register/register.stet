@@ -7,7 +7,7 @@ import ../rules/decisions
 import ../rules/depth { Depth }
 import ../rules/position { Position }
 import ../rules/replacing
-import ../rules/report { Feature, Report }
+import ../rules/report { Feature, Report, exact_depth }
 import ../rules/rounding
 import ../words/notices
 import ../words/phrases
@@ -131,6 +131,42 @@ pub fn Register.amendments(self) -> List<Amendment> {
   @notices.flat_map(notice => notice.amendments())
 }
 
+fn Notice.covers(self, report: Report) -> Bool {
+  // What it put on the charts tells mariners of this spot, of no more water, and of any wreck or
+  // obstruction by name.
+  claim if result {
+    @state != :withdrawn and every figure in @amendments() {
+      amendments.are_within_100_m(report.position, figure.position)
+        and figure.depth.units <= exact_depth(report)
+        and if report.feature is :shoal | :rock {
+          figure.feature is some(:shoal | :rock)
+        } else {
+          figure.feature == report.feature
+        }
+    }
+  }
+
+  @state != :withdrawn
+    and amendments.is_in_reach(report.position, @position)
+    and @marked_feature() is some(feature)
+    and feature.is_same_kind(report.feature)
+    and @entries.all(entry => entry.depth <= report.depth())
+}
+
+// The Notice that a verdict of no names, which is the newest that covers the report.
+pub fn Register.covering(self, report: Report) -> Number? {
+  claim never panics
+  claim terminates
+  claim (result is none) == not any notice in @notices { notice.covers(report) }
+  claim result is none or any i, named in @notices {
+    result == named.paper.number
+      and named.covers(report)
+      and every k in i + 1..@notices.size { not @notices[k].covers(report) }
+  }
+
+  @notices.last_where(notice => notice.covers(report))?.paper.number
+}
+
 // This drafts for itself, so it can't record a text that was drafted for other charts.
 pub fn Register.issue(edit self, report: Report, day: Date) -> Notice {
   spec before = old @amendments()
@@ -167,9 +203,7 @@ pub fn Register.issue(edit self, report: Report, day: Date) -> Notice {
   }
 
   // The headline then names the new Notice.
-  claim if succeeds and @amendments() returns after {
-    decisions.covering_notice(decisions.decide(report, after)) == result.paper.number
-  }
+  claim if succeeds { @covering(report) == result.paper.number }
 
   issued = @amendments()
   drafts = notices.draft(report, issued)
@@ -178,7 +212,7 @@ pub fn Register.issue(edit self, report: Report, day: Date) -> Notice {
   notice = @record(written.text, broadcast?.text, report, entries_for(report, issued), day)
   proof {
     if @amendments() returns after { entries_deal_with_the_report(report, issued, notice, after) }
-    entries_rub_out_no_danger(report, issued, notice)
+    entries_are_sound(report, issued, notice)
   }
 
   notice
@@ -220,10 +254,12 @@ proof fn entries_deal_with_the_report(
   decisions.issuing_deals_with_a_report(report, before, after)
 }
 
-proof fn entries_rub_out_no_danger(report: Report, before: [Amendment], notice: Notice) {
+proof fn entries_are_sound(report: Report, before: [Amendment], notice: Notice) {
   require notice.entries == entries_for(report, before)
   require notice.position == report.position and notice.feature == report.feature
+  require notice.state == :waiting
   claim every figure in notice.amendments() { amendments.rubs_out_no_danger(figure, before) }
+  claim notice.covers(report)
 }
 
 fn Register.record(

@@ -1,6 +1,6 @@
 // The office's answer in a line, which stays in sight while the questions are answered.
 import icons { Icon }
-import ../rules/amendments { Amendment }
+import ../rules/amendments { Amendment, Number }
 import ../rules/answers { Question }
 import ../rules/decisions { Decision }
 import ../rules/policy { Action }
@@ -32,6 +32,7 @@ pub view Verdict(
   report: Report,
   decided: [Decision],
   issued: [Amendment],
+  covered_by: Number?,
   is_register_unreadable: Bool,
   on.explain,
 ) {
@@ -43,7 +44,7 @@ pub view Verdict(
     <div role="status">
       match @outcome {
         :decided(action) => {
-          if action == :next_edition and decisions.covering_notice(decided) is some(number) {
+          if action == :next_edition and covered_by is some(number) {
             <strong>"No. Notice {number.text()} already covers it."</strong>
           } else {
             <strong>{headline(action)}</strong>

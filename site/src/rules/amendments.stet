@@ -64,8 +64,14 @@ pub spec fn are_within_100_m(one: Position, other: Position) -> Bool {
   one.separation(other) * 926 * 926 <= 10_000 * 10_000
 }
 
+pub fn is_in_reach(one: Position, other: Position) -> Bool {
+  claim result == are_within_100_m(one, other)
+
+  one.separation(other) <= reach
+}
+
 pub fn Amendment.is_near(self, chart: Chart, position: Position) -> Bool {
   claim result == (@chart == chart and are_within_100_m(position, @position))
 
-  @chart == chart and position.separation(@position) <= reach
+  @chart == chart and is_in_reach(position, @position)
 }

@@ -1,6 +1,6 @@
 // Puts a report to each chart that covers it.
 import ../sea/layers
-import ./amendments { Amendment, Number }
+import ./amendments { Amendment }
 import ./charted { Charted, Depths }
 import ./charts { Chart }
 import ./depth { Depth, Reading, Tide }
@@ -9,9 +9,8 @@ import ./position { Position }
 import ./report { Feature, Method, Report, Ships, exact_depth }
 import ./rounding { Figure }
 
-// `figure` is the new depth as this chart would print it. `marked_by` is the Notice that has
-// already marked a wreck or an obstruction, if only that saves the chart a correction.
-pub data Decision { chart: Chart, charted: Charted, figure: Figure, rule: Rule, marked_by: Number? }
+// `figure` is the new depth as this chart would print it.
+pub data Decision { chart: Chart, charted: Charted, figure: Figure, rule: Rule }
 
 pub fn Decision.action(self) -> Action { @rule.action }
 
@@ -134,10 +133,6 @@ pub fn decide_for(chart: Chart, report: Report, issued: [Amendment]) -> Decision
   spec is_marked = any figure in issued { marks(figure, chart, report) }
   claim (result.rule == :unmarked_wreck) == (is_to_mark and not is_marked)
   claim if is_to_mark and not is_marked { result.action() == :correction }
-  claim (result.marked_by is not none) == (is_to_mark and is_marked)
-  claim if result.marked_by is some(number) {
-    any figure in issued { marks(figure, chart, report) and figure.notice == number }
-  }
 
   // A later survey overrules anything that's harmless.
   claim if chart.survey_year > report.day.year and not is_danger {
@@ -164,15 +159,11 @@ pub fn decide_by(chart: Chart, report: Report, depths: Depths) -> Decision {
 }
 
 fn compare(chart: Chart, report: Report, shown: Charted, marking: Amendment?) -> Decision {
-  facts = setting(chart, report, shown, marking)
-  rule = policy.rule_for(report.depth(), facts)
-  is_spared = rule == :already_shown and policy.needs_marking(report.depth(), facts)
   Decision {
     chart,
     charted: shown,
     figure: rounding.figure(report.depth(), chart.style),
-    rule,
-    marked_by: if is_spared { marking?.notice } else { none },
+    rule: policy.rule_for(report.depth(), setting(chart, report, shown, marking)),
   }
 }
 
@@ -207,29 +198,6 @@ pub fn outcome(position: Position, decisions: [Decision]) -> Outcome {
 
   if chart_showing_land(position) is some(chart) { return :on_land(chart) }
   :decided(most_urgent(decisions) else return :off_the_charts)
-}
-
-// The Notice that a verdict of no points to. A marked wreck may be no chart's depth, and so is
-// looked for last.
-pub fn covering_notice(decisions: [Decision]) -> Number? {
-  claim never panics
-  claim terminates
-  spec are_all_printed = every decision in decisions { decision.charted.notice is none }
-  claim (result is none)
-    == (are_all_printed and every decision in decisions { decision.marked_by is none })
-  claim if are_all_printed and result is not none {
-    any decision in decisions { decision.marked_by == result }
-  }
-
-  claim are_all_printed or any best in decisions {
-    best.charted.notice == result and every other in decisions {
-      other.charted.notice is none or other.chart.scale >= best.chart.scale
-    }
-  }
-
-  amended = decisions.filter(decision => decision.charted.notice is not none)
-  if amended.min_by(decision => decision.chart.scale) is some(best) { return best.charted.notice }
-  decisions.filter_map(decision => decision.marked_by).first()
 }
 
 fn most_urgent(decisions: [Decision]) -> Action? {

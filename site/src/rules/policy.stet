@@ -68,7 +68,7 @@ pub spec fn is_enough_shallower(depth: Depth, charted: Depth) -> Bool {
 
 // Whether this is a wreck or an obstruction that the chart has to mark, though its depth is no
 // news.
-pub fn needs_marking(depth: Depth, setting: Setting) -> Bool {
+fn needs_marking(depth: Depth, setting: Setting) -> Bool {
   setting.fouls_gear
     and depth - setting.doubt < setting.needed
     and depth >= setting.charted

@@ -16,6 +16,11 @@ Feature is Json
 // A wreck or an obstruction fouls anchors and nets, which no sounding warns of.
 pub fn Feature.fouls_gear(self) -> Bool { self is :wreck | :obstruction }
 
+// Shoals and rocks count as one kind.
+pub fn Feature.is_same_kind(self, other: Feature) -> Bool {
+  self == other or (self is :shoal | :rock and other is :shoal | :rock)
+}
+
 // `doubt` is how much shallower the spot could be than it was measured.
 pub table Method | label: Str           | detail: Str                             | doubt: Depth {
   multibeam      | "Multibeam survey"   | "The whole seabed was swept"            | 0.2
