@@ -5,15 +5,15 @@ import ../rules/fixtures { is_inside, sides_of, spot_on }
 import ../rules/position { Position }
 import ../sea/layers
 import ../sea/plane { point_of }
-import ../steps { answer_position, answer_reading }
+import ../steps { answer_position, answer_reading, copied, headline }
 
 with test_tabs
 
 fn expect_only_to_check(tab: BrowserTab, number: Int) {
-  headline = "Check the position. Chart {number} shows land there."
-  expect tab.texts(css(".verdict strong, .verdict p")) == [headline]
+  advice = "Check the position. Chart {number} shows land there."
+  expect tab.texts(css(".verdict strong, .verdict p")) == [advice]
   expect tab.count(css(".verdict[data-action], .verdict .action-icon")) == 0
-  expect tab.count(css(".slip")) == 0 and tab.texts(css(".part .alert")) == [headline]
+  expect tab.count(css(".slip")) == 0 and tab.texts(css(".part .alert")) == [advice]
 }
 
 test "a latitude that slips onto The Calf gets no yes, no no and no draft" {
@@ -27,7 +27,7 @@ test "a latitude that slips onto The Calf gets no yes, no no and no draft" {
 
   answer_reading(tab, "1")
   expect_only_to_check(tab, 724)
-  expect tab.texts(css(".decision:last-child .action-badge")) == ["Urgent warning"]
+  expect tab.texts(css(".decision .action-badge")) == List.filled(4, Text("Next edition"))
 }
 
 test "land is what the chart draws, and not the seabed under it" {
@@ -43,6 +43,32 @@ test "drying ground on the largest-scale chart isn't land, whatever the others d
   expect tab.count(css(".caution, .part .alert")) == 0
   expect tab.texts(css(".slip h3")) == ["Note for the next edition"]
   expect tab.texts(css("dd.charted")) == ["0 m", "Land", "Land", "0.0 m"]
+}
+
+test "a rock that dries is no news to a chart that draws land there" {
+  tab = open_tab("/")
+  answer_position(tab, "10.80", "12.24")
+  answer_reading(tab, "2")
+  expect headline(tab) == "No. It can wait for the next edition."
+  expect tab.texts(css(".rules .applied > b")) == ["2"]
+  expect tab.texts(css(".rules small")) == ["This decided 701, 712 and 735."]
+  expect tab.texts(css(".slip h3")) == ["Note for the next edition"]
+  expect copied(tab, "Note for the next edition").contains(
+    "Port Ansey\nKeep the land, and file drying height 0.6 m marked “R” with the sources.\n"
+  )
+  expect tab.texts(css(".limits"))[..2]
+    == List.filled(2, Text("No reading here would need a notice."))
+}
+
+test "the charts that draw water are still told of it" {
+  tab = open_tab("/")
+  answer_position(tab, "08.93", "20.11")
+  answer_reading(tab, "1")
+  expect tab.texts(css(".verdict p"))
+    == ["Urgent warning for 724. Correction for 701. Next edition for 712 and 713."]
+  expect copied(tab, "Radio warning").lines()[2] == "CHART 724."
+  expect copied(tab, "Notice to Mariners").lines().filter(it => it.starts_with("Chart"))
+    == ["Chart 701, Merrow Sea", "Chart 724, Selkie Channel"]
 }
 
 // For each chart that covers a position, from the smallest scale, whether it draws land there.
