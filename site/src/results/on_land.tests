@@ -108,11 +108,18 @@ test "the verdict, the drafts and each card go by the drawn coastlines, wherever
   for drawn, spot in spots {
     answer_position(tab, "{spot.north}", "{spot.west}")
     expect tab.texts(css("dd.charted")).map(shown => shown == "Land") == drawn.map(it => it.1)
+    reasons = tab.texts(css(".reason b"))
+    for i, (_, is_land) in drawn { expect not is_land or reasons[i] == "Rule 2." }
     if drawn.min_by(((chart, _)) => chart.scale) is some((best, true)) {
       expect_only_to_check(tab, best.number)
     } else {
       expect tab.count(css(".verdict[data-action]")) == 1 and tab.count(css(".slip")) > 0
       expect tab.count(css(".caution, .part .alert")) == 0
+      drafts = tab.texts(css(".slip pre"))
+      for (chart, is_land) in drawn {
+        expect drafts.any(it => it.contains("{chart.title} Keep the land, and file ")) == is_land
+        expect not is_land or drafts.count(it => it.contains(" {chart.number}")) == 1
+      }
     }
   }
 }

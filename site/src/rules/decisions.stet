@@ -96,6 +96,10 @@ pub fn decide_for(chart: Chart, report: Report, issued: [Amendment]) -> Decision
   // Nobody is alarmed by radio about a depth that every ship clears.
   claim if result.action() == :warning { report.endangers_ships() }
 
+  // A chart that draws land promises no water, so it waits by rule 2 whatever the report.
+  spec is_land = layers.is_inside_coastline(chart, report.position)
+  claim if is_land { result.rule == :already_shown and result.action() == :next_edition }
+
   // A notice makes a chart shallower, unless it's there to mark a wreck or an obstruction.
   claim if result.action() != :next_edition and result.rule != :unmarked_wreck {
     printed < result.charted.depth.units
