@@ -28,7 +28,7 @@ It's written in Stet, whose pages are experimental. It has no server, and has on
 A sounding doesn't tell anyone that a wreck is there. So rule 1 of the policy gives a chart a correction, though it already shows that little water or less, when all of these are true:
 
 - The report is of a wreck or an obstruction, and ships could touch it.
-- It's the largest-scale chart that covers the position, and wasn't surveyed in a later year than the reading.
+- It's the largest-scale chart that covers the position, doesn't draw land there, and wasn't surveyed in a later year than the reading.
 - The new depth is less than the chart's contour on the deep side of the position, if it has one.
 - No Notice has marked it there yet. One has if it put a figure on that chart within 100 m, for the same kind of feature, that's no deeper than the new depth. So a rock's figure doesn't stand for a wreck, nor a wreck's for an obstruction. As with depths, a waiting Notice and a replaced figure count, and a withdrawn Notice doesn't.
 
@@ -61,6 +61,7 @@ These are proved for every report, whatever the register holds. The proofs have 
 
 - **Every chart that covers the position gets exactly one decision,** and no other chart gets one. A chart's edge counts as covered.
 - **With the other answers unchanged, a shallower reading is never less urgent,** on any chart or in the verdict. A higher tide, a less reliable method or a deeper ship is never less urgent on any chart. The same depth gets the same decisions in any unit.
+- **A chart that draws land at the position waits by rule 2, whatever the report.** So it gets no warning and no entry, and its line in the file note begins "Keep the land, and file". The next four rules are about the other charts.
 - **A hidden danger never waits for the next edition.** That's a depth which is less than both the chart's depth and the ships' draught. If the largest-scale chart hides it, the verdict is a warning, unless that chart was surveyed in a later year than the reading. A later survey always raises a caution.
 - **A chart gets a warning exactly when** the new depth is less than the chart's, ships could touch, it wasn't surveyed in a later year, and it isn't an overview of a better chart. Any other depth that's less than the chart's, and that ships could touch, gets a correction.
 - **A depth that ships clear gets a correction exactly when** it's shallower than the chart's by the policy's margin, it's under 30 m, and the chart wasn't surveyed in a later year.
@@ -75,9 +76,7 @@ These are proved for every report, whatever the register holds. The proofs have 
 - **The drafts give the rounded depths.** The radio warning has metres and tenths, and also fathoms for a chart that's in fathoms. The Notice and the file note have each chart's own figures, old and new.
 - **A warning gives the shallowest issued figure within 100 m that's less than a warned chart's new one,** and has no such item if there's none.
 - **Every draft gives the report's own position and date.**
-- **An entry's figure is shallower than the depth that its chart was compared with,** unless it marks a wreck or an obstruction by rule 1. That doesn't always make the chart shallower, in two cases:
-  - With a warning, the entry may be deeper than the figure of a waiting Notice that had none.
-  - A chart that draws land is compared as if it showed 0 m, or its nearest sounding if that dries. So it can get a warning and an entry for ground that's lower than land. REVIEWS.md lists that as a bug.
+- **An entry's figure is shallower than the depth that its chart was compared with,** unless it marks a wreck or an obstruction by rule 1. That doesn't always make the chart shallower, since with a warning the entry may be deeper than the figure of a waiting Notice that had none.
 - **An entry never replaces a sounding or an issued figure with a deeper one,** or puts a depth inside a contour that warns of less water. It replaces what "The register" says, and nothing is replaced twice.
 - **An issued figure is replaced only by a shallower one at its own position, and a wreck's or an obstruction's only by its own kind.** That's proved of each Notice as it's issued, and not of those that an earlier version saved.
 - **A file note never says to keep a depth that's deeper than the new one.**

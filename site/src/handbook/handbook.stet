@@ -8,8 +8,8 @@ import ../rules/policy { Rule }
 import ../words/phrases { listed, short_metres }
 
 table condition(rule: Rule) -> Text {
-  :unmarked_wreck     => "Ships could touch a wreck or an obstruction, and the chart already shows that little water, or less. It's the largest-scale chart there, it wasn't surveyed in a later year than the reading, and the new depth is less than any contour on the deep side of the spot. No Notice has yet marked that wreck or obstruction on it, within 100 m and no deeper."
-  :already_shown      => "The chart already shows that little water, or less."
+  :unmarked_wreck     => "Ships could touch a wreck or an obstruction, and the chart already shows that little water, or less. It's the largest-scale chart there, it doesn't draw land there, it wasn't surveyed in a later year than the reading, and the new depth is less than any contour on the deep side of the spot. No Notice has yet marked that wreck or obstruction on it, within 100 m and no deeper."
+  :already_shown      => "The chart already shows that little water, or less, or it draws land there."
   :danger_resurveyed  => "Ships could touch, but the chart was surveyed in a later year than the reading."
   :danger_on_overview => "Ships could touch, but the chart is at 1:{charts.overview_scale.with_commas()} or smaller, and a larger-scale one covers the spot."
   :danger             => "Ships could touch."

@@ -33,8 +33,10 @@ fn inks_on(chart: Chart, slips: [Slip]) -> List<(Slip, Ink)> {
 
 // This leaves out rule 1, which `is_wreck_to_mark` has.
 fn action_at(shown: Depth, chart: Chart, report: Report) -> Action {
+  if layers.is_inside_coastline(chart, report.position) { return :next_edition }
   policy.rule_for(report.depth(), Setting {
     charted: shown,
+    is_land: false,
     doubt: report.method.doubt,
     needed: report.ships.needed(),
     is_resurveyed: chart.survey_year > report.day.year,
@@ -52,6 +54,7 @@ fn is_wreck_to_mark(shown: Depth, chart: Chart, report: Report) -> Bool {
   report.feature is :wreck | :obstruction
     and report.endangers_ships()
     and shown <= report.depth()
+    and not layers.is_inside_coastline(chart, report.position)
     and charts.covering(report.position).min_by(it => it.scale) == chart
     and chart.survey_year <= report.day.year
     and round_it.all(level => report.depth() < level)

@@ -54,7 +54,7 @@ test "a rock that dries is no news to a chart that draws land there" {
   expect tab.texts(css(".rules small")) == ["This decided 701, 712 and 735."]
   expect tab.texts(css(".slip h3")) == ["Note for the next edition"]
   expect copied(tab, "Note for the next edition").contains(
-    "Port Ansey\nKeep the land, and file drying height 0.6 m marked “R” with the sources.\n"
+    "Approaches to Port Ansey\nKeep the land, and file drying height 0.6 m marked “R” with the sources.\n"
   )
   expect tab.texts(css(".limits"))[..2]
     == List.filled(2, Text("No reading here would need a notice."))
@@ -117,7 +117,8 @@ test "the verdict, the drafts and each card go by the drawn coastlines, wherever
       expect tab.count(css(".caution, .part .alert")) == 0
       drafts = tab.texts(css(".slip pre"))
       for (chart, is_land) in drawn {
-        expect drafts.any(it => it.contains("{chart.title} Keep the land, and file ")) == is_land
+        kept = "Chart {chart.number}, {chart.title} Keep the land, and file "
+        expect drafts.any(it => it.contains(kept)) == is_land
         expect not is_land or drafts.count(it => it.contains(" {chart.number}")) == 1
       }
     }

@@ -126,15 +126,16 @@ fn marking(chart: Chart, position: Position, feature: Feature, issued: [Amendmen
   issued.filter(it => it.feature == feature and it.is_near(chart, position)).min_by(it => it.depth)
 }
 
-// A chart's depth by each way of counting, and the figure that marks the feature. None of them
-// depends on the reading.
-pub data Depths { everything: Charted, told: Charted, marking: Amendment? }
+// A chart's depth by each way of counting, the figure that marks the feature, and whether it draws
+// land. None of them depends on the reading.
+pub data Depths { everything: Charted, told: Charted, marking: Amendment?, is_land: Bool }
 
 pub fn depths(chart: Chart, position: Position, feature: Feature, issued: [Amendment]) -> Depths {
   Depths {
     everything: amended(chart, position, issued, :everything),
     told: amended(chart, position, issued, :told),
     marking: marking(chart, position, feature, issued),
+    is_land: layers.is_inside_coastline(chart, position),
   }
 }
 

@@ -63,6 +63,7 @@ spec fn is_wreck_to_mark(chart: Chart, report: Report, shown: Depth) -> Bool {
   report.feature is :wreck | :obstruction
     and report.endangers_ships()
     and shown <= report.depth()
+    and not layers.is_inside_coastline(chart, report.position)
     and chart.covers(report.position)
     and is_largest_scale(chart, report.position)
     and chart.survey_year <= report.day.year
@@ -80,8 +81,9 @@ pub fn decide_for(chart: Chart, report: Report, issued: [Amendment]) -> Decision
   claim never panics
   claim terminates
   spec printed = rounding.meaning(result.figure)
-  spec is_hidden_danger =
-    report.depth() < result.charted.depth and report.depth() < report.ships.draught
+  spec is_land = layers.is_inside_coastline(chart, report.position)
+  spec is_news = not is_land and report.depth() < result.charted.depth
+  spec is_hidden_danger = is_news and report.depth() < report.ships.draught
   claim result.chart == chart and result.figure.style == chart.style
 
   // The depth that it's compared with comes from this chart, at the reported position. Every
@@ -97,8 +99,9 @@ pub fn decide_for(chart: Chart, report: Report, issued: [Amendment]) -> Decision
   claim if result.action() == :warning { report.endangers_ships() }
 
   // A chart that draws land promises no water, so it waits by rule 2 whatever the report.
-  spec is_land = layers.is_inside_coastline(chart, report.position)
-  claim if is_land { result.rule == :already_shown and result.action() == :next_edition }
+  claim if is_land {
+    result.rule == :already_shown and result.action() == :next_edition
+  }
 
   // A notice makes a chart shallower, unless it's there to mark a wreck or an obstruction.
   claim if result.action() != :next_edition and result.rule != :unmarked_wreck {
@@ -123,13 +126,14 @@ pub fn decide_for(chart: Chart, report: Report, issued: [Amendment]) -> Decision
 
   // An overview gets the warning too, where there's no better chart to steer by.
   claim (result.action() == :warning)
-    == (report.depth() < charted.amended(chart, report.position, issued, :told).depth
+    == (not is_land
+      and report.depth() < charted.amended(chart, report.position, issued, :told).depth
       and report.endangers_ships()
       and chart.survey_year <= report.day.year
       and (chart.scale < 150_000 or is_largest_scale(chart, report.position)))
 
   // Any other danger is corrected, even if it's only one by the doubt or the clearance.
-  spec is_danger = report.depth() < result.charted.depth and report.endangers_ships()
+  spec is_danger = is_news and report.endangers_ships()
   claim if is_danger { result.action() != :next_edition }
 
   // A wreck or an obstruction is marked just on the policy's terms, and only until a Notice has it.
@@ -144,7 +148,7 @@ pub fn decide_for(chart: Chart, report: Report, issued: [Amendment]) -> Decision
   }
 
   // Otherwise a harmless depth is corrected just when it's enough shallower, and not in deep water.
-  claim if chart.survey_year <= report.day.year and not report.endangers_ships() {
+  claim if not is_land and chart.survey_year <= report.day.year and not report.endangers_ships() {
     (result.action() == :correction)
       == (policy.is_enough_shallower(report.depth(), result.charted.depth) and report.depth() < 30)
   }
@@ -154,26 +158,27 @@ pub fn decide_for(chart: Chart, report: Report, issued: [Amendment]) -> Decision
 
 // A Notice that has told nobody can't stand in the way of a warning.
 pub fn decide_by(chart: Chart, report: Report, depths: Depths) -> Decision {
-  as_told = compare(chart, report, depths.told, depths.marking)
+  as_told = compare(chart, report, depths.told, depths)
   if as_told.action() == :warning {
     as_told
   } else {
-    compare(chart, report, depths.everything, depths.marking)
+    compare(chart, report, depths.everything, depths)
   }
 }
 
-fn compare(chart: Chart, report: Report, shown: Charted, marking: Amendment?) -> Decision {
+fn compare(chart: Chart, report: Report, shown: Charted, depths: Depths) -> Decision {
   Decision {
     chart,
     charted: shown,
     figure: rounding.figure(report.depth(), chart.style),
-    rule: policy.rule_for(report.depth(), setting(chart, report, shown, marking)),
+    rule: policy.rule_for(report.depth(), setting(chart, report, shown, depths)),
   }
 }
 
-fn setting(chart: Chart, report: Report, shown: Charted, marking: Amendment?) -> Setting {
+fn setting(chart: Chart, report: Report, shown: Charted, depths: Depths) -> Setting {
   Setting {
     charted: shown.depth,
+    is_land: depths.is_land,
     doubt: report.method.doubt,
     needed: report.ships.needed(),
     is_resurveyed: chart.was_surveyed_after(report.day),
@@ -181,7 +186,7 @@ fn setting(chart: Chart, report: Report, shown: Charted, marking: Amendment?) ->
     is_best_chart: chart.is_best_at(report.position),
     fouls_gear: report.feature.fouls_gear(),
     deep_contour: shown.deep_contour,
-    marked: marking?.depth,
+    marked: depths.marking?.depth,
   }
 }
 
@@ -330,9 +335,16 @@ pub spec fn is_issue_of(report: Report, before: [Amendment], after: [Amendment])
     }
 }
 
-proof fn issued_report_needs_no_notice(report: Report, before: [Amendment], after: [Amendment]) {
-  require is_issue_of(report, before, after)
-  claim every decision in decide(report, after) { decision.action() == :next_edition }
+proof fn issued_report_needs_no_notice(
+  chart: Chart,
+  report: Report,
+  before: [Amendment],
+  after: [Amendment],
+) {
+  require is_issue_of(report, before, after) and chart.covers(report.position)
+  claim decide_for(chart, report, after).action() == :next_edition
+
+  prove any decision in decide(report, before) { decision == decide_for(chart, report, before) }
 }
 
 // Another report's charted depth is no deeper than it was, and beyond 100 m its decision is the
@@ -372,7 +384,10 @@ pub proof fn issuing_deals_with_a_report(report: Report, before: [Amendment], af
   require is_issue_of(report, before, after)
   claim is_dealt_with(report, before, after)
 
-  issued_report_needs_no_notice(report, before, after)
+  prove every decision in decide(report, after) { decision.action() == :next_edition } by {
+    issued_report_needs_no_notice(decision.chart, report, before, after)
+  }
+
   prove every other: Report {
     every chart: Chart { is_unharmed(chart, other, report, before, after) }
   } by {

@@ -35,6 +35,8 @@ pub fn Rule.number(self) -> Int { Int(self) + 1 }
 pub data Setting {
   // The depth that the chart leads a mariner to expect.
   charted: Depth,
+  // The chart draws land at the position, and so promises no water at all.
+  is_land: Bool,
   // How much shallower the spot could be than it was measured.
   doubt: Depth,
   // The water that the deepest ships there need, with their clearance.
@@ -78,7 +80,7 @@ fn needs_marking(depth: Depth, setting: Setting) -> Bool {
 }
 
 pub fn rule_for(depth: Depth, setting: Setting) -> Rule {
-  spec is_news = depth < setting.charted
+  spec is_news = depth < setting.charted and not setting.is_land
   spec could_touch = depth - setting.doubt < setting.needed
   claim (result.action == :warning)
     == (is_news and could_touch and not setting.is_resurveyed and not setting.is_overview)
@@ -96,8 +98,11 @@ pub fn rule_for(depth: Depth, setting: Setting) -> Rule {
   // A harmless depth earns a correction on the terms that the page's handbook gives.
   spec is_enough = is_enough_shallower(depth, setting.charted)
   claim if not could_touch {
-    (result.action == :correction) == (is_enough and depth < 30 and not setting.is_resurveyed)
+    (result.action == :correction)
+      == (is_news and is_enough and depth < 30 and not setting.is_resurveyed)
   }
+
+  if setting.is_land { return :already_shown }
 
   // Without this, a wreck that had just been issued would need the same Notice again.
   is_marked = setting.marked is some(least) and least <= depth

@@ -1,6 +1,7 @@
 fn charted_at(charted: Depth) -> Setting {
   Setting {
     charted,
+    is_land: false,
     doubt: 0.5,
     needed: 7.5,
     is_resurveyed: false,
@@ -62,4 +63,8 @@ test "a wreck is marked though its depth is no news, but only on all of the rule
   expect rule_for(6, Setting { ..wreck, deep_contour: 6 }) == :already_shown
   expect rule_for(5.99, Setting { ..wreck, marked: 6 }) == :unmarked_wreck
   expect rule_for(6, Setting { ..wreck, marked: 6 }) == :already_shown
+}
+
+test "land waits by rule 2, whatever else is true" (depth: Depth, setting: Setting) {
+  expect rule_for(depth, Setting { ..setting, is_land: true }) == :already_shown
 }

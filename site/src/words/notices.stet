@@ -7,6 +7,7 @@ import ../rules/policy { Action }
 import ../rules/replacing
 import ../rules/report { Report, exact_depth }
 import ../rules/rounding { Figure, Style }
+import ../sea/layers
 import ../sea/places
 import ../sea/plane { point_of }
 import ./phrases
@@ -291,7 +292,9 @@ fn advice(decision: Decision, report: Report, issued: [Amendment]) -> Text {
   spec old_depth = rounding.figure(decision.charted.depth, decision.chart.style).text()
 
   // The next edition is never told to keep a depth that's deeper than the one that was found.
-  claim if decision.charted.depth.units <= exact_depth(report) {
+  claim if layers.is_inside_coastline(decision.chart, report.position) {
+    result == "Keep the land, and file {new_depth} with the sources."
+  } else if decision.charted.depth.units <= exact_depth(report) {
     result == "Keep {old_depth}, and file {new_depth} with the sources."
   } else if decision.chart.survey_year > report.day.year {
     result == "Weigh {new_depth} against the {decision.chart.survey_year} survey."
@@ -302,6 +305,8 @@ fn advice(decision: Decision, report: Report, issued: [Amendment]) -> Text {
   charted = reasons.printed(decision.charted.depth, decision.chart)
   found = legend(decision.figure, report)
   match decision.rule {
+    :already_shown if layers.is_inside_coastline(decision.chart, report.position) =>
+      "Keep the land, and file {found} with the sources."
     :already_shown => "Keep {charted}, and file {found} with the sources."
     _ if decision.chart.was_surveyed_after(report.day) =>
       "Weigh {found} against the {decision.chart.survey_year} survey."

@@ -94,7 +94,9 @@ fn expect_in_writing(text: Str, depth: Int, named: [Decision]) {
     paragraph = paragraphs[1 + i]
     (found, charted) = (as_printed(depth, decision.chart), decision.charted.depth.units)
     expect paragraph.starts_with("Chart {decision.chart.number}, ")
-    if paragraph.contains("\nKeep ") {
+    if paragraph.contains("\nKeep the land, ") {
+      expect depths_in(paragraph) == [found]
+    } else if paragraph.contains("\nKeep ") {
       expect depths_in(paragraph) == [charted, found] and charted <= depth
     } else if paragraph.contains("\nAdd ") {
       expect depths_in(paragraph) == [found, charted] and found < charted
