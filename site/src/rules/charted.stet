@@ -109,32 +109,31 @@ pub spec fn marks(figure: Amendment, chart: Chart, position: Position, feature: 
   figure.is_near(chart, position) and figure.feature == feature
 }
 
-// The shallowest issued figure that marks this wreck or obstruction, and the earliest on a tie.
-fn marking(chart: Chart, position: Position, feature: Feature, issued: [Amendment]) -> Amendment? {
+// The least depth at which an issued figure marks this wreck or obstruction.
+fn marked(chart: Chart, position: Position, feature: Feature, issued: [Amendment]) -> Depth? {
   claim (result is none)
     == not (feature is :wreck | :obstruction
       and any it in issued { marks(it, chart, position, feature) })
-  claim result is none or any i, found in issued {
-    result == found and marks(found, chart, position, feature) and every k, other in issued {
-      if marks(other, chart, position, feature) {
-        found.depth < other.depth or (found.depth == other.depth and i <= k)
-      }
+  claim result is none or any found in issued {
+    result == found.depth and marks(found, chart, position, feature) and every other in issued {
+      if marks(other, chart, position, feature) { found.depth <= other.depth }
     }
   }
 
   if not feature.fouls_gear() { return none }
-  issued.filter(it => it.feature == feature and it.is_near(chart, position)).min_by(it => it.depth)
+  marking = issued.filter(it => it.feature == feature and it.is_near(chart, position))
+  marking.min_by(it => it.depth)?.depth
 }
 
-// A chart's depth by each way of counting, the figure that marks the feature, and whether it draws
-// land. None of them depends on the reading.
-pub data Depths { everything: Charted, told: Charted, marking: Amendment?, is_land: Bool }
+// A chart's depth by each way of counting, the depth at which it marks the feature, and whether it
+// draws land. None of them depends on the reading.
+pub data Depths { everything: Charted, told: Charted, marked: Depth?, is_land: Bool }
 
 pub fn depths(chart: Chart, position: Position, feature: Feature, issued: [Amendment]) -> Depths {
   Depths {
     everything: amended(chart, position, issued, :everything),
     told: amended(chart, position, issued, :told),
-    marking: marking(chart, position, feature, issued),
+    marked: marked(chart, position, feature, issued),
     is_land: layers.is_inside_coastline(chart, position),
   }
 }

@@ -186,7 +186,7 @@ fn setting(chart: Chart, report: Report, shown: Charted, depths: Depths) -> Sett
     is_best_chart: chart.is_best_at(report.position),
     fouls_gear: report.feature.fouls_gear(),
     deep_contour: shown.deep_contour,
-    marked: depths.marking?.depth,
+    marked: depths.marked,
   }
 }
 
