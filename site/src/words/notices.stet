@@ -193,6 +193,12 @@ fn shallower_close_by(report: Report, warned: [Decision], issued: [Amendment]) -
 
 // Whether the figure is within 100 m on a warned chart, and shallower than that chart's new one.
 fn undercuts(figure: Amendment, report: Report, warned: [Decision]) -> Bool {
+  spec is_on_warned_chart = any decision in warned { decision.chart == figure.chart }
+  claim result
+    == (is_on_warned_chart
+      and amendments.are_within_100_m(report.position, figure.position)
+      and figure.depth.units < rounding.meaning(found_in(figure.chart.style, report)))
+
   warned.any(decision => figure.is_near(decision.chart, report.position))
     and figure.depth < rounding.round_down(report.depth(), figure.chart.style)
 }
