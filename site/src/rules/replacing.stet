@@ -6,14 +6,6 @@ import ./decisions { Decision }
 import ./report { Report }
 import ./rounding
 
-// Whether the entry would say all that this issued figure does, and with less water.
-fn supersedes(chart: Chart, report: Report, figure: Amendment) -> Bool {
-  figure.chart == chart
-    and figure.position == report.position
-    and figure.depth > rounding.round_down(report.depth(), chart.style)
-    and not (figure.feature is some(marked) and marked.fouls_gear() and marked != report.feature)
-}
-
 // Whether the entry could replace this issued figure.
 spec fn is_open_to(
   decision: Decision,
@@ -21,7 +13,10 @@ spec fn is_open_to(
   issued: [Amendment],
   figure: Amendment,
 ) -> Bool {
-  supersedes(decision.chart, report, figure)
+  figure.chart == decision.chart
+    and figure.position == report.position
+    and figure.depth > rounding.round_down(report.depth(), decision.chart.style)
+    and (figure.feature is not some(:wreck | :obstruction) or figure.feature == report.feature)
     and not is_struck(figure.as_replaced(), decision.chart, issued)
 }
 
@@ -54,6 +49,14 @@ pub fn target(decision: Decision, report: Report, issued: [Amendment]) -> Replac
   if earliest is some(figure) { return figure.as_replaced() }
   sounding = Replaced.sounding(decision.charted.sounding)
   if replaces_sounding(decision, report) and not struck.has(sounding) { sounding } else { none }
+}
+
+// Whether the entry would say all that this issued figure does, and with less water.
+fn supersedes(chart: Chart, report: Report, figure: Amendment) -> Bool {
+  figure.chart == chart
+    and figure.position == report.position
+    and figure.depth > rounding.round_down(report.depth(), chart.style)
+    and not (figure.feature is some(marked) and marked.fouls_gear() and marked != report.feature)
 }
 
 // Two soundings that are nearer than this on a sheet would be printed over each other.
