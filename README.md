@@ -6,7 +6,7 @@ The sea, its charts, its tide table and the office's policy are all made up. Nev
 
 ## An open question
 
-**When does a chart already show a wreck?** As its ticket words it, rule 1 would ask for the same Notice again as soon as that was issued, for ever. A report that has just been issued needs no further notice, so the rule has the exception that's given below. That reaches 100 m, as issued figures do everywhere else. So a second wreck that's within 100 m of an issued one, and no shallower, is taken to be the same wreck. Should it get its own entry?
+**Should a printed sounding that's been struck out still count?** An entry can replace a sounding some way off, which still counts in decisions. Issue the opening sample, which strikes out chart 712's 9.9 m from 166 m away. A reading of 12.55 m on that sounding, at 08.04 N 18.40 W with cargo ships, then waits on 712, as showing 9.9 m. The ticket that mended this for issued figures left the rest of replacing as it was.
 
 ## Using it
 
@@ -32,7 +32,7 @@ A sounding doesn't tell anyone that a wreck is there. So rule 1 of the policy gi
 - The new depth is less than the chart's contour on the deep side of the position, if it has one.
 - No Notice has marked it there yet. One has if it put a figure on that chart within 100 m, for the same kind of feature, that's no deeper than the new depth. So a rock's figure doesn't stand for a wreck, nor a wreck's for an obstruction. As with depths, a waiting Notice and a replaced figure count, and a withdrawn Notice doesn't.
 
-The entry is an ordinary one, with the report's own rounded depth and marks. Once it's issued, the chart waits by rule 2.
+The entry is an ordinary one, with the report's own rounded depth and marks. Once it's issued, the chart waits by rule 2. A second wreck within 100 m, and no shallower, is the same wreck.
 
 ## The register
 
@@ -40,7 +40,7 @@ The entry is an ordinary one, with the report's own rounded depth and marks. Onc
 - **Deciding.** Each entry puts its rounded figure on its own chart. A chart's depth is the least of its printed depth and its issued figures within 100 m. Ties go to the printed depth, and then to the earliest Notice.
 - **Covering.** A Notice covers a report if it's within 100 m and isn't withdrawn, it's of the same kind of feature, and none of its figures is deeper than the new depth. Shoals and rocks count as one kind. A verdict of no names the newest Notice that covers the report, and if there's none it says "No. It can wait for the next edition."
 - **A waiting Notice with no radio warning has told nobody.** A chart that would get a warning without such Notices is decided without them, and a caution names each that has a figure within 100 m on that chart.
-- **The radio gives the least water that's known.** If a warned chart has an issued figure within 100 m that's shallower than its new figure, the warning gets one more item, just before its last: "ALSO FOUND WITHIN 100 METRES, LEAST DEPTH 5.0 METRES." That's the shallowest such figure on any warned chart, in metres and tenths, rounded toward the shallower value. Ground that dries is worded as in the first item.
+- **Less water close by.** If a warned chart has an issued figure within 100 m that's shallower than its new figure, the warning gets one more item, just before its last: "ALSO FOUND WITHIN 100 METRES, LEAST DEPTH 5.0 METRES." That's the shallowest such figure on any warned chart, in metres and tenths, rounded toward the shallower value. Ground that dries is worded as in the first item.
 - **Replacing.** An entry replaces its chart's earliest issued figure that's at the report's own position and deeper than its own. Only a wreck replaces a wreck's figure, and only an obstruction replaces an obstruction's. If there's no such figure, it replaces the nearest printed sounding, if that's deeper and close by. What's replaced is struck through and can't be replaced again, but still counts in decisions.
 - **Notices already issued keep what they replaced.** One from an earlier version of the page may have struck out a figure up to 100 m from its own, or a wreck's or an obstruction's for something else. That figure stays struck through, and can still spare a chart its warning or its mark.
 - **Publishing.** **Publish the week** puts all the waiting Notices in one bulletin, and cancels their warnings. A cancelled warning has a message to copy.
@@ -73,7 +73,7 @@ These are proved for every report, whatever the register holds. The proofs have 
 ### Drafts
 
 - **Each draft names just the charts that need it.** The radio warning names those that get a warning, and the file note those that can wait. The Notice to Mariners has one entry for each chart that gets a warning or a correction, in order of chart number. So a warning always comes with a Notice.
-- **The drafts give the rounded depths.** The radio warning has metres and tenths, and also fathoms for a chart that's in fathoms. The Notice and the file note have each chart's own figures, old and new.
+- **The drafts give the rounded depths.** The radio warning has metres and tenths, and also fathoms for a chart that's in fathoms. The Notice and the file note have each chart's own figures, old and new, though land has no old one.
 - **A warning gives the shallowest issued figure within 100 m that's less than a warned chart's new one,** and has no such item if there's none.
 - **Every draft gives the report's own position and date.**
 - **An entry's figure is shallower than the depth that its chart was compared with,** unless it marks a wreck or an obstruction by rule 1. That doesn't always make the chart shallower, since with a warning the entry may be deeper than the figure of a waiting Notice that had none.
