@@ -4,10 +4,6 @@ A boat reports a shallow spot. This page interviews you as a hydrographer would,
 
 The sea, its charts, its tide table and the office's policy are all made up. Never use it for navigation.
 
-## An open question
-
-**Should a printed sounding that's been struck out still count?** An entry can replace a sounding some way off, which still counts in decisions. Issue the opening sample, which strikes out chart 712's 9.9 m from 166 m away. A reading of 12.55 m on that sounding, at 08.04 N 18.40 W with cargo ships, then waits on 712, as showing 9.9 m. The ticket that mended this for issued figures left the rest of replacing as it was.
-
 ## Using it
 
 It opens on a sample report. Try the others, or press **New report** and answer six questions: where (click a chart), when, how deep, how high the tide was, how reliable the reading is, and what ships pass. The verdict follows each change. Below it are a card for each chart, the drafts to copy, download or issue, a slider that shows where each decision would change, the register, and the policy itself.
@@ -41,7 +37,7 @@ The entry is an ordinary one, with the report's own rounded depth and marks. Onc
 - **Covering.** A Notice covers a report if it's within 100 m and isn't withdrawn, it's of the same kind of feature, and none of its figures is deeper than the new depth. Shoals and rocks count as one kind. A verdict of no names the newest Notice that covers the report, and if there's none it says "No. It can wait for the next edition."
 - **A waiting Notice with no radio warning has told nobody.** A chart that would get a warning without such Notices is decided without them, and a caution names each that has a figure within 100 m on that chart.
 - **Less water close by.** If a warned chart has an issued figure within 100 m that's shallower than its new figure, the warning gets one more item, just before its last: "ALSO FOUND WITHIN 100 METRES, LEAST DEPTH 5.0 METRES." That's the shallowest such figure on any warned chart, in metres and tenths, rounded toward the shallower value. Ground that dries is worded as in the first item.
-- **Replacing.** An entry replaces its chart's earliest issued figure that's at the report's own position and deeper than its own. Only a wreck replaces a wreck's figure, and only an obstruction replaces an obstruction's. If there's no such figure, it replaces the nearest printed sounding, if that's deeper and close by. What's replaced is struck through and can't be replaced again, but still counts in decisions.
+- **Replacing.** An entry replaces its chart's earliest issued figure that's at the report's own position and deeper than its own. Only a wreck replaces a wreck's figure, and only an obstruction replaces an obstruction's. If there's no such figure, it replaces the nearest printed sounding, if that's deeper and close by. What's replaced is struck through and can't be replaced again, but still counts in decisions. That goes for a printed sounding too, since a shallower figure stands close by.
 - **Notices already issued keep what they replaced.** One from an earlier version of the page may have struck out a figure up to 100 m from its own, or a wreck's or an obstruction's for something else. That figure stays struck through, and can still spare a chart its warning or its mark.
 - **Publishing.** **Publish the week** puts all the waiting Notices in one bulletin, and cancels their warnings. A cancelled warning has a message to copy.
 - **Mistakes.** Only the newest waiting Notice can be withdrawn. It keeps its number and stays listed, its warning is cancelled, and the charts are as if it had never been issued. **Empty the register** starts everything over. Both ask first.
@@ -117,6 +113,17 @@ The answers' ranges and a saved register's numbering are checked each time that 
 - Once a Notice is withdrawn, the one that waited before it is the newest, and can be withdrawn in turn. Newest and earliest go by the order of issue, even if the clock was set back.
 - **Issue** is refused if another tab has just changed what the drafts would say. A browser has no lock on its storage, so of two changes within a few milliseconds in different tabs, one could be lost.
 - An issued figure is boxed in green beside its spot, with a line to it, so that what it replaces can still be read. Where there's no room, figures overlap.
+
+## Limits
+
+- Issuing can leave the slider's reading off its scale.
+- Six soundings are just on the deep side of their own contour, which overrules them.
+- An issued figure is drawn without its marks, such as "Wk".
+- Nothing takes "Rep" off, or makes a chart deeper.
+- Back reaches only the last 50 steps, and each click on a chart is one.
+- Copy link gives the old position for half a second after a click on a chart.
+- Each chart is judged alone, so one can be warned of a depth that a larger-scale chart already shows.
+- A reading that's 1 cm shallower than an issued figure can be warned again, while the first warning stays in force.
 
 ## The code
 
