@@ -7,6 +7,7 @@ pub fn on_8_january() -> FakeClock {
   FakeClock { ms: (Date { year: 2027, month: 1, day: 8 }.start_of_day() + 12h).ms() }
 }
 
+// "The rock" is always the opening sample, at 08.00 N 18.56 W with a reading of 9.07 m.
 pub fn issue_the_rock() -> BrowserTab {
   tab = open_tab("/")
   tab.click("Issue")
@@ -62,9 +63,9 @@ pub fn answer_ships(tab: BrowserTab, ships: Str) {
   tab.click(ships)
 }
 
-// Reports a rock that's 7.45 m below datum, where charts 701, 712, 713 and 724 show 17 m, the 20 m
-// line, the 10-fathom line and 18.8 m.
-pub fn report_the_rock(tab: BrowserTab) {
+// Types in the report that the fixtures call `in_the_channel`. It's 7.45 m below datum, where
+// charts 701, 712, 713 and 724 show 17 m, the 20 m line, the 10-fathom line and 18.8 m.
+pub fn report_in_the_channel(tab: BrowserTab) {
   answer_position(tab, "7.7", "17.2")
   tab.click("Next")
   tab.type("Date", "2026-09-14")

@@ -1,5 +1,5 @@
 import test_tabs { BrowserTab, css, open_tab, wait }
-import ../steps { open_blank_report, answer_position, report_the_rock }
+import ../steps { answer_position, open_blank_report, report_in_the_channel }
 
 with test_tabs
 
@@ -155,7 +155,7 @@ fn numerals_at(tab: BrowserTab, within: Str, x: Int, y: Int) -> List<Text> {
 
 test "a sounding is printed where it lies, in its chart's units, on the sheet and in the extract" {
   tab = open_blank_report()
-  report_the_rock(tab)
+  report_in_the_channel(tab)
 
   // Chart 724 has 18.8 m at 07.72′N 17.27′W, and chart 713 has 9 fm 1 ft at 07.63′N 17.90′W.
   tab.click("Chart 724")

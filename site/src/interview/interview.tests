@@ -1,11 +1,11 @@
 import test_tabs { css, role, wait }
-import ../steps { open_blank_report, answer_reading, ask, report_the_rock }
+import ../steps { answer_reading, answer_ships, ask, open_blank_report, report_in_the_channel }
 
 with test_tabs
 
 test "each question shows its answer" {
   tab = open_blank_report()
-  report_the_rock(tab)
+  report_in_the_channel(tab)
   expect tab.texts(css(".answer")) == [
     "60°07.70′N 021°17.20′W", "14 September 2026, 10:40 UTC", "Rock, 9.80 m", "2.35 m",
     "Single-beam survey", "Ferries",
@@ -40,8 +40,7 @@ test "a mistake is explained, and is kept and marked when its question is closed
 
 test "the last question leads back to one that was skipped" {
   tab = open_blank_report()
-  ask(tab, "traffic")
-  tab.click("Tankers")
+  answer_ships(tab, "Tankers")
   tab.click("See the decisions")
   expect tab.is_focused("Latitude")
 }
@@ -61,7 +60,7 @@ test "the tide table is drawn for the day, and can supply the height" {
   tab = open_blank_report()
   ask(tab, "tide")
   expect tab.is_visible("Say when it was measured to see the tide table for that day.")
-  report_the_rock(tab)
+  report_in_the_channel(tab)
   ask(tab, "tide")
   tab.click("Use the tide table's 2.59 m")
   expect tab.value("Height above chart datum") == "2.59"

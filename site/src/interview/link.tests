@@ -1,6 +1,6 @@
 import test_tabs { css, open_tab, wait }
 import unicode
-import ../steps { answer_reading, ask, open_blank_report, report_the_rock }
+import ../steps { answer_reading, ask, copied, open_blank_report, report_in_the_channel }
 
 with test_tabs
 
@@ -21,13 +21,12 @@ test "a half-finished interview outlasts a reload" {
 
 test "a copied link opens the same report in another browser" {
   tab = open_blank_report()
-  report_the_rock(tab)
+  report_in_the_channel(tab)
   ask(tab, "reliability")
   tab.type("Reported by (optional)", "Tern & Sons #2")
   ask(tab, "reading")
   tab.type("Unit", "feet")
-  tab.click("Copy link")
-  query = (tab.copied() else "").cut('?').1 else ""
+  query = copied(tab, "link").cut('?').1 else ""
 
   other = open_tab("/?{query}", browser: "friend")
   expect other.texts(css(".answer")) == tab.texts(css(".answer"))
@@ -37,7 +36,7 @@ test "a copied link opens the same report in another browser" {
 
 test "a reload keeps every answer, in each unit and with a tide below the datum" {
   tab = open_blank_report()
-  report_the_rock(tab)
+  report_in_the_channel(tab)
   ask(tab, "tide")
   tab.type("Height above chart datum", "-0.4")
   for (unit, symbol) in [("fathoms", "fm"), ("feet", "ft"), ("metres", "m")] {
@@ -71,8 +70,7 @@ test "wherever a link is cut, it gives no answer that wasn't sent" {
   set_time_limit(5m)
   tab = open_tab("/")
   tab.click("Silt in the harbour")
-  tab.click("Copy link")
-  query = (tab.copied() else "").cut('?').1 else panic("a link has a query")
+  query = copied(tab, "link").cut('?').1 else panic("a link has a query")
   sent = tab.texts(css(".answer"))
   for size in "north".size..query.size {
     tab.visit("/?{query[..size]}")
@@ -146,8 +144,7 @@ test "a part that's lost or garbled reopens its own question, and is never guess
 fn source_with(reporter: Str) -> Text {
   whole = "{up_to_the_tide}{after_the_tide}"
   tab = open_tab(whole.replace("Survey%20launch%20Petrel", reporter.percent_encode()))
-  tab.click("Copy Notice to Mariners")
-  (tab.copied() else "").lines()[3]
+  copied(tab, "Notice to Mariners").lines()[3]
 }
 
 test "a link's reporter can't turn a notice's text round" {

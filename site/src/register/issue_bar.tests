@@ -1,8 +1,8 @@
 // What the page decides and drafts once a Notice has been issued.
 import test_tabs { BrowserTab, css, open_tab }
 import ../steps {
-  answer_feature, answer_position, answer_reading, ask, copied, entries, headline, issue_the_rock,
-  on_8_january,
+  answer_feature, answer_position, answer_reading, answer_ships, copied, entries, headline,
+  issue_the_rock, on_8_january,
 }
 
 with Clock = on_8_january()
@@ -108,8 +108,7 @@ test "there's nothing to issue on land, whatever the reading" {
 
 test "a Notice that has told nobody doesn't stop a warning, and is pointed out" {
   tab = open_tab("/")
-  ask(tab, "traffic")
-  tab.click("Small craft")
+  answer_ships(tab, "Small craft")
   tab.click("Issue")
   expect tab.is_visible("Issued Notice 1/2027.")
   expect_covered(tab)

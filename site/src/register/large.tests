@@ -6,7 +6,7 @@ import time { Date }
 import ../rules/depth { Hundredths }
 import ../rules/fixtures { in_the_channel, spot_on }
 import ../rules/report { Feature, Report }
-import ../steps { answer_position, answer_reading, headline }
+import ../steps { answer_feature, answer_position, answer_reading, headline }
 import ./register { Register }
 
 fn a_thousand_notices(feature: Feature) -> Text {
@@ -43,7 +43,7 @@ test "a wreck is marked once, among 1,000 that were saved without their features
   tab.store(:local, "register", a_thousand_notices(:wreck).replace(`"feature":"wreck",`, ""))
   answer_position(tab, "09.92", "13.13")
   answer_reading(tab, "9.42")
-  tab.type("What's down there", "Wreck")
+  answer_feature(tab, "Wreck")
   expect tab.texts(css(".reason b")).last() == "Rule 1."
   tab.click(css("#issuing button"))
   expect headline(tab) == "No. Notice 1001/2027 already covers it."

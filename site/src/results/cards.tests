@@ -1,11 +1,13 @@
 import test_tabs { css, open_tab }
-import ../steps { answer_position, answer_reading, ask, open_blank_report, report_the_rock }
+import ../steps {
+  answer_position, answer_reading, answer_ships, open_blank_report, report_in_the_channel,
+}
 
 with test_tabs
 
 test "each covering chart has one card, with its own depths" {
   tab = open_blank_report()
-  report_the_rock(tab)
+  report_in_the_channel(tab)
   tab.click("See the decisions")
   expect tab.is_focused(css("#decisions"))
   expect tab.texts(css(".decision h3")) == ["Chart 701", "Chart 712", "Chart 713", "Chart 724"]
@@ -29,7 +31,7 @@ test "each covering chart has one card, with its own depths" {
 
 test "each extract marks the new depth, and rings a sounding only if that was compared" {
   tab = open_blank_report()
-  report_the_rock(tab)
+  report_in_the_channel(tab)
   expect tab.texts(css(".extract .found tspan")) == ["7", "7", "4", "4", "7", "4"]
   expect tab.texts(css(".decision:has(.compared) h3")) == ["Chart 701", "Chart 724"]
 
@@ -42,7 +44,7 @@ test "each extract marks the new depth, and rings a sounding only if that was co
 
 test "the reasons for harmless changes give the difference and the threshold" {
   tab = open_blank_report()
-  report_the_rock(tab)
+  report_in_the_channel(tab)
   answer_reading(tab, "20.35")
   expect tab.texts(css(".reason")) == [
     "Rule 2. The chart already shows no more water than was found.",
@@ -61,8 +63,7 @@ test "the reasons for an old report name the later survey" {
     "Rule 5. Ferries could touch, and the chart promises more water than there is.",
     "Rule 3. Ferries could touch, but this chart's 2024 survey is later than the reading.",
   ]
-  ask(tab, "traffic")
-  tab.click("Small craft")
+  answer_ships(tab, "Small craft")
   expect tab.texts(css(".decision:last-child .reason"))
     == ["Rule 6. Small craft clear it, and this chart's 2024 survey is later than the reading."]
 }

@@ -1,5 +1,5 @@
 import test_tabs { css, open_tab }
-import ../steps { answer_reading, ask, copied }
+import ../steps { answer_feature, answer_reading, ask, copied }
 
 with test_tabs
 
@@ -35,8 +35,7 @@ test "a reading in fathoms leaves the Notice's position as it was" {
 
 test "the warning of an obstruction in January gives its own position and date" {
   tab = open_tab("/")
-  ask(tab, "reading")
-  tab.type("What's down there", "Obstruction")
+  answer_feature(tab, "Obstruction")
   ask(tab, "moment")
   tab.type("Date", "2026-01-14")
   expect copied(tab, "Radio warning").lines()[3]
@@ -55,11 +54,9 @@ test "what's copied or downloaded is the draft for the latest answers, and not f
   tab = open_tab("/")
   answer_reading(tab, "8.59")
   tab.type("Try another reading", "300")
-  tab.click("Copy Radio warning")
+  expect copied(tab, "Radio warning")
+    .contains("CHARTS 712, 724.\n1. ROCK, LEAST DEPTH 5.9 METRES, FOUND IN 60-08.00N 021-18.56W")
   expect tab.is_visible("Radio warning copied.")
-  expect (tab.copied() else "").contains(
-    "CHARTS 712, 724.\n1. ROCK, LEAST DEPTH 5.9 METRES, FOUND IN 60-08.00N 021-18.56W"
-  )
 
   tab.click("Download Notice to Mariners")
   expect tab.downloads().map(file => file.name) == ["correction.txt"]

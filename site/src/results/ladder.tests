@@ -1,5 +1,4 @@
-import ../rules/fixtures { in_the_channel }
-import ../rules/position { Position }
+import ../rules/fixtures { in_the_channel, spot_on }
 
 test "the bands of a bar follow one another" {
   expect of(in_the_channel, []).bars[3].bands == [
@@ -10,12 +9,7 @@ test "the bands of a bar follow one another" {
 }
 
 test "both ends of every band get its action" (report: Report, north: u8, west: u8) {
-  // A generated position is seldom on a chart, so this one is spread over chart 701.
-  position = Position {
-    north: Hundredths.units(Int(north) * 5),
-    west: Hundredths.units(Int(west) * 15),
-  }
-
+  position = spot_on(:sea, north, west)
   for bar in of(Report { ..report, position }, []).bars {
     for band in bar.bands {
       for reading in [band.from, band.to] {

@@ -4,6 +4,7 @@ import ../rules/charts { Chart }
 import ../rules/depth { Hundredths, Unit }
 import ../rules/fixtures { in_the_channel, spot_on }
 import ../rules/rounding
+import ../steps { copied }
 import ../words/notices
 import ../words/phrases
 
@@ -50,8 +51,7 @@ fn expect_page_to_show(report: Report) {
     == decided.map(decision => rounding.figure(decision.charted.depth, decision.chart.style).text())
   expect tab.texts(css(".working .total dd"))[0] == phrases.metres(report.depth())
   for drafted in notices.draft(report, []) {
-    tab.click("Copy {notices.title(drafted.action)}")
-    expect tab.copied() == drafted.text
+    expect copied(tab, notices.title(drafted.action)) == drafted.text
   }
 
   expect tab.count(css(".slip")) == notices.draft(report, []).size

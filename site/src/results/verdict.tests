@@ -1,5 +1,5 @@
 import test_tabs { BrowserTab, css, open_tab }
-import ../steps { answer_position, answer_reading, ask, open_blank_report, report_the_rock }
+import ../steps { answer_position, answer_reading, ask, open_blank_report, report_in_the_channel }
 
 with test_tabs
 
@@ -8,7 +8,7 @@ fn verdict(tab: BrowserTab) -> List<Text> { tab.texts(css(".verdict strong, .ver
 test "the verdict comes with the last answer, and eases as the reading gets deeper" {
   tab = open_blank_report()
   expect verdict(tab) == ["No decision yet.", "6 questions to go."]
-  report_the_rock(tab)
+  report_in_the_channel(tab)
   expect verdict(tab)
     == ["Yes. Warn ships by radio now.", "Urgent warning for 712, 713 and 724. Correction for 701."]
   answer_reading(tab, "20.35")

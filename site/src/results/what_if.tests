@@ -1,11 +1,11 @@
 import test_tabs { css, open_tab, wait }
-import ../steps { open_blank_report, report_the_rock }
+import ../steps { open_blank_report, report_in_the_channel }
 
 with test_tabs
 
 test "each bar says and shows where its decision changes" {
   tab = open_blank_report()
-  report_the_rock(tab)
+  report_in_the_channel(tab)
   expect tab.texts(css(".limits")) == [
     "Correction up to 18.35 m.",
     "Urgent warning up to 10.34 m. Correction up to 21.35 m.",
@@ -21,7 +21,7 @@ test "each bar says and shows where its decision changes" {
 
 test "a trial reading moves the bars and the sum, but not the report" {
   tab = open_blank_report()
-  report_the_rock(tab)
+  report_in_the_channel(tab)
   tab.type("Try another reading", "2015")
   expect tab.texts(css(".trial h3")) == ["If the reading were 20.15 m"]
   expect tab.texts(css(".rung .action-badge"))

@@ -1,5 +1,5 @@
 import test_tabs { BrowserTab, css, open_tab }
-import ../steps { answer_reading, ask }
+import ../steps { answer_reading, answer_ships, ask }
 
 with test_tabs
 
@@ -54,9 +54,8 @@ test "the profile draws everything to one scale" {
 test "the label of what ships need fits between its line and the seabed" {
   tab = open_tab("/")
   tab.type("Latitude", "09.00")
-  ask(tab, "traffic")
   for ships in ["Small craft", "Fishing boats", "Ferries", "Cargo ships", "Tankers"] {
-    tab.click(ships)
+    answer_ships(tab, ships)
     baseline = tab.attribute(css("text.needed"), "y")?.to_float() else panic("it has a place")
 
     // Its letters are 12 units high, and the seabed is at 242.

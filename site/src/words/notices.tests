@@ -1,6 +1,6 @@
 import ../rules/charts { Chart }
 import ../rules/depth { Hundredths, Unit }
-import ../rules/fixtures { in_the_channel, issued_figure }
+import ../rules/fixtures { in_the_channel, issued_figure, spot_on }
 import ../rules/position { Position }
 
 fn texts(report: Report) -> List<Text> { draft(report, []).map(drafted => drafted.text) }
@@ -68,11 +68,7 @@ test "a warned chart is named in two drafts, and any other that covers the spot 
   west: u8,
   reading: u8,
 ) {
-  position = Position {
-    north: Hundredths.units(Int(north) * 5),
-    west: Hundredths.units(Int(west) * 15),
-  }
-
+  position = spot_on(:sea, north, west)
   report = Report { ..in_the_channel, position, reading: Hundredths.units(Int(reading) * 10) }
   drafts = texts(report)
   is_on_land = decisions.chart_showing_land(position) is not none
