@@ -14,7 +14,22 @@ pub fn issue_the_rock() -> BrowserTab {
   tab
 }
 
+// "The wreck" is 6.82 m below datum, where charts 701, 712 and 724 all show 5 m.
+pub fn open_the_wreck() -> BrowserTab {
+  tab = open_tab("/")
+  answer_position(tab, "09.92", "13.13")
+  answer_reading(tab, "9.42")
+  answer_feature(tab, "Wreck")
+  tab
+}
+
 pub fn headline(tab: BrowserTab) -> Text { tab.texts(css(".verdict strong"))[0] }
+
+pub fn actions(tab: BrowserTab) -> List<Text> { tab.texts(css(".decision .action-badge")) }
+
+pub fn rules(tab: BrowserTab) -> Text { tab.texts(css(".reason b")).join(" ") }
+
+pub fn breakdown(tab: BrowserTab) -> Text { tab.texts(css(".verdict p"))[0] }
 
 pub fn confirm(tab: BrowserTab) { tab.click(css(".confirm-buttons .danger")) }
 
@@ -80,4 +95,28 @@ pub fn report_in_the_channel(tab: BrowserTab) {
   tab.type("Reported by (optional)", "Petrel")
   tab.click("Next")
   tab.click("Ferries")
+}
+
+// No chart needs a notice, as just after `issue_the_rock`.
+pub fn expect_rock_covered(tab: BrowserTab) {
+  expect headline(tab) == "No. Notice 1/2027 already covers it." and tab.count(css(".caution")) == 0
+  expect tab.is_disabled("Issue") and tab.is_visible("There's nothing to issue.")
+  expect actions(tab) == List.filled(4, Text("Next edition"))
+  expect tab.texts(css(".reason b")) == List.filled(4, Text("Rule 2."))
+  expect tab.texts(css("dd.charted")) == ["6 m", "6.4 m", "3 fm", "6.4 m"]
+  for card in [1, 2, 4] {
+    expect tab.texts(css(".decision:nth-child({card}) .charted ~ .note")) == ["by Notice 1/2027"]
+  }
+}
+
+// Only chart 724 is corrected, by rule 1 and with this entry.
+pub fn expect_wreck_corrected(tab: BrowserTab, entry: Str) {
+  expect headline(tab) == "Yes. Publish a correction this week."
+  expect breakdown(tab) == "Correction for 724. Next edition for 701 and 712."
+  expect rules(tab) == "Rule 2. Rule 2. Rule 1." and entries(tab) == [Text(entry)]
+}
+
+pub fn expect_wreck_covered(tab: BrowserTab, number: Str) {
+  expect headline(tab) == "No. Notice {number} already covers it." and tab.is_disabled("Issue")
+  expect rules(tab) == "Rule 2. Rule 2. Rule 2."
 }
