@@ -45,6 +45,11 @@ pub fn entries(tab: BrowserTab) -> List<Text> {
     .map(it => Text(it))
 }
 
+// A bulletin's index, which has a line for each chart that it changes.
+pub fn index_of(tab: BrowserTab, bulletin: Str) -> Text {
+  Text(copied(tab, bulletin).split_text("\n\n").list()[1])
+}
+
 pub fn open_blank_report() -> BrowserTab {
   tab = open_tab("/")
   tab.click("New report")

@@ -1,5 +1,5 @@
 import test_tabs { BrowserTab, css, open_tab, wait }
-import ../steps { answer_position, open_blank_report, report_in_the_channel }
+import ../steps { answer_position, headline, open_blank_report, report_in_the_channel }
 
 with test_tabs
 
@@ -146,6 +146,17 @@ test "typing a position off the sheet turns to the largest scale that has it" {
   tab.type("Longitude", "30")
   tab.type("Latitude", "3")
   expect tab.is_visible(css(`.chart[aria-label="Chart 713, The Tern Isles"]`))
+}
+
+test "a position off every chart opens on the overview, and turns no sheet" {
+  tab = open_tab(
+    "/?north=20.00&west=18.56&day=2026-09-14&time=10:40&reading=9.07&unit=metres&feature=rock&tide=2.6&method=single_beam&ships=ferries"
+  )
+  expect tab.attribute(css(".chart"), "aria-label") == "Chart 701, Merrow Sea"
+  tab.click("Chart 735")
+  tab.type("Longitude", "10")
+  expect tab.attribute(css(".chart"), "aria-label") == "Chart 735, Port Ansey"
+  expect headline(tab) == "None of our charts covers that position."
 }
 
 // The numerals that are printed at a spot on the sheet.

@@ -54,6 +54,9 @@ test "the headline names the newest Notice that covers the report" {
   expect headline(tab) == "No. Notice 2/2027 already covers it."
   answer_reading(tab, "9.07")
   expect headline(tab) == "No. Notice 2/2027 already covers it."
+  tab.click("Withdraw Notice 2/2027")
+  confirm(tab)
+  expect headline(tab) == "No. Notice 1/2027 already covers it."
 }
 
 fn headline_for(tab: BrowserTab, feature: Str, reading: Str, ships: Str) -> Text {

@@ -1,8 +1,9 @@
 // What an entry strikes out on its chart, and what it leaves alone.
 import test_tabs { css, open_tab }
 import ../steps {
-  actions, answer_feature, answer_position, answer_reading, entries, expect_rock_covered,
-  expect_wreck_corrected, expect_wreck_covered, issue_the_rock, on_8_january, open_the_wreck,
+  actions, answer_feature, answer_position, answer_reading, answer_ships, copied, entries,
+  expect_rock_covered, expect_wreck_corrected, expect_wreck_covered, issue_the_rock, on_8_january,
+  open_the_wreck,
 }
 
 with Clock = on_8_january()
@@ -87,4 +88,48 @@ test "only a wreck replaces a wreck's figure, so the chart keeps its mark" {
   answer_feature(tab, "Wreck")
   answer_reading(tab, "9.42")
   expect_wreck_covered(tab, "1/2027")
+}
+
+test "a printed sounding that's been struck out still counts" {
+  tab = issue_the_rock()
+  answer_position(tab, "08.04", "18.40")
+  answer_ships(tab, "Cargo ships")
+  answer_reading(tab, "12.50")
+  expect actions(tab)[1] == "Next edition" and tab.texts(css(".reason b"))[1] == "Rule 2."
+  expect tab.texts(css(".decision:nth-child(2) :is(.charted, .charted ~ .note)"))
+    == ["9.9 m", "sounding 0 m away"]
+
+  answer_reading(tab, "12.49")
+  expect copied(tab, "Radio warning").lines()[2] == "CHART 712."
+  expect copied(tab, "Notice to Mariners")
+    .split_text("\n\n")
+    .list()
+    .has("Chart 712, Approaches to Port Ansey\nInsert depth 9.8 m marked “R”.")
+}
+
+test "only an obstruction replaces an obstruction's figure" {
+  tab = open_the_wreck()
+  answer_feature(tab, "Obstruction")
+  tab.click("Issue")
+  answer_reading(tab, "9")
+  expect_wreck_corrected(
+    tab,
+    "Insert depth 6.4 m marked “Obstn”, replacing 6.8 m from Notice 1/2027.",
+  )
+  answer_feature(tab, "Wreck")
+  expect_wreck_corrected(tab, "Insert depth 6.4 m marked “Wk”.")
+}
+
+test "a drying height is replaced by a higher one, in each chart's own units" {
+  tab = open_tab("/")
+  tab.click("A rock that dries")
+  tab.click("Issue")
+  answer_reading(tab, "2.5")
+  warning = copied(tab, "Radio warning").lines()
+  expect warning[3].starts_with("1. ROCK, DRIES 1.4 METRES, ")
+  expect warning[4] == "2. ON CHART 713, DRIES 5 FEET."
+  expect entries(tab) == [
+    "Insert drying height 2 m marked “R”, replacing dries 1 m from Notice 1/2027.",
+    "Insert drying height 5 ft marked “R”, replacing dries 3 ft from Notice 1/2027.",
+  ]
 }

@@ -1,5 +1,5 @@
 import test_tabs { css, open_tab }
-import ../steps { answer_feature, answer_reading, ask, copied }
+import ../steps { answer_feature, answer_reading, ask, copied, entries }
 
 with test_tabs
 
@@ -40,6 +40,16 @@ test "the warning of an obstruction in January gives its own position and date" 
   tab.type("Date", "2026-01-14")
   expect copied(tab, "Radio warning").lines()[3]
     == "1. OBSTRUCTION, LEAST DEPTH 6.4 METRES, FOUND IN 60-08.00N 021-18.56W AT 141040 UTC JAN 2026."
+}
+
+test "an unconfirmed shoal is marked only as reported" {
+  tab = open_tab("/")
+  tab.click("Wreck on Cod Bank")
+  answer_feature(tab, "Shoal")
+  warning = copied(tab, "Radio warning").lines()
+  expect warning[2] == "CHART 701."
+  expect warning[3].starts_with("1. SHOAL, LEAST DEPTH 17.3 METRES, REPORTED, UNCONFIRMED, IN ")
+  expect entries(tab) == ["Insert depth 17 m marked “Rep (2026)”."]
 }
 
 test "there's a draft for each action that a chart gets" {

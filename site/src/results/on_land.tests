@@ -5,8 +5,9 @@ import ../rules/fixtures { is_inside, sides_of, spot_on }
 import ../rules/position { Position }
 import ../sea/layers
 import ../sea/plane { point_of }
-import ../steps { answer_position, answer_reading, copied, headline }
+import ../steps { answer_position, answer_reading, copied, headline, index_of, on_8_january }
 
+with Clock = on_8_january()
 with test_tabs
 
 fn expect_only_to_check(tab: BrowserTab, number: Int) {
@@ -69,6 +70,21 @@ test "the charts that draw water are still told of it" {
   expect copied(tab, "Radio warning").lines()[2] == "CHART 724."
   expect copied(tab, "Notice to Mariners").lines().filter(it => it.starts_with("Chart"))
     == ["Chart 701, Merrow Sea", "Chart 724, Selkie Channel"]
+}
+
+test "issuing and publishing leave the charts that draw land as they were" {
+  tab = open_tab("/")
+  answer_position(tab, "08.93", "20.11")
+  answer_reading(tab, "1")
+  tab.click("Issue")
+  expect headline(tab) == "No. Notice 1/2027 already covers it."
+  expect tab.texts(css("dd.charted")) == ["dries 2 m", "Land", "Land", "dries 1.6 m"]
+  expect copied(tab, "Note for the next edition").contains(
+    "The Tern Isles\nKeep the land, and file drying height 1 fm marked “R” with the sources.\n"
+  )
+
+  tab.click("Publish the week")
+  expect index_of(tab, "Weekly Notices 1/2027") == "Chart 701: 1/2027\nChart 724: 1/2027"
 }
 
 // For each chart that covers a position, from the smallest scale, whether it draws land there.

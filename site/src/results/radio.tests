@@ -1,7 +1,8 @@
 // What the radio says when the office has issued less water close by, but has told nobody yet.
 import test_tabs { BrowserTab, css, open_tab }
 import ../steps {
-  answer_position, answer_reading, answer_ships, ask, confirm, copied, entries, on_8_january,
+  answer_position, answer_reading, answer_ships, ask, confirm, copied, entries, index_of,
+  on_8_january,
 }
 
 with Clock = on_8_january()
@@ -40,7 +41,22 @@ test "a warning also gives the shallower figure that's waiting, until that's wit
   expect broadcast(tab) == plain and plain.size == 3
 }
 
-test "that comes after the depth in fathoms, and only if it's shallower than the new figure" {
+test "a warning that gives it is issued and cancelled with its text unchanged" {
+  tab = open_tab("/")
+  issue_quietly(tab)
+  tab.click("Issue")
+  expect tab.texts(css(".record h3")) == ["Notice 2/2027", "Warning 1/2027", "Notice 1/2027"]
+  issued = copied(tab, "Warning 1/2027")
+  expect issued.lines()[4] == "2. ALSO FOUND WITHIN 100 METRES, LEAST DEPTH 5.0 METRES."
+
+  tab.click("Publish the week")
+  expect tab.texts(css(".record[data-kind=warning] .badge")) == ["Cancelled"]
+  expect copied(tab, "Warning 1/2027") == issued
+  expect index_of(tab, "Weekly Notices 1/2027")
+    == "Chart 701: 1/2027\nChart 712: 1/2027, 2/2027\nChart 724: 1/2027, 2/2027"
+}
+
+test "the shallower figure comes after the depth in fathoms, and only if it's shallower than the new figure" {
   tab = open_tab("/")
   issue_quietly(tab)
   answer_reading(tab, "7.70")
