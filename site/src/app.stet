@@ -27,7 +27,7 @@ claim before keeping.empty() { dialog.confirm returned true }
 var answers = answers_in_address()
 var is_link_refused = link.is_cut_short()
 var asking: Question? = Question.position
-var viewed = best_chart(@answers)
+var viewed = opening_chart(@answers)
 var now = Clock.now()
 
 live report = @answers.report(@now)
@@ -90,15 +90,15 @@ action copy_link() {
   await copy_text(window.location.href, "Link")
 }
 
-fn best_chart(given: Answers) -> Chart {
+fn opening_chart(given: Answers) -> Chart {
   position = given.given_position() else return :sea
-  charts.covering(position).last() else :sea
+  charts.best_at(position) else :sea
 }
 
 fn show(given: Answers) {
   @answers = given
   @asking = Question.position
-  @viewed = best_chart(given)
+  @viewed = opening_chart(given)
 }
 
 // Replaces the answers, and offers to bring back any that someone had typed.

@@ -46,7 +46,7 @@ pub view ChartTable(
 
     @clicked = none
     place = position else return
-    if not @viewed.covers(place) { @viewed = charts.covering(place).last() else @viewed }
+    if not @viewed.covers(place) { @viewed = charts.best_at(place) else @viewed }
   }
 
   <section class="chart-table" aria-label="Charts">
@@ -81,9 +81,7 @@ pub view ChartTable(
         if @viewed.style == :decimetres { "Depths are in metres, and 7₄ is 7.4 m." }
         if @viewed.style == :whole_metres { "Depths are in whole metres." }
         " Underlined figures dry at low water."
-        if not overprint.by_chart[Int(@viewed)].labels.is_empty() {
-          " Boxed ones are from Notices."
-        }
+        if overprint.has_figures(@viewed) { " Boxed ones are from Notices." }
       }
     </p>
   </section>
@@ -98,7 +96,7 @@ fn position_under(click: PointerEvent, chart: Chart) -> Position? {
 }
 
 view Paper(chart: Chart, position: Position?) {
-  live lettered = overprint.by_chart[Int(chart)]
+  live lettered = overprint.on(chart)
 
   // The width is only an upper limit, without which the zooming frame would shrink the chart.
   <svg

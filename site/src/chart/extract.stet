@@ -42,7 +42,7 @@ pub view Extract(decision: Decision, position: Position) {
   live spot = point_of(position).on_sheet(@chart)
   live nearest = point_of(decision.charted.sounding.position).on_sheet(@chart)
   live corner = top_left(@spot)
-  live lettered = overprint.by_chart[Int(@chart)]
+  live lettered = overprint.on(@chart)
   live issued = @lettered.labels.filter(it => is_within(it.place, @corner))
   live label = label_spot(@spot, @nearest, @corner, @issued)
   live compared: Point? = if decision.charted.notice is some(number) {

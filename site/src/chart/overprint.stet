@@ -2,11 +2,15 @@
 import ../register/keeping
 import ../rules/charts { Chart }
 import ../sea/plane { Point }
-import ./lettering { Label }
+import ./lettering { Label, Lettering }
 import ./sheet
 
 // This changes with the register, and not as anyone types.
-pub live by_chart = Chart.all.map(chart => lettering.of(chart, keeping.issued))
+live by_chart = Chart.all.map(chart => lettering.of(chart, keeping.issued))
+
+pub fn on(chart: Chart) -> Lettering { @by_chart[Int(chart)] }
+
+pub fn has_figures(chart: Chart) -> Bool { not @by_chart[Int(chart)].labels.is_empty() }
 
 pub view Overprint(labels: [Label], struck_soundings: [Point]) {
   for i, spot in struck_soundings key i { <Strike place={spot}/> }

@@ -18,7 +18,7 @@ pub view Cards(report: Report, decided: [Decision]) {
   </ul>
   <p class="key muted">
     "The new depth is in magenta, and the sounding that it's compared with is ringed. "
-    if decided.any(it => not overprint.by_chart[Int(it.chart)].labels.is_empty()) {
+    if decided.any(it => overprint.has_figures(it.chart)) {
       "Issued figures are boxed in green, and what they replace is struck through. "
     }
     if @others.size == 1 { "Chart {@others[0]} doesn't cover the position." }

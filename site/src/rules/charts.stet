@@ -46,17 +46,27 @@ pub fn covering(position: Position) -> List<Chart> {
   Chart.all.filter(chart => chart.covers(position))
 }
 
-pub fn Chart.is_best_at(self, position: Position) -> Bool {
-  @covers(position) and not Chart.all.any(other => other.scale < @scale and other.covers(position))
+pub spec fn is_largest_scale(chart: Chart, position: Position) -> Bool {
+  every other: Chart {
+    if other.covers(position) { other.scale >= chart.scale }
+  }
 }
 
-// Mariners steer by the largest scale that there is, so they leave an overview for that.
+// The largest-scale chart that covers the position, which is the one that mariners steer by.
+pub fn best_at(position: Position) -> Chart? {
+  claim every chart: Chart {
+    (result == chart) == (chart.covers(position) and is_largest_scale(chart, position))
+  }
+
+  Chart.all.last_where(chart => chart.covers(position))
+}
+
+// Mariners leave an overview for any chart at a larger scale.
 pub fn Chart.is_overview_at(self, position: Position) -> Bool {
   claim result
     == (@scale >= 150_000 and any other: Chart { other.scale < @scale and other.covers(position) })
 
-  @scale >= overview_scale
-    and Chart.all.any(other => other.scale < @scale and other.covers(position))
+  @scale >= overview_scale and best_at(position) is some(best) and best.scale < @scale
 }
 
 // Only the year of a survey is known, so a reading from that same year counts as the later.

@@ -2,7 +2,7 @@
 import ../sea/layers
 import ./amendments { Amendment }
 import ./charted { Charted, Depths }
-import ./charts { Chart }
+import ./charts { Chart, is_largest_scale }
 import ./depth { Depth, Reading, Tide }
 import ./policy { Action, Rule, Setting }
 import ./position { Position }
@@ -31,12 +31,6 @@ pub fn decide(report: Report, issued: [Amendment]) -> List<Decision> {
   charts.covering(report.position).map(chart => decide_for(chart, report, issued))
 }
 
-spec fn is_largest_scale(chart: Chart, position: Position) -> Bool {
-  every other: Chart {
-    if other.covers(position) { other.scale >= chart.scale }
-  }
-}
-
 // A position is on land if the largest-scale chart that covers it draws it so.
 spec fn is_land_by(chart: Chart, position: Position) -> Bool {
   chart.covers(position)
@@ -54,7 +48,7 @@ pub fn chart_showing_land(position: Position) -> Chart? {
   claim terminates
   claim every chart: Chart { (result == chart) == is_land_by(chart, position) }
 
-  best = try charts.covering(position).last()
+  best = try charts.best_at(position)
   if layers.is_inside_coastline(best, position) { best } else { none }
 }
 
@@ -183,7 +177,7 @@ fn setting(chart: Chart, report: Report, shown: Charted, depths: Depths) -> Sett
     needed: report.ships.needed(),
     is_resurveyed: chart.was_surveyed_after(report.day),
     is_overview: chart.is_overview_at(report.position),
-    is_best_chart: chart.is_best_at(report.position),
+    is_best_chart: charts.best_at(report.position) == chart,
     fouls_gear: report.feature.fouls_gear(),
     deep_contour: shown.deep_contour,
     marked: depths.marked,

@@ -5,7 +5,7 @@ import ./plane { Point, at }
 // Ground that's higher than this is never covered.
 pub const shoreline = -3.0
 
-const coasts: List<List<(F64, F64)>> = [
+const corners: List<List<(F64, F64)>> = [
   [
     (4.6, -2.0), (5.3, 0.6), (7.0, 1.5), (8.2, 1.3), (8.9, 2.6), (10.3, 2.7), (11.0, 3.9),
     (12.1, 4.3), (12.7, 5.2), (13.4, 4.8), (13.9, 4.3), (14.4, 4.05), (14.55, 3.6), (15.2, 3.4),
@@ -17,6 +17,8 @@ const coasts: List<List<(F64, F64)>> = [
   [(9.8, 6.1), (10.4, 5.6), (10.9, 5.9), (10.4, 6.5)],
   [(4.6, 11.6), (5.1, 11.4), (5.0, 11.9)],
 ]
+
+const coasts: List<List<Point>> = corners.map(coast => coast.map(((x, y)) => at(x, y)))
 
 // A bank or a channel, which draws the seabed near a line toward a depth of its own.
 data Feature { from: Point, to: Point, width: F64, depth: F64 }
@@ -47,21 +49,14 @@ pub fn depth_at(point: Point) -> F64 {
 
 // This is negative on land.
 fn miles_offshore(point: Point) -> F64 {
-  var nearest = 99.0, is_ashore = false
+  var nearest = 99.0
   for coast in coasts {
-    for i, (x, y) in coast {
-      (next_x, next_y) = coast[(i + 1) % coast.size]
-      nearest = min(nearest, point.distance_to_segment(at(x, y), at(next_x, next_y)))
-
-      // A line due east from a point on land crosses the coast an odd number of times.
-      is_level = (y > point.y) != (next_y > point.y)
-      if is_level and point.x < x + (point.y - y) / (next_y - y) * (next_x - x) {
-        is_ashore = not is_ashore
-      }
+    for i, corner in coast {
+      nearest = min(nearest, point.distance_to_segment(corner, coast[(i + 1) % coast.size]))
     }
   }
 
-  if is_ashore { -nearest } else { nearest }
+  if coasts.any(coast => point.is_inside(coast)) { -nearest } else { nearest }
 }
 
 // Smooth noise from about -1 to 1, with detail at several sizes. Each seed has its own pattern.
