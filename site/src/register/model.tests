@@ -44,7 +44,7 @@ fn action_at(shown: Depth, chart: Chart, report: Report) -> Action {
     is_best_chart: false,
     fouls_gear: false,
     deep_contour: none,
-    marked: none,
+    marked_depth: none,
   }).action
 }
 

@@ -4,7 +4,6 @@ import ../chart/overprint
 import ../rules/charts { Chart }
 import ../rules/decisions { Decision }
 import ../rules/report { Report }
-import ../sea/layers
 import ../words/phrases
 import ../words/reasons
 import ./action_marks { ActionBadge }
@@ -39,7 +38,7 @@ view Card(decision: Decision, report: Report) {
     <dl>
       <div>
         <dt>"Shows now"</dt>
-        if layers.is_inside_coastline(@chart, report.position) {
+        if decision.charted.is_land {
           <dd class="charted">"Land"</dd>
           <dd class="note">"inside the coastline"</dd>
         } else {

@@ -5,17 +5,23 @@ import ./amendments { Amendment, Number }
 import ./charts { Chart }
 import ./depth { Depth }
 import ./position { Position }
-import ./report { Feature }
 
 // `sounding` is the nearest one, and `depth` is its own unless the contours rule that out. If
 // there's a `notice`, the depth is that Notice's figure instead. `deep_contour` is the contour on
-// the deep side of the position.
-pub data Charted { depth: Depth, sounding: Sounding, deep_contour: Depth?, notice: Number? = none }
+// the deep side of the position. A chart that draws land there promises no water, whatever `depth`
+// is.
+pub data Charted {
+  depth: Depth,
+  sounding: Sounding,
+  deep_contour: Depth?,
+  is_land: Bool,
+  notice: Number? = none,
+}
 
 pub fn Charted.is_from_contour(self) -> Bool { @notice is none and @depth != @sounding.depth }
 
-// Whether this is what a mariner reads at the position from this chart's own soundings and
-// contours.
+// Whether this is what a mariner reads at the position from this chart's own soundings,
+// contours and coastline.
 pub spec fn is_read_from(chart: Chart, position: Position, shown: Charted) -> Bool {
   printed = soundings.printed_on(chart)
   distance = position.separation(shown.sounding.position)
@@ -39,13 +45,21 @@ pub spec fn is_read_from(chart: Chart, position: Position, shown: Charted) -> Bo
     and is_nearest
     and is_between_contours
     and shown.deep_contour == span.most
+    and shown.is_land == layers.is_inside_coastline(chart, position)
 }
 
 // The printed depth, which no Notice changes.
 pub fn on(chart: Chart, position: Position) -> Charted {
   claim is_read_from(chart, position, result) and result.notice is none
 
-  interpret(soundings.printed_on(chart), layers.span_at(chart, position), position)
+  span = layers.span_at(chart, position)
+  Nearest { sounding, depth } = interpret(soundings.printed_on(chart), span, position)
+  Charted {
+    depth,
+    sounding,
+    deep_contour: span.most,
+    is_land: layers.is_inside_coastline(chart, position),
+  }
 }
 
 // Which issued figures count: all of them, or just those that mariners have been told of.
@@ -76,6 +90,7 @@ pub spec fn is_least(
 
   shown.sounding == printed.sounding
     and shown.deep_contour == printed.deep_contour
+    and shown.is_land == printed.is_land
     and has_its_source
     and every other in issued {
       if counts(other, chart, position, counting) { shown.depth <= other.depth }
@@ -86,15 +101,31 @@ spec fn counts(amendment: Amendment, chart: Chart, position: Position, counting:
   amendment.is_near(chart, position) and (counting == :everything or amendment.is_told)
 }
 
-pub fn amended(
+// What a chart shows by each way of counting.
+pub data Depths { everything: Charted, told: Charted }
+
+pub fn depths(chart: Chart, position: Position, issued: [Amendment]) -> Depths {
+  claim is_least(chart, position, issued, :everything, result.everything)
+  claim is_least(chart, position, issued, :told, result.told)
+
+  printed = on(chart, position)
+  Depths {
+    everything: amended(printed, chart, position, issued, :everything),
+    told: amended(printed, chart, position, issued, :told),
+  }
+}
+
+fn amended(
+  printed: Charted,
   chart: Chart,
   position: Position,
   issued: [Amendment],
   counting: Counting,
 ) -> Charted {
+  proved require printed == on(chart, position)
   claim is_least(chart, position, issued, counting, result)
 
-  var shown = on(chart, position)
+  var shown = printed
   for amendment in issued {
     if counting == :told and not amendment.is_told { continue }
     if amendment.is_near(chart, position) and amendment.depth < shown.depth {
@@ -105,42 +136,12 @@ pub fn amended(
   shown
 }
 
-pub spec fn marks(figure: Amendment, chart: Chart, position: Position, feature: Feature) -> Bool {
-  figure.is_near(chart, position) and figure.feature == feature
-}
-
-// The least depth at which an issued figure marks this wreck or obstruction.
-fn marked(chart: Chart, position: Position, feature: Feature, issued: [Amendment]) -> Depth? {
-  claim (result is none)
-    == not (feature is :wreck | :obstruction
-      and any it in issued { marks(it, chart, position, feature) })
-  claim result is none or any found in issued {
-    result == found.depth and marks(found, chart, position, feature) and every other in issued {
-      if marks(other, chart, position, feature) { found.depth <= other.depth }
-    }
-  }
-
-  if not feature.fouls_gear() { return none }
-  marking = issued.filter(it => it.feature == feature and it.is_near(chart, position))
-  marking.min_by(it => it.depth)?.depth
-}
-
-// A chart's depth by each way of counting, the depth at which it marks the feature, and whether it
-// draws land. None of them depends on the reading.
-pub data Depths { everything: Charted, told: Charted, marked: Depth?, is_land: Bool }
-
-pub fn depths(chart: Chart, position: Position, feature: Feature, issued: [Amendment]) -> Depths {
-  Depths {
-    everything: amended(chart, position, issued, :everything),
-    told: amended(chart, position, issued, :told),
-    marked: marked(chart, position, feature, issued),
-    is_land: layers.is_inside_coastline(chart, position),
-  }
-}
+// The nearest sounding, and the depth that it stands for at a position.
+data Nearest { sounding: Sounding, depth: Depth }
 
 // A sounding says nothing about the far side of a contour. Of two that are equally near, this takes
 // the deeper, which would lead a ship onto the new depth.
-fn interpret(printed: [Sounding], span: Span, position: Position) -> Charted {
+fn interpret(printed: [Sounding], span: Span, position: Position) -> Nearest {
   require not printed.is_empty()
   spec distance = position.separation(result.sounding.position)
   claim printed.has(result.sounding)
@@ -159,7 +160,7 @@ fn interpret(printed: [Sounding], span: Span, position: Position) -> Charted {
   sounding = printed.min_by(sounding => (position.separation(sounding.position), -sounding.depth))
     else panic("a list that isn't empty has a least item")
   promised = max(sounding.depth, span.least else sounding.depth)
-  Charted { depth: min(promised, span.most else promised), sounding, deep_contour: span.most }
+  Nearest { sounding, depth: min(promised, span.most else promised) }
 }
 
 const here = Position { north: 5, west: 5 }

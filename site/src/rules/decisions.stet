@@ -1,13 +1,14 @@
 // Puts a report to each chart that covers it.
 import ../sea/layers
 import ./amendments { Amendment }
-import ./charted { Charted, Depths }
+import ./charted { Charted }
 import ./charts { Chart, is_largest_scale }
 import ./depth { Depth, Reading, Tide }
 import ./policy { Action, Rule, Setting }
 import ./position { Position }
 import ./report { Feature, Method, Report, Ships, exact_depth }
 import ./rounding { Figure }
+import ./wrecks
 
 // `figure` is the new depth as this chart would print it.
 pub data Decision { chart: Chart, charted: Charted, figure: Figure, rule: Rule }
@@ -66,11 +67,6 @@ spec fn is_wreck_to_mark(chart: Chart, report: Report, shown: Depth) -> Bool {
     }
 }
 
-// Whether this figure has put the report's feature on the chart, no deeper than it was found.
-spec fn marks(figure: Amendment, chart: Chart, report: Report) -> Bool {
-  charted.marks(figure, chart, report.position, report.feature) and figure.depth <= report.depth()
-}
-
 pub fn decide_for(chart: Chart, report: Report, issued: [Amendment]) -> Decision {
   claim never panics
   claim terminates
@@ -121,7 +117,7 @@ pub fn decide_for(chart: Chart, report: Report, issued: [Amendment]) -> Decision
   // An overview gets the warning too, where there's no better chart to steer by.
   claim (result.action() == :warning)
     == (not is_land
-      and report.depth() < charted.amended(chart, report.position, issued, :told).depth
+      and report.depth() < charted.depths(chart, report.position, issued).told.depth
       and report.endangers_ships()
       and chart.survey_year <= report.day.year
       and (chart.scale < 150_000 or is_largest_scale(chart, report.position)))
@@ -132,7 +128,11 @@ pub fn decide_for(chart: Chart, report: Report, issued: [Amendment]) -> Decision
 
   // A wreck or an obstruction is marked just on the policy's terms, and only until a Notice has it.
   spec is_to_mark = is_wreck_to_mark(chart, report, result.charted.depth)
-  spec is_marked = any figure in issued { marks(figure, chart, report) }
+  spec is_marked = any amendment in issued {
+    wrecks.is_mark_of(amendment, report.feature, chart, report.position)
+      and amendment.depth <= report.depth()
+  }
+
   claim (result.rule == :unmarked_wreck) == (is_to_mark and not is_marked)
   claim if is_to_mark and not is_marked { result.action() == :correction }
 
@@ -147,32 +147,29 @@ pub fn decide_for(chart: Chart, report: Report, issued: [Amendment]) -> Decision
       == (policy.is_enough_shallower(report.depth(), result.charted.depth) and report.depth() < 30)
   }
 
-  decide_by(chart, report, charted.depths(chart, report.position, report.feature, issued))
+  basis(chart, report, issued).decide(report.depth())
 }
 
-// A Notice that has told nobody can't stand in the way of a warning.
-pub fn decide_by(chart: Chart, report: Report, depths: Depths) -> Decision {
-  as_told = compare(chart, report, depths.told, depths)
-  if as_told.action() == :warning {
-    as_told
-  } else {
-    compare(chart, report, depths.everything, depths)
-  }
-}
+// All that a chart's decision rests on apart from the new depth, so it serves for any reading. It
+// has a footing for each way of counting the issued figures.
+pub type Basis { chart: Chart, everything: Footing, told: Footing }
 
-fn compare(chart: Chart, report: Report, shown: Charted, depths: Depths) -> Decision {
-  Decision {
+data Footing { charted: Charted, setting: Setting }
+
+pub fn basis(chart: Chart, report: Report, issued: [Amendment]) -> Basis {
+  shown = charted.depths(chart, report.position, issued)
+  marked_depth = wrecks.marked_depth(report.feature, chart, report.position, issued)
+  Basis {
     chart,
-    charted: shown,
-    figure: rounding.figure(report.depth(), chart.style),
-    rule: policy.rule_for(report.depth(), setting(chart, report, shown, depths)),
+    everything: footing(chart, report, shown.everything, marked_depth),
+    told: footing(chart, report, shown.told, marked_depth),
   }
 }
 
-fn setting(chart: Chart, report: Report, shown: Charted, depths: Depths) -> Setting {
-  Setting {
+fn footing(chart: Chart, report: Report, shown: Charted, marked_depth: Depth?) -> Footing {
+  setting = Setting {
     charted: shown.depth,
-    is_land: depths.is_land,
+    is_land: shown.is_land,
     doubt: report.method.doubt,
     needed: report.ships.needed(),
     is_resurveyed: chart.was_surveyed_after(report.day),
@@ -180,7 +177,21 @@ fn setting(chart: Chart, report: Report, shown: Charted, depths: Depths) -> Sett
     is_best_chart: charts.best_at(report.position) == chart,
     fouls_gear: report.feature.fouls_gear(),
     deep_contour: shown.deep_contour,
-    marked: depths.marked,
+    marked_depth,
+  }
+
+  Footing { charted: shown, setting }
+}
+
+// A Notice that has told nobody can't stand in the way of a warning.
+pub fn Basis.decide(self, depth: Depth) -> Decision {
+  is_warned = policy.rule_for(depth, @told.setting).action == :warning
+  chosen = if is_warned { @told } else { @everything }
+  Decision {
+    chart: @chart,
+    charted: chosen.charted,
+    figure: rounding.figure(depth, @chart.style),
+    rule: policy.rule_for(depth, chosen.setting),
   }
 }
 
@@ -292,7 +303,7 @@ pub proof fn shallower_reading_never_eases_the_verdict(
 pub proof fn hidden_danger_is_broadcast(report: Report, chart: Chart, issued: [Amendment]) {
   require chart.covers(report.position) and chart.survey_year <= report.day.year
   require is_largest_scale(chart, report.position) and not is_on_land(report.position)
-  require report.depth() < charted.amended(chart, report.position, issued, :told).depth
+  require report.depth() < charted.depths(chart, report.position, issued).told.depth
   require report.depth() < report.ships.draught
   claim outcome(report.position, decide(report, issued)) == :decided(:warning)
 

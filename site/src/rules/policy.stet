@@ -52,7 +52,7 @@ pub data Setting {
   // The chart's contour on the deep side of the position.
   deep_contour: Depth?,
   // The least depth at which a Notice has marked that same feature there.
-  marked: Depth?,
+  marked_depth: Depth?,
 }
 
 pub const deep_water: Metres = 30
@@ -68,15 +68,21 @@ pub spec fn is_enough_shallower(depth: Depth, charted: Depth) -> Bool {
   gain >= 2 or (gain >= 1 and charted <= 30) or (gain >= 0.5 and charted <= 10)
 }
 
-// Whether this is a wreck or an obstruction that the chart has to mark, though its depth is no
+// Whether the ships could touch bottom, if the spot is as much shallower as it might be.
+fn Setting.endangers_ships(self, depth: Depth) -> Bool { depth - @doubt < @needed }
+
+// All the terms of rule 1. The chart has to mark this wreck or obstruction, though its depth is no
 // news.
-fn needs_marking(depth: Depth, setting: Setting) -> Bool {
+fn is_unmarked_wreck(depth: Depth, setting: Setting) -> Bool {
   setting.fouls_gear
-    and depth - setting.doubt < setting.needed
+    and setting.endangers_ships(depth)
     and depth >= setting.charted
     and setting.is_best_chart
+    and not setting.is_land
     and not setting.is_resurveyed
     and not (setting.deep_contour is some(contour) and depth >= contour)
+    // Without this, a wreck that had just been issued would need the same Notice again.
+    and not (setting.marked_depth is some(marked) and marked <= depth)
 }
 
 pub fn rule_for(depth: Depth, setting: Setting) -> Rule {
@@ -102,13 +108,9 @@ pub fn rule_for(depth: Depth, setting: Setting) -> Rule {
       == (is_news and is_enough and depth < 30 and not setting.is_resurveyed)
   }
 
-  if setting.is_land { return :already_shown }
-
-  // Without this, a wreck that had just been issued would need the same Notice again.
-  is_marked = setting.marked is some(least) and least <= depth
-  if needs_marking(depth, setting) and not is_marked { return :unmarked_wreck }
-  if depth >= setting.charted { return :already_shown }
-  if depth - setting.doubt < setting.needed {
+  if is_unmarked_wreck(depth, setting) { return :unmarked_wreck }
+  if setting.is_land or depth >= setting.charted { return :already_shown }
+  if setting.endangers_ships(depth) {
     if setting.is_resurveyed { return :danger_resurveyed }
     return if setting.is_overview { :danger_on_overview } else { :danger }
   }

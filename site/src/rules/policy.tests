@@ -9,7 +9,7 @@ fn charted_at(charted: Depth) -> Setting {
     is_best_chart: true,
     fouls_gear: false,
     deep_contour: none,
-    marked: none,
+    marked_depth: none,
   }
 }
 
@@ -61,8 +61,8 @@ test "a wreck is marked though its depth is no news, but only on all of the rule
   expect rule_for(6, Setting { ..wreck, is_resurveyed: true }) == :already_shown
   expect rule_for(5.99, Setting { ..wreck, deep_contour: 6 }) == :unmarked_wreck
   expect rule_for(6, Setting { ..wreck, deep_contour: 6 }) == :already_shown
-  expect rule_for(5.99, Setting { ..wreck, marked: 6 }) == :unmarked_wreck
-  expect rule_for(6, Setting { ..wreck, marked: 6 }) == :already_shown
+  expect rule_for(5.99, Setting { ..wreck, marked_depth: 6 }) == :unmarked_wreck
+  expect rule_for(6, Setting { ..wreck, marked_depth: 6 }) == :already_shown
 }
 
 test "land waits by rule 2, whatever else is true" (depth: Depth, setting: Setting) {

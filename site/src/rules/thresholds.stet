@@ -1,15 +1,13 @@
 // Finds the readings at which a chart's decision would change, if every other answer stayed.
 import ./amendments { Amendment }
-import ./charted { Depths }
 import ./charts { Chart }
-import ./decisions
+import ./decisions { Basis }
 import ./depth { Hundredths, Reading }
 import ./policy { Action }
 import ./report { Report }
 
-fn reaches(action: Action, chart: Chart, report: Report, depths: Depths, reading: Reading) -> Bool {
-  decisions.decide_by(chart, Report { ..report, reading }, depths).action().urgency()
-    >= action.urgency()
+fn reaches(action: Action, basis: Basis, report: Report, reading: Reading) -> Bool {
+  basis.decide(Report { ..report, reading }.depth()).action().urgency() >= action.urgency()
 }
 
 // The deepest reading that earns this action or a more urgent one. It's none if no reading does.
@@ -27,18 +25,17 @@ pub fn deepest_reading_for(
       == (result is some(limit) and reading <= limit)
   }
 
-  depths = charted.depths(chart, report.position, report.feature, issued)
+  basis = decisions.basis(chart, report, issued)
 
   // Halving works because a shallower reading is never less urgent.
   var reached = -1, missed = 1_000_000
   while missed - reached > 1 {
     invariant -1 <= reached < missed <= 1_000_000
-    invariant reached == -1 or reaches(action, chart, report, depths, Hundredths.units(reached))
-    invariant missed == 1_000_000
-      or not reaches(action, chart, report, depths, Hundredths.units(missed))
+    invariant reached == -1 or reaches(action, basis, report, Hundredths.units(reached))
+    invariant missed == 1_000_000 or not reaches(action, basis, report, Hundredths.units(missed))
 
     middle = (reached + missed) / 2
-    if reaches(action, chart, report, depths, Hundredths.units(middle)) {
+    if reaches(action, basis, report, Hundredths.units(middle)) {
       reached = middle
     } else {
       missed = middle

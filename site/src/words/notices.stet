@@ -311,7 +311,7 @@ fn advice(decision: Decision, report: Report, issued: [Amendment]) -> Text {
   charted = reasons.printed(decision.charted.depth, decision.chart)
   found = legend(decision.figure, report)
   match decision.rule {
-    :already_shown if layers.is_inside_coastline(decision.chart, report.position) =>
+    :already_shown if decision.charted.is_land =>
       "Keep the land, and file {found} with the sources."
     :already_shown => "Keep {charted}, and file {found} with the sources."
     _ if decision.chart.was_surveyed_after(report.day) =>
