@@ -5,6 +5,7 @@ import ../rules/amendments { Amendment, Number, Replaced }
 import ../rules/charts { Chart }
 import ../rules/decisions
 import ../rules/depth { Depth }
+import ../rules/issuing
 import ../rules/position { Position }
 import ../rules/replacing
 import ../rules/report { Feature, Report, exact_depth }
@@ -195,7 +196,7 @@ pub fn Register.issue(edit self, report: Report, day: Date) -> Notice {
   }
 
   claim if succeeds {
-    if @amendments() returns after { decisions.is_dealt_with(report, before, after) }
+    if @amendments() returns after { issuing.is_dealt_with(report, before, after) }
   }
 
   claim if succeeds {
@@ -239,7 +240,7 @@ proof fn entries_deal_with_the_report(
   require notice.state == :waiting
   require notice.warning is not none
     or not decisions.decide(report, before).any(it => it.action() == :warning)
-  claim decisions.is_dealt_with(report, before, after)
+  claim issuing.is_dealt_with(report, before, after)
 
   added = notice.amendments()
   corrected = decisions.decide(report, before).filter(it => it.action() != :next_edition)
@@ -251,7 +252,7 @@ proof fn entries_deal_with_the_report(
       and added[i].depth <= report.depth()
   }
 
-  decisions.issuing_deals_with_a_report(report, before, after)
+  issuing.issuing_deals_with_a_report(report, before, after)
 }
 
 proof fn entries_are_sound(report: Report, before: [Amendment], notice: Notice) {

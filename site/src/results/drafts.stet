@@ -2,7 +2,7 @@
 import ../copying { TakeAway }
 import ../register/issue_bar { IssueBar }
 import ../rules/amendments { Amendment }
-import ../rules/decisions
+import ../rules/outcomes
 import ../rules/report { Report }
 import ../words/cautions
 import ../words/notices { Draft }
@@ -11,7 +11,7 @@ import ./action_marks { ActionIcon }
 pub view Drafts(report: Report, issued: [Amendment]) {
   live drafts = notices.draft(report, issued)
 
-  if decisions.chart_showing_land(report.position) is some(chart) {
+  if outcomes.chart_showing_land(report.position) is some(chart) {
     <p class="alert">{cautions.on_land(chart)}</p>
   }
   for caution in cautions.about(report, issued) { <p class="alert warning">{caution}</p> }

@@ -3,6 +3,7 @@ import test_tabs { css, open_tab }
 import ../rules/charts { Chart }
 import ../rules/depth { Hundredths, Unit }
 import ../rules/fixtures { in_the_channel, spot_on }
+import ../rules/outcomes
 import ../rules/rounding
 import ../steps { copied }
 import ../words/notices
@@ -44,7 +45,7 @@ fn expect_page_to_show(report: Report) {
   expect tab.texts(css(".decision h3")) == names and tab.texts(css(".rung h4")) == names
   expect tab.texts(css(".decision .action-badge")) == actions
   expect tab.texts(css(".rung .action-badge")) == actions
-  :decided(overall) = decisions.outcome(report.position, decided) else panic("it's on land")
+  :decided(overall) = outcomes.of(report.position, decided) else panic("it's on land")
   expect tab.attribute(css(".verdict"), "data-action") == overall.name
   expect tab.texts(css("dd.found")) == decided.map(decision => decision.figure.text())
   expect tab.texts(css("dd.charted"))

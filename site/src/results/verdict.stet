@@ -3,6 +3,7 @@ import icons { Icon }
 import ../rules/amendments { Amendment, Number }
 import ../rules/answers { Question }
 import ../rules/decisions { Decision }
+import ../rules/outcomes
 import ../rules/policy { Action }
 import ../rules/report { Report }
 import ../words/cautions
@@ -36,7 +37,7 @@ pub view Verdict(
   is_register_unreadable: Bool,
   on.explain,
 ) {
-  live outcome = decisions.outcome(report.position, decided)
+  live outcome = outcomes.of(report.position, decided)
   live overall: Action? = if @outcome is :decided(action) { action } else { none }
 
   <div class="verdict" data-action={@overall}>

@@ -3,10 +3,9 @@ import ../sea/layers
 import ./amendments { Amendment }
 import ./charted { Charted }
 import ./charts { Chart, is_largest_scale }
-import ./depth { Depth, Reading, Tide }
+import ./depth { Depth }
 import ./policy { Action, Rule, Setting }
-import ./position { Position }
-import ./report { Feature, Method, Report, Ships, exact_depth }
+import ./report { Report, exact_depth }
 import ./rounding { Figure }
 import ./wrecks
 
@@ -30,27 +29,6 @@ pub fn decide(report: Report, issued: [Amendment]) -> List<Decision> {
   claim every decision in result { decision == decide_for(decision.chart, report, issued) }
 
   charts.covering(report.position).map(chart => decide_for(chart, report, issued))
-}
-
-// A position is on land if the largest-scale chart that covers it draws it so.
-spec fn is_land_by(chart: Chart, position: Position) -> Bool {
-  chart.covers(position)
-    and is_largest_scale(chart, position)
-    and layers.is_inside_coastline(chart, position)
-}
-
-pub spec fn is_on_land(position: Position) -> Bool {
-  any chart: Chart { is_land_by(chart, position) }
-}
-
-// The chart that puts the position on land, if it's on land.
-pub fn chart_showing_land(position: Position) -> Chart? {
-  claim never panics
-  claim terminates
-  claim every chart: Chart { (result == chart) == is_land_by(chart, position) }
-
-  best = try charts.best_at(position)
-  if layers.is_inside_coastline(best, position) { best } else { none }
 }
 
 // The terms of rule 1, for a chart that shows this depth.
@@ -192,210 +170,5 @@ pub fn Basis.decide(self, depth: Depth) -> Decision {
     charted: chosen.charted,
     figure: rounding.figure(depth, @chart.style),
     rule: policy.rule_for(depth, chosen.setting),
-  }
-}
-
-// The office's answer as a whole. Only `decided` is a yes or a no.
-pub type Outcome = off_the_charts | on_land(Chart) | decided(Action)
-
-pub fn outcome(position: Position, decisions: [Decision]) -> Outcome {
-  claim never panics
-  claim terminates
-
-  // A position on land is a slip, and what was found elsewhere may be a danger.
-  claim (result is :on_land(_)) == is_on_land(position)
-  claim match result {
-    :off_the_charts => decisions.is_empty()
-    :on_land(chart) => is_land_by(chart, position)
-    :decided(action) => most_urgent(decisions) == action
-  }
-
-  if chart_showing_land(position) is some(chart) { return :on_land(chart) }
-  :decided(most_urgent(decisions) else return :off_the_charts)
-}
-
-fn most_urgent(decisions: [Decision]) -> Action? {
-  claim never panics
-  claim terminates
-  claim (result is none) == decisions.is_empty()
-  claim if result is some(action) {
-    (any decision in decisions { decision.action() == action })
-      and every decision in decisions { decision.action().urgency() <= action.urgency() }
-  }
-
-  decisions.max_by(decision => decision.action().urgency())?.action()
-}
-
-spec fn is_at_least_as_urgent(worse: [Decision], before: [Decision]) -> Bool {
-  worse.size == before.size and every i in 0..before.size {
-    worse[i].chart == before[i].chart
-      and worse[i].action().urgency() >= before[i].action().urgency()
-  }
-}
-
-pub proof fn shallower_reading_is_never_less_urgent(
-  report: Report,
-  reading: Reading,
-  issued: [Amendment],
-) {
-  require reading <= report.reading
-  claim is_at_least_as_urgent(decide(Report { ..report, reading }, issued), decide(report, issued))
-
-  // It holds for each chart by itself.
-  prove every chart: Chart {
-    decide_for(chart, Report { ..report, reading }, issued).action().urgency()
-      >= decide_for(chart, report, issued).action().urgency()
-  }
-}
-
-// The same goes for a higher tide, a less reliable method and deeper ships.
-pub proof fn worse_answers_are_never_less_urgent(
-  report: Report,
-  tide: Tide,
-  method: Method,
-  ships: Ships,
-  issued: [Amendment],
-) {
-  require tide >= report.tide
-    and Int(method) >= Int(report.method)
-    and Int(ships) >= Int(report.ships)
-  claim is_at_least_as_urgent(
-    decide(Report { ..report, tide, method, ships }, issued),
-    decide(report, issued),
-  )
-}
-
-// Calling a shoal anything else is never less urgent, and warns of the same charts. It changes only
-// the largest-scale chart's decision, and only if that would have waited.
-pub proof fn naming_a_shoal_only_adds_a_correction(
-  report: Report,
-  feature: Feature,
-  chart: Chart,
-  issued: [Amendment],
-) {
-  require report.feature == :shoal
-
-  spec shoal = decide_for(chart, report, issued)
-  spec named = decide_for(chart, Report { ..report, feature }, issued)
-  claim named.action().urgency() >= shoal.action().urgency()
-  claim (named.action() == :warning) == (shoal.action() == :warning)
-  claim named == shoal
-    or (shoal.action() == :next_edition and is_largest_scale(chart, report.position))
-}
-
-// The verdict at the top of the page follows the same rule as each chart.
-pub proof fn shallower_reading_never_eases_the_verdict(
-  report: Report,
-  reading: Reading,
-  issued: [Amendment],
-) {
-  require reading <= report.reading
-  claim if outcome(report.position, decide(report, issued)) is :decided(before) {
-    outcome(report.position, decide(Report { ..report, reading }, issued)) is :decided(after)
-      and after.urgency() >= before.urgency()
-  }
-
-  shallower_reading_is_never_less_urgent(report, reading, issued)
-}
-
-// If the chart that a ship steers by hides ground that it would strike, the verdict is to warn it.
-// A Notice that has told nobody makes no difference to that.
-pub proof fn hidden_danger_is_broadcast(report: Report, chart: Chart, issued: [Amendment]) {
-  require chart.covers(report.position) and chart.survey_year <= report.day.year
-  require is_largest_scale(chart, report.position) and not is_on_land(report.position)
-  require report.depth() < charted.depths(chart, report.position, issued).told.depth
-  require report.depth() < report.ships.draught
-  claim outcome(report.position, decide(report, issued)) == :decided(:warning)
-
-  // That chart gets a warning, and its decision is among those that the verdict goes by.
-  prove decide_for(chart, report, issued).action() == :warning
-  prove any decision in decide(report, issued) { decision.chart == chart }
-}
-
-// A depth gets the same decisions whatever its unit, its tide, its time of day or its reporter,
-// and whether it's called a shoal or a rock.
-pub proof fn only_the_depth_matters(report: Report, other: Report, issued: [Amendment]) {
-  require other.depth() == report.depth() and other.position == report.position
-  require other.day.year == report.day.year
-  require other.method == report.method and other.ships == report.ships
-  require other.feature == report.feature
-    or (other.feature is :shoal | :rock and report.feature is :shoal | :rock)
-  claim decide(other, issued) == decide(report, issued)
-}
-
-// Whether the figures went from `before` to `after` by issuing this report.
-pub spec fn is_issue_of(report: Report, before: [Amendment], after: [Amendment]) -> Bool {
-  before.size <= after.size
-    and (every i, figure in before { after[i] == figure })
-    and (every i in before.size..after.size { after[i].position == report.position })
-    and (every i in before.size..after.size { after[i].depth <= report.depth() })
-    and every decision in decide(report, before) {
-      decision.action() == :next_edition or any figure in after {
-        figure.chart == decision.chart
-          and figure.position == report.position
-          and figure.feature == report.feature
-          and figure.depth <= report.depth()
-          and (figure.is_told or decision.action() != :warning)
-      }
-    }
-}
-
-proof fn issued_report_needs_no_notice(
-  chart: Chart,
-  report: Report,
-  before: [Amendment],
-  after: [Amendment],
-) {
-  require is_issue_of(report, before, after) and chart.covers(report.position)
-  claim decide_for(chart, report, after).action() == :next_edition
-
-  prove any decision in decide(report, before) { decision == decide_for(chart, report, before) }
-}
-
-// Another report's charted depth is no deeper than it was, and beyond 100 m its decision is the
-// same.
-spec fn is_unharmed(
-  chart: Chart,
-  other: Report,
-  report: Report,
-  before: [Amendment],
-  after: [Amendment],
-) -> Bool {
-  (was, now) = (decide_for(chart, other, before), decide_for(chart, other, after))
-  now.charted.depth <= was.charted.depth
-    and (now == was or amendments.are_within_100_m(other.position, report.position))
-}
-
-proof fn issuing_does_no_harm(
-  chart: Chart,
-  other: Report,
-  report: Report,
-  before: [Amendment],
-  after: [Amendment],
-) {
-  require is_issue_of(report, before, after)
-  claim is_unharmed(chart, other, report, before, after)
-}
-
-// The report needs no further notice, and every other report is unharmed on every chart.
-pub spec fn is_dealt_with(report: Report, before: [Amendment], after: [Amendment]) -> Bool {
-  (every decision in decide(report, after) { decision.action() == :next_edition })
-    and every other: Report {
-      every chart: Chart { is_unharmed(chart, other, report, before, after) }
-    }
-}
-
-pub proof fn issuing_deals_with_a_report(report: Report, before: [Amendment], after: [Amendment]) {
-  require is_issue_of(report, before, after)
-  claim is_dealt_with(report, before, after)
-
-  prove every decision in decide(report, after) { decision.action() == :next_edition } by {
-    issued_report_needs_no_notice(decision.chart, report, before, after)
-  }
-
-  prove every other: Report {
-    every chart: Chart { is_unharmed(chart, other, report, before, after) }
-  } by {
-    issuing_does_no_harm(chart, other, report, before, after)
   }
 }

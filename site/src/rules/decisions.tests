@@ -1,5 +1,7 @@
 import time { Date }
 import ./fixtures { in_the_channel, issued_figure }
+import ./outcomes
+import ./position { Position }
 
 fn rules(report: Report) -> List<Rule> { decide(report, []).map(decision => decision.rule) }
 
@@ -48,7 +50,7 @@ test "where the small-scale chart is the only one, it gets the warning" {
 test "off the charts there's nothing to decide" {
   position = Position { north: 30, west: 10 }
   decisions = decide(Report { ..in_the_channel, position }, [])
-  expect decisions == [] and outcome(position, decisions) == :off_the_charts
+  expect decisions == [] and outcomes.of(position, decisions) == :off_the_charts
 }
 
 test "any report can be decided" (report: Report) {

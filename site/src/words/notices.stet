@@ -3,6 +3,7 @@ import time
 import ../rules/amendments { Amendment }
 import ../rules/decisions { Decision }
 import ../rules/depth { Depth }
+import ../rules/outcomes
 import ../rules/policy { Action }
 import ../rules/replacing
 import ../rules/report { Report, exact_depth }
@@ -51,10 +52,10 @@ pub fn draft(report: Report, issued: [Amendment]) -> List<Draft> {
   claim terminates
 
   // A position on land is a slip, and a draft would pass it on.
-  claim if decisions.is_on_land(report.position) { result.is_empty() }
+  claim if outcomes.is_on_land(report.position) { result.is_empty() }
 
   // Anywhere else, a draft is made once if any chart needs it, and otherwise not at all.
-  claim decisions.is_on_land(report.position) or every action: Action {
+  claim outcomes.is_on_land(report.position) or every action: Action {
     result.count(drafted => drafted.action == action)
       == if decisions.decide(report, issued).any(decision => needs(decision, action)) {
         1
@@ -77,7 +78,7 @@ pub fn draft(report: Report, issued: [Amendment]) -> List<Draft> {
     result.any(drafted => drafted.action == :correction)
   }
 
-  if decisions.chart_showing_land(report.position) is not none { return [] }
+  if outcomes.chart_showing_land(report.position) is not none { return [] }
   decided = decisions.decide(report, issued)
   warned = decided.filter(decision => decision.action() == :warning)
   corrected = decided.filter(decision => decision.action() != :next_edition)

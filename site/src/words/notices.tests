@@ -71,7 +71,7 @@ test "a warned chart is named in two drafts, and any other that covers the spot 
   position = spot_on(:sea, north, west)
   report = Report { ..in_the_channel, position, reading: Hundredths.units(Int(reading) * 10) }
   drafts = texts(report)
-  is_on_land = decisions.chart_showing_land(position) is not none
+  is_on_land = outcomes.chart_showing_land(position) is not none
   for chart in Chart.all {
     is_warned = decisions.decide_for(chart, report, []).action() == :warning
     expect drafts.count(text => text.contains(" {chart.number}"))

@@ -8,6 +8,7 @@ import ../rules/charts { Chart }
 import ../rules/decisions { Decision }
 import ../rules/depth { Hundredths, Metres, Unit }
 import ../rules/fixtures { in_the_channel, issued_figure, spot_on }
+import ../rules/outcomes
 import ../rules/policy { Action }
 import ../rules/position { Position }
 import ../rules/report { Feature, Method, Report, Ships }
@@ -146,7 +147,7 @@ table decisions_in(drafted: Action) -> List<Action> {
 // Returns the actions that were drafted.
 fn read_back(report: Report) -> List<Action> {
   drafts = notices.draft(report, [])
-  if decisions.chart_showing_land(report.position) is not none {
+  if outcomes.chart_showing_land(report.position) is not none {
     expect drafts.is_empty()
     return []
   }
@@ -197,7 +198,7 @@ test "so does any report's, on any chart" (given: Report, chart: Chart, north: u
   for reading in [given.reading, Hundredths.units(given.reading.units % 2500)] {
     position = spot_on(chart, north, west)
     drafted = read_back(Report { ..given, position, reading, reporter: "Petrel" })
-    expect drafted.is_empty() == (decisions.chart_showing_land(position) is not none)
+    expect drafted.is_empty() == (outcomes.chart_showing_land(position) is not none)
   }
 }
 
