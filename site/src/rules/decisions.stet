@@ -48,10 +48,6 @@ spec fn is_wreck_to_mark(chart: Chart, report: Report, shown: Depth) -> Bool {
 pub fn decide_for(chart: Chart, report: Report, issued: [Amendment]) -> Decision {
   claim never panics
   claim terminates
-  spec printed = rounding.meaning(result.figure)
-  spec is_land = layers.is_inside_coastline(chart, report.position)
-  spec is_news = not is_land and report.depth() < result.charted.depth
-  spec is_hidden_danger = is_news and report.depth() < report.ships.draught
   claim result.chart == chart and result.figure.style == chart.style
 
   // The depth that it's compared with comes from this chart, at the reported position. Every
@@ -60,16 +56,9 @@ pub fn decide_for(chart: Chart, report: Report, issued: [Amendment]) -> Decision
   claim charted.is_least(chart, report.position, issued, counting, result.charted)
 
   // The depth that's printed is never deeper than the one that was found.
+  spec printed = rounding.meaning(result.figure)
   claim printed <= report.depth().units
   claim rounding.is_rounded_from(exact_depth(report), chart.style, result.figure)
-
-  // Nobody is alarmed by radio about a depth that every ship clears.
-  claim if result.action() == :warning { report.endangers_ships() }
-
-  // A chart that draws land promises no water, so it waits by rule 2 whatever the report.
-  claim if is_land {
-    result.rule == :already_shown and result.action() == :next_edition
-  }
 
   // A notice makes a chart shallower, unless it's there to mark a wreck or an obstruction.
   claim if result.action() != :next_edition and result.rule != :unmarked_wreck {
@@ -84,27 +73,7 @@ pub fn decide_for(chart: Chart, report: Report, issued: [Amendment]) -> Decision
     }
   }
 
-  // If a ship that trusted this chart could ground, mariners are told before the next edition.
-  claim if is_hidden_danger { result.action() != :next_edition }
-
-  // They're told by radio if it's a chart to steer by, unless its own survey is more recent.
-  claim if is_hidden_danger and chart.scale < 150_000 and chart.survey_year <= report.day.year {
-    result.action() == :warning
-  }
-
-  // An overview gets the warning too, where there's no better chart to steer by.
-  claim (result.action() == :warning)
-    == (not is_land
-      and report.depth() < charted.depths(chart, report.position, issued).told.depth
-      and report.endangers_ships()
-      and chart.survey_year <= report.day.year
-      and (chart.scale < 150_000 or is_largest_scale(chart, report.position)))
-
-  // Any other danger is corrected, even if it's only one by the doubt or the clearance.
-  spec is_danger = is_news and report.endangers_ships()
-  claim if is_danger { result.action() != :next_edition }
-
-  // A wreck or an obstruction is marked just on the policy's terms, and only until a Notice has it.
+  // Rule 1 marks a wreck or an obstruction just on its terms, and only until a Notice has done so.
   spec is_to_mark = is_wreck_to_mark(chart, report, result.charted.depth)
   spec is_marked = any amendment in issued {
     wrecks.is_mark_of(amendment, report.feature, chart, report.position)
@@ -113,6 +82,26 @@ pub fn decide_for(chart: Chart, report: Report, issued: [Amendment]) -> Decision
 
   claim (result.rule == :unmarked_wreck) == (is_to_mark and not is_marked)
   claim if is_to_mark and not is_marked { result.action() == :correction }
+
+  // A chart that draws land promises no water, so it waits by rule 2 whatever the report.
+  spec is_land = layers.is_inside_coastline(chart, report.position)
+  claim if is_land {
+    result.rule == :already_shown and result.action() == :next_edition
+  }
+
+  // A danger that mariners haven't been told of is broadcast for each chart that they steer by,
+  // unless its own survey is more recent.
+  claim (result.action() == :warning)
+    == (not is_land
+      and report.depth() < charted.depths(chart, report.position, issued).told.depth
+      and report.endangers_ships()
+      and chart.survey_year <= report.day.year
+      and (chart.scale < 150_000 or is_largest_scale(chart, report.position)))
+
+  // Any other danger is corrected, even if it's only one by the doubt or the clearance.
+  spec is_danger =
+    not is_land and report.depth() < result.charted.depth and report.endangers_ships()
+  claim if is_danger { result.action() != :next_edition }
 
   // A later survey overrules anything that's harmless.
   claim if chart.survey_year > report.day.year and not is_danger {

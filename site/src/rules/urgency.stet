@@ -1,4 +1,5 @@
 // Proofs of what can make a report more urgent or less, and of what can't.
+import ../sea/layers
 import ./amendments { Amendment }
 import ./charted
 import ./charts { Chart, is_largest_scale }
@@ -77,6 +78,19 @@ pub proof fn shallower_reading_never_eases_the_verdict(
   }
 
   shallower_reading_is_never_less_urgent(report, reading, issued)
+}
+
+// If a ship that trusted this chart could ground, mariners are told before the next edition, and by
+// radio if it's a chart to steer by. This goes by the bare draught and not by the policy's sums, so
+// that it would catch a mistake in those.
+pub proof fn hidden_danger_never_waits(report: Report, chart: Chart, issued: [Amendment]) {
+  require not layers.is_inside_coastline(chart, report.position)
+  require report.depth() < decide_for(chart, report, issued).charted.depth
+  require report.depth() < report.ships.draught
+
+  spec action = decide_for(chart, report, issued).action()
+  claim action != :next_edition
+  claim if chart.scale < 150_000 and chart.survey_year <= report.day.year { action == :warning }
 }
 
 // If the chart that a ship steers by hides ground that it would strike, the verdict is to warn it.
