@@ -178,7 +178,7 @@ view Desk() {
         report={complete}
         decided={@decided}
         issued={keeping.issued}
-        covered_by={keeping.current.covering(complete)}
+        earlier_notice={keeping.current.notice_for(complete)}
         is_register_unreadable={keeping.is_unreadable}
         on.explain={show_decisions()}
       />

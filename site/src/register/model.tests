@@ -105,7 +105,7 @@ fn find(chart: Chart, report: Report, slips: [Slip]) -> Finding {
   }
 }
 
-fn Slip.covers(self, report: Report) -> Bool {
+fn Slip.accounts_for(self, report: Report) -> Bool {
   marks: List<Text> = if report.feature is :shoal | :rock {
     ["", "R"]
   } else {
@@ -131,7 +131,8 @@ fn issue_both(edit kept: Register, edit slips: List<Slip>, report: Report, day: 
   expect cautions.about(report, kept.amendments()).filter(it => it.starts_with("Notice"))
     == left_out.map(slip => "Notice {slip.number} is close by, but isn't published yet.")
 
-  expect kept.covering(report)?.text() == slips.last_where(slip => slip.covers(report))?.number
+  expect kept.notice_for(report)?.text()
+    == slips.last_where(slip => slip.accounts_for(report))?.number
 
   corrected = found.filter(it => it.action != :next_edition)
   if corrected.is_empty() {

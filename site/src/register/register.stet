@@ -103,7 +103,7 @@ proof fn next_number_is_in_sequence(before: [Number], after: [Number], day: Date
 
 // What the Notice's entries mark. An older one has that only in its text, at the start of the
 // second line.
-fn Notice.marked_feature(self) -> Feature? {
+fn Notice.known_feature(self) -> Feature? {
   if @feature is not none { return @feature }
   body = try @paper.text.cut('\n').1
   Feature.all.first_where(feature => body.starts_with(feature.label))
@@ -111,12 +111,12 @@ fn Notice.marked_feature(self) -> Feature? {
 
 fn Notice.amendments(self) -> List<Amendment> {
   claim result.size == if @state == :withdrawn { 0 } else { @entries.size }
-  claim every figure in result {
-    figure.is_told == (@state is :published(_) or @warning is not none)
+  claim every amendment in result {
+    amendment.is_told == (@state is :published(_) or @warning is not none)
   }
 
   if @state == :withdrawn { return [] }
-  feature = @marked_feature()
+  feature = @known_feature()
   @entries.map(entry => Amendment {
     chart: entry.chart,
     position: @position,
@@ -132,40 +132,41 @@ pub fn Register.amendments(self) -> List<Amendment> {
   @notices.flat_map(notice => notice.amendments())
 }
 
-fn Notice.covers(self, report: Report) -> Bool {
+// Whether the headline may say that this Notice "already covers" the report.
+fn Notice.accounts_for(self, report: Report) -> Bool {
   // What it put on the charts tells mariners of this spot, of no more water, and of any wreck or
   // obstruction by name.
   claim if result {
-    @state != :withdrawn and every figure in @amendments() {
-      amendments.are_within_100_m(report.position, figure.position)
-        and figure.depth.units <= exact_depth(report)
+    @state != :withdrawn and every amendment in @amendments() {
+      amendments.are_within_100_m(report.position, amendment.position)
+        and amendment.depth.units <= exact_depth(report)
         and if report.feature is :shoal | :rock {
-          figure.feature is some(:shoal | :rock)
+          amendment.feature is some(:shoal | :rock)
         } else {
-          figure.feature == report.feature
+          amendment.feature == report.feature
         }
     }
   }
 
   @state != :withdrawn
     and amendments.is_in_reach(report.position, @position)
-    and @marked_feature() is some(feature)
+    and @known_feature() is some(feature)
     and feature.is_same_kind(report.feature)
     and @entries.all(entry => entry.depth <= report.depth())
 }
 
-// The Notice that a verdict of no names, which is the newest that covers the report.
-pub fn Register.covering(self, report: Report) -> Number? {
+// The Notice that a verdict of no names, which is the newest that accounts for the report.
+pub fn Register.notice_for(self, report: Report) -> Number? {
   claim never panics
   claim terminates
-  claim (result is none) == not any notice in @notices { notice.covers(report) }
+  claim (result is none) == not any notice in @notices { notice.accounts_for(report) }
   claim result is none or any i, named in @notices {
     result == named.paper.number
-      and named.covers(report)
-      and every k in i + 1..@notices.size { not @notices[k].covers(report) }
+      and named.accounts_for(report)
+      and every k in i + 1..@notices.size { not @notices[k].accounts_for(report) }
   }
 
-  @notices.last_where(notice => notice.covers(report))?.paper.number
+  @notices.last_where(notice => notice.accounts_for(report))?.paper.number
 }
 
 // This drafts for itself, so it can't record a text that was drafted for other charts.
@@ -200,11 +201,11 @@ pub fn Register.issue(edit self, report: Report, day: Date) -> Notice {
   }
 
   claim if succeeds {
-    every figure in result.amendments() { amendments.rubs_out_no_danger(figure, before) }
+    every amendment in result.amendments() { amendments.rubs_out_no_danger(amendment, before) }
   }
 
   // The headline then names the new Notice.
-  claim if succeeds { @covering(report) == result.paper.number }
+  claim if succeeds { @notice_for(report) == result.paper.number }
 
   issued = @amendments()
   drafts = notices.draft(report, issued)
@@ -213,7 +214,8 @@ pub fn Register.issue(edit self, report: Report, day: Date) -> Notice {
   notice = @record(written.text, broadcast?.text, report, entries_for(report, issued), day)
   proof {
     if @amendments() returns after { entries_deal_with_the_report(report, issued, notice, after) }
-    entries_are_sound(report, issued, notice)
+    entries_rub_out_no_danger(report, issued, notice)
+    new_notice_accounts_for_its_report(report, issued, notice)
   }
 
   notice
@@ -255,12 +257,18 @@ proof fn entries_deal_with_the_report(
   issuing.issuing_deals_with_a_report(report, before, after)
 }
 
-proof fn entries_are_sound(report: Report, before: [Amendment], notice: Notice) {
+proof fn entries_rub_out_no_danger(report: Report, before: [Amendment], notice: Notice) {
   require notice.entries == entries_for(report, before)
   require notice.position == report.position and notice.feature == report.feature
   require notice.state == :waiting
-  claim every figure in notice.amendments() { amendments.rubs_out_no_danger(figure, before) }
-  claim notice.covers(report)
+  claim every amendment in notice.amendments() { amendments.rubs_out_no_danger(amendment, before) }
+}
+
+proof fn new_notice_accounts_for_its_report(report: Report, before: [Amendment], notice: Notice) {
+  require notice.entries == entries_for(report, before)
+  require notice.position == report.position and notice.feature == report.feature
+  require notice.state == :waiting
+  claim notice.accounts_for(report)
 }
 
 fn Register.record(

@@ -33,7 +33,7 @@ pub view Verdict(
   report: Report,
   decided: [Decision],
   issued: [Amendment],
-  covered_by: Number?,
+  earlier_notice: Number?,
   is_register_unreadable: Bool,
   on.explain,
 ) {
@@ -45,7 +45,7 @@ pub view Verdict(
     <div role="status">
       match @outcome {
         :decided(action) => {
-          if action == :next_edition and covered_by is some(number) {
+          if action == :next_edition and earlier_notice is some(number) {
             <strong>"No. Notice {number.text()} already covers it."</strong>
           } else {
             <strong>{headline(action)}</strong>

@@ -12,8 +12,9 @@ pub data Number is Json { serial: Int, year: time.Year }
 
 pub fn Number.text(self) -> Text { "{@serial}/{@year}" }
 
-// An issued figure. Its depth has already been rounded in its chart's style, and `is_told` says
-// that its Notice has been published or broadcast. A list of these begins with the earliest.
+// What one entry has put on its chart, which the page calls an issued figure. Its depth has already
+// been rounded in the chart's style, and `is_told` says that its Notice has been published or
+// broadcast. A list of these begins with the earliest.
 pub data Amendment {
   chart: Chart,
   position: Position,
@@ -24,7 +25,8 @@ pub data Amendment {
   replaces: Replaced?,
 }
 
-// What an entry strikes through on its own chart.
+// What an entry strikes through on its own chart. A `figure` is an earlier amendment, and keeps
+// that name because saved registers have it.
 pub type Replaced = sounding(Sounding) | figure(notice: Number, depth: Depth)
 Replaced is Json
 
@@ -34,14 +36,14 @@ pub spec fn is_struck(target: Replaced, chart: Chart, issued: [Amendment]) -> Bo
   any other in issued { other.chart == chart and other.replaces == target }
 }
 
-// Whether this figure warns of all that any issued figure which it strikes out did.
-pub spec fn rubs_out_no_danger(figure: Amendment, before: [Amendment]) -> Bool {
-  figure.replaces is not some(:figure(_, _)) or any struck in before {
-    figure.replaces == struck.as_replaced()
-      and figure.chart == struck.chart
-      and figure.position == struck.position
-      and figure.depth < struck.depth
-      and (figure.feature == struck.feature or struck.feature is not some(:wreck | :obstruction))
+// Whether this amendment warns of all that any earlier one which it strikes out did.
+pub spec fn rubs_out_no_danger(amendment: Amendment, before: [Amendment]) -> Bool {
+  amendment.replaces is not some(:figure(_, _)) or any struck in before {
+    amendment.replaces == struck.as_replaced()
+      and amendment.chart == struck.chart
+      and amendment.position == struck.position
+      and amendment.depth < struck.depth
+      and (amendment.feature == struck.feature or struck.feature is not some(:wreck | :obstruction))
   }
 }
 

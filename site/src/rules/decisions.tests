@@ -1,5 +1,5 @@
 import time { Date }
-import ./fixtures { in_the_channel, issued_figure }
+import ./fixtures { amendment_on_724, in_the_channel }
 import ./outcomes
 import ./position { Position }
 
@@ -64,21 +64,22 @@ fn shown(issued: [Amendment]) -> (depth.Depth, Int?) {
 }
 
 test "a chart's depth is its least, and a tie goes to the printed one and then to the earliest" {
-  expect shown([issued_figure(1, 19), issued_figure(2, 18.8)]) == (18.8, none)
-  expect shown([issued_figure(1, 9), issued_figure(2, 7), issued_figure(3, 7)]) == (7, 2)
+  expect shown([amendment_on_724(1, 19), amendment_on_724(2, 18.8)]) == (18.8, none)
+  expect shown([amendment_on_724(1, 9), amendment_on_724(2, 7), amendment_on_724(3, 7)]) == (7, 2)
 }
 
 test "a figure counts only on its own chart, and within 100 m" {
-  figure = issued_figure(1, 7)
-  expect shown([Amendment { ..figure, chart: :approaches }]) == (18.8, none)
-  expect shown([Amendment { ..figure, position: Position { north: 7.72, west: 17.3 } }]) == (7, 1)
-  expect shown([Amendment { ..figure, position: Position { north: 7.73, west: 17.29 } }])
+  amendment = amendment_on_724(1, 7)
+  expect shown([Amendment { ..amendment, chart: :approaches }]) == (18.8, none)
+  expect shown([Amendment { ..amendment, position: Position { north: 7.72, west: 17.3 } }])
+    == (7, 1)
+  expect shown([Amendment { ..amendment, position: Position { north: 7.73, west: 17.29 } }])
     == (18.8, none)
 }
 
 test "a Notice that has told nobody saves a second correction, but not a warning" {
-  untold = Amendment { ..issued_figure(2, 7), is_told: false }
-  expect shown([untold]) == (18.8, none) and shown([issued_figure(1, 9), untold]) == (9, 1)
+  untold = Amendment { ..amendment_on_724(2, 7), is_told: false }
+  expect shown([untold]) == (18.8, none) and shown([amendment_on_724(1, 9), untold]) == (9, 1)
   expect decide_for(:channel, in_the_channel, [untold]).rule == :danger
   expect decide_for(:channel, Report { ..in_the_channel, ships: :small_craft }, [untold]).rule
     == :already_shown

@@ -20,8 +20,8 @@ pub const in_the_channel = Report {
   ships: :ferries,
 }
 
-// A figure that a published Notice has put on chart 724, at that report's position.
-pub fn issued_figure(serial: Int, depth: Depth) -> Amendment {
+// What a published Notice has put on chart 724, at that report's position.
+pub fn amendment_on_724(serial: Int, depth: Depth) -> Amendment {
   Amendment {
     chart: :channel,
     position: in_the_channel.position,

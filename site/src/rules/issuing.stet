@@ -7,16 +7,16 @@ import ./report { Report }
 // Whether the amendments went from `before` to `after` by issuing this report.
 pub spec fn is_issue_of(report: Report, before: [Amendment], after: [Amendment]) -> Bool {
   before.size <= after.size
-    and (every i, figure in before { after[i] == figure })
+    and (every i, amendment in before { after[i] == amendment })
     and (every i in before.size..after.size { after[i].position == report.position })
     and (every i in before.size..after.size { after[i].depth <= report.depth() })
     and every decision in decide(report, before) {
-      decision.action() == :next_edition or any figure in after {
-        figure.chart == decision.chart
-          and figure.position == report.position
-          and figure.feature == report.feature
-          and figure.depth <= report.depth()
-          and (figure.is_told or decision.action() != :warning)
+      decision.action() == :next_edition or any amendment in after {
+        amendment.chart == decision.chart
+          and amendment.position == report.position
+          and amendment.feature == report.feature
+          and amendment.depth <= report.depth()
+          and (amendment.is_told or decision.action() != :warning)
       }
     }
 }

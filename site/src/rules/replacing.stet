@@ -6,18 +6,19 @@ import ./decisions { Decision }
 import ./report { Report }
 import ./rounding
 
-// Whether the entry could replace this issued figure.
+// Whether the entry could replace this amendment.
 spec fn is_open_to(
   decision: Decision,
   report: Report,
   issued: [Amendment],
-  figure: Amendment,
+  amendment: Amendment,
 ) -> Bool {
-  figure.chart == decision.chart
-    and figure.position == report.position
-    and figure.depth > rounding.round_down(report.depth(), decision.chart.style)
-    and (figure.feature is not some(:wreck | :obstruction) or figure.feature == report.feature)
-    and not is_struck(figure.as_replaced(), decision.chart, issued)
+  amendment.chart == decision.chart
+    and amendment.position == report.position
+    and amendment.depth > rounding.round_down(report.depth(), decision.chart.style)
+    and (amendment.feature is not some(:wreck | :obstruction)
+      or amendment.feature == report.feature)
+    and not is_struck(amendment.as_replaced(), decision.chart, issued)
 }
 
 pub fn target(decision: Decision, report: Report, issued: [Amendment]) -> Replaced? {
@@ -27,12 +28,12 @@ pub fn target(decision: Decision, report: Report, issued: [Amendment]) -> Replac
   // Nothing is replaced twice.
   claim if result is some(replaced) { not is_struck(replaced, decision.chart, issued) }
 
-  // It's the earliest figure that it could be, and otherwise the sounding.
+  // It's the earliest amendment that it could be, and otherwise the sounding.
   spec printed = Replaced.sounding(decision.charted.sounding)
-  claim if any figure in issued { is_open_to(decision, report, issued, figure) } {
-    any i, figure in issued {
-      result == figure.as_replaced()
-        and is_open_to(decision, report, issued, figure)
+  claim if any amendment in issued { is_open_to(decision, report, issued, amendment) } {
+    any i, amendment in issued {
+      result == amendment.as_replaced()
+        and is_open_to(decision, report, issued, amendment)
         and every k in 0..i { not is_open_to(decision, report, issued, issued[k]) }
     }
   } else if replaces_sounding(decision, report) and not is_struck(printed, decision.chart, issued) {
@@ -42,21 +43,21 @@ pub fn target(decision: Decision, report: Report, issued: [Amendment]) -> Replac
   }
 
   struck = amendments.struck_on(decision.chart, issued)
-  earliest = issued.first_where(figure => {
-    supersedes(decision.chart, report, figure) and not struck.has(figure.as_replaced())
+  earliest = issued.first_where(amendment => {
+    supersedes(decision.chart, report, amendment) and not struck.has(amendment.as_replaced())
   })
 
-  if earliest is some(figure) { return figure.as_replaced() }
+  if earliest is some(amendment) { return amendment.as_replaced() }
   sounding = Replaced.sounding(decision.charted.sounding)
   if replaces_sounding(decision, report) and not struck.has(sounding) { sounding } else { none }
 }
 
-// Whether the entry would say all that this issued figure does, and with less water.
-fn supersedes(chart: Chart, report: Report, figure: Amendment) -> Bool {
-  figure.chart == chart
-    and figure.position == report.position
-    and figure.depth > rounding.round_down(report.depth(), chart.style)
-    and not (figure.feature is some(marked) and marked.fouls_gear() and marked != report.feature)
+// Whether the entry would say all that this amendment does, and with less water.
+fn supersedes(chart: Chart, report: Report, amendment: Amendment) -> Bool {
+  amendment.chart == chart
+    and amendment.position == report.position
+    and amendment.depth > rounding.round_down(report.depth(), chart.style)
+    and not (amendment.feature is some(marked) and marked.fouls_gear() and marked != report.feature)
 }
 
 // Two soundings that are nearer than this on a sheet would be printed over each other.

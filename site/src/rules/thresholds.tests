@@ -1,4 +1,4 @@
-import ./fixtures { in_the_channel, issued_figure }
+import ./fixtures { amendment_on_724, in_the_channel }
 
 test "a warning begins where the ships' needs, the doubt and the tide add up" {
   expect deepest_reading_for(:warning, :channel, in_the_channel, []) == 10.34
@@ -19,7 +19,7 @@ test "no reading gets a warning for an overview chart" {
 }
 
 test "an issued figure moves the thresholds, but not a warning's until mariners are told" {
-  told = issued_figure(1, 7)
+  told = amendment_on_724(1, 7)
   untold = Amendment { ..told, is_told: false }
   expect deepest_reading_for(:warning, :channel, in_the_channel, [told]) == 9.34
   expect deepest_reading_for(:warning, :channel, in_the_channel, [untold]) == 10.34

@@ -18,7 +18,7 @@ pub fn Layer.path(self) -> Text {
   @outlines.map(corners => "M{corners.map(point => "{point.x} {point.y}").join(" ")}Z").join("")
 }
 
-fn Layer.covers(self, spot: Point) -> Bool {
+fn Layer.encloses(self, spot: Point) -> Bool {
   @outlines.count(corners => spot.is_inside(corners)) % 2 == 1
 }
 
@@ -37,7 +37,7 @@ pub fn is_inside_contour(chart: Chart, level: Depth, position: Position) -> Bool
   claim terminates
 
   spot = point_of(position).on_sheet(chart)
-  of(chart).any(layer => layer.level == F64(level) and layer.covers(spot))
+  of(chart).any(layer => layer.level == F64(level) and layer.encloses(spot))
 }
 
 // Whether the chart draws land at the position. Drying ground is outside the coastline.
@@ -46,7 +46,7 @@ pub fn is_inside_coastline(chart: Chart, position: Position) -> Bool {
   claim terminates
 
   spot = point_of(position).on_sheet(chart)
-  of(chart).any(layer => layer.tint == :land and layer.covers(spot))
+  of(chart).any(layer => layer.tint == :land and layer.encloses(spot))
 }
 
 // The depths that the contours allow at a position. There's no `least` on land or on drying ground,

@@ -40,22 +40,22 @@ fn left_out(report: Report, issued: [Amendment]) -> List<Number> {
   claim never panics
   claim terminates
   claim every number: Number {
-    result.has(number) == any figure in issued {
-      figure.notice == number
-        and not figure.is_told
+    result.has(number) == any amendment in issued {
+      amendment.notice == number
+        and not amendment.is_told
         and any decision in decisions.decide(report, issued) {
-          decision.action() == :warning and figure.is_near(decision.chart, report.position)
+          decision.action() == :warning and amendment.is_near(decision.chart, report.position)
         }
     }
   }
 
   decided = decisions.decide(report, issued)
   var numbers = List<Number>()
-  for figure in issued {
-    if figure.is_told { continue }
+  for amendment in issued {
+    if amendment.is_told { continue }
     is_left_out =
-      decided.any(it => it.action() == :warning and figure.is_near(it.chart, report.position))
-    if is_left_out and not numbers.has(figure.notice) { numbers.push(figure.notice) }
+      decided.any(it => it.action() == :warning and amendment.is_near(it.chart, report.position))
+    if is_left_out and not numbers.has(amendment.notice) { numbers.push(amendment.notice) }
   }
 
   numbers

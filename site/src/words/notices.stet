@@ -181,27 +181,31 @@ fn warning_items(report: Report, named: [Decision], issued: [Amendment]) -> List
 // A warned chart was decided without the Notices that have told nobody, and one of those may have
 // found less water than this report.
 fn shallower_close_by(report: Report, warned: [Decision], issued: [Amendment]) -> Depth? {
-  claim (result is none) == not any figure in issued { undercuts(figure, report, warned) }
+  claim (result is none) == not any amendment in issued { undercuts(amendment, report, warned) }
   claim if result is some(least) {
-    (any figure in issued { undercuts(figure, report, warned) and figure.depth == least })
-      and every figure in issued {
-        if undercuts(figure, report, warned) { least <= figure.depth }
+    (any amendment in issued {
+      undercuts(amendment, report, warned) and amendment.depth == least
+    })
+      and every amendment in issued {
+        if undercuts(amendment, report, warned) { least <= amendment.depth }
       }
   }
 
-  issued.filter(figure => undercuts(figure, report, warned)).min_by(figure => figure.depth)?.depth
+  issued
+    .filter(amendment => undercuts(amendment, report, warned))
+    .min_by(amendment => amendment.depth)?.depth
 }
 
-// Whether the figure is within 100 m on a warned chart, and shallower than that chart's new one.
-fn undercuts(figure: Amendment, report: Report, warned: [Decision]) -> Bool {
-  spec is_on_warned_chart = any decision in warned { decision.chart == figure.chart }
+// Whether the amendment is within 100 m on a warned chart, and shallower than that chart's new one.
+fn undercuts(amendment: Amendment, report: Report, warned: [Decision]) -> Bool {
+  spec is_on_warned_chart = any decision in warned { decision.chart == amendment.chart }
   claim result
     == (is_on_warned_chart
-      and amendments.are_within_100_m(report.position, figure.position)
-      and figure.depth.units < rounding.meaning(found_in(figure.chart.style, report)))
+      and amendments.are_within_100_m(report.position, amendment.position)
+      and amendment.depth.units < rounding.meaning(found_in(amendment.chart.style, report)))
 
-  warned.any(decision => figure.is_near(decision.chart, report.position))
-    and figure.depth < rounding.round_down(report.depth(), figure.chart.style)
+  warned.any(decision => amendment.is_near(decision.chart, report.position))
+    and amendment.depth < rounding.round_down(report.depth(), amendment.chart.style)
 }
 
 fn circumstances(report: Report) -> Text {
@@ -343,18 +347,18 @@ fn entry(decision: Decision, instruction: Str) -> List<Text> {
   ["", "Chart {decision.chart.number}, {decision.chart.title}", instruction]
 }
 
-// The new depth with the labels that a chart gives it, as in: depth 6.4 m marked “Wk Rep (2026)”.
+// The new depth with the marks that a chart gives it, as in: depth 6.4 m marked “Wk Rep (2026)”.
 fn legend(figure: Figure, report: Report) -> Text {
   claim if figure.dries {
-    result == "drying height {figure.size_text()}{marks(report)}"
+    result == "drying height {figure.size_text()}{mark_suffix(report)}"
   } else {
-    result == "depth {figure.size_text()}{marks(report)}"
+    result == "depth {figure.size_text()}{mark_suffix(report)}"
   }
 
-  "{if figure.dries { "drying height" } else { "depth" }} {figure.size_text()}{marks(report)}"
+  "{if figure.dries { "drying height" } else { "depth" }} {figure.size_text()}{mark_suffix(report)}"
 }
 
-fn marks(report: Report) -> Text {
+fn mark_suffix(report: Report) -> Text {
   var parts = List<Text>()
   if not report.feature.abbreviation.is_empty() { parts.push(report.feature.abbreviation) }
   if report.method == :unconfirmed { parts.push("Rep ({report.day.year})") }

@@ -1,6 +1,6 @@
 import ../rules/charts { Chart }
 import ../rules/depth { Hundredths, Unit }
-import ../rules/fixtures { in_the_channel, issued_figure, spot_on }
+import ../rules/fixtures { amendment_on_724, in_the_channel, spot_on }
 import ../rules/position { Position }
 
 fn texts(report: Report) -> List<Text> { draft(report, []).map(drafted => drafted.text) }
@@ -105,23 +105,23 @@ fn ending(issued: [Amendment]) -> Text {
 }
 
 test "an entry replaces only a deeper figure at its own position, and the earliest of two" {
-  further = Amendment { ..issued_figure(1, 8), position: Position { north: 7.7, west: 17.21 } }
+  further = Amendment { ..amendment_on_724(1, 8), position: Position { north: 7.7, west: 17.21 } }
   expect ending([further]) == ", replacing 18.8 m close by."
-  expect ending([further, issued_figure(2, 10), issued_figure(3, 9)])
+  expect ending([further, amendment_on_724(2, 10), amendment_on_724(3, 9)])
     == ", replacing 10.0 m from Notice 2/2027."
 }
 
 test "it replaces the sounding if no deeper figure is at that position on its own chart" {
   expect ending([
-    Amendment { ..issued_figure(1, 7.4), is_told: false },
-    Amendment { ..issued_figure(2, 9), chart: :approaches },
-    Amendment { ..issued_figure(3, 9), position: Position { north: 7.7, west: 17.31 } },
+    Amendment { ..amendment_on_724(1, 7.4), is_told: false },
+    Amendment { ..amendment_on_724(2, 9), chart: :approaches },
+    Amendment { ..amendment_on_724(3, 9), position: Position { north: 7.7, west: 17.31 } },
   ]) == ", replacing 18.8 m close by."
 }
 
 test "nothing is replaced twice on a chart" {
-  first = issued_figure(1, 10)
-  away = Amendment { ..issued_figure(2, 9), position: Position { north: 7.7, west: 17.31 } }
+  first = amendment_on_724(1, 10)
+  away = Amendment { ..amendment_on_724(2, 9), position: Position { north: 7.7, west: 17.31 } }
   sounding = decisions.decide_for(:channel, in_the_channel, []).charted.sounding
   expect ending([Amendment { ..away, replaces: :sounding(sounding) }]) == "."
   expect ending([first, Amendment { ..away, replaces: first.as_replaced() }])
@@ -131,7 +131,7 @@ test "nothing is replaced twice on a chart" {
 }
 
 test "shallower ground that dries is worded as in a warning's first item" {
-  untold = Amendment { ..issued_figure(1, -0.6096), chart: :isles, is_told: false }
+  untold = Amendment { ..amendment_on_724(1, -0.6096), chart: :isles, is_told: false }
   expect draft(in_the_channel, [untold])[0].text.lines()[5]
     == "3. ALSO FOUND WITHIN 100 METRES, DRIES 0.7 METRES."
 }

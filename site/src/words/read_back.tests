@@ -7,7 +7,7 @@ import ../rules/amendments { Amendment }
 import ../rules/charts { Chart }
 import ../rules/decisions { Decision }
 import ../rules/depth { Hundredths, Metres, Unit }
-import ../rules/fixtures { in_the_channel, issued_figure, spot_on }
+import ../rules/fixtures { amendment_on_724, in_the_channel, spot_on }
 import ../rules/outcomes
 import ../rules/policy { Action }
 import ../rules/position { Position }
@@ -232,7 +232,7 @@ test "every draft gives the report's own position and date, whatever the other a
 }
 
 // It's on any chart, up to 160 m from the report, and from 3 m shallower than that to 1 m deeper.
-fn figure_round(report: Report, serial: Int, edit dice: random.Rng) -> Amendment {
+fn amendment_round(report: Report, serial: Int, edit dice: random.Rng) -> Amendment {
   chart = Chart.all[dice.below(5)]
   depth = as_printed(true_depth(report) + (dice.below(40) - 30) * metre / 10, chart)
   position = Position {
@@ -241,7 +241,7 @@ fn figure_round(report: Report, serial: Int, edit dice: random.Rng) -> Amendment
   }
 
   Amendment {
-    ..issued_figure(serial, Metres.units(depth)),
+    ..amendment_on_724(serial, Metres.units(depth)),
     chart,
     position,
     is_told: dice.below(4) == 0,
@@ -258,13 +258,13 @@ test "the radio gives the least depth that the office knows of on the charts tha
     }
 
     var issued = List<Amendment>()
-    for serial in 1..=8 { issued.push(figure_round(report, serial, edit dice)) }
+    for serial in 1..=8 { issued.push(amendment_round(report, serial, edit dice)) }
     radio = notices.draft(report, issued).first_where(it => it.action == :warning) else continue
     warned = decisions.decide(report, issued).filter(it => it.action() == :warning)
-    shallower = issued.filter(figure => {
-      warned.any(it => it.chart == figure.chart)
-        and figure.position.metres_to(report.position) <= 100.0
-        and figure.depth.units < as_printed(true_depth(report), figure.chart)
+    shallower = issued.filter(amendment => {
+      warned.any(it => it.chart == amendment.chart)
+        and amendment.position.metres_to(report.position) <= 100.0
+        and amendment.depth.units < as_printed(true_depth(report), amendment.chart)
     })
 
     least_known = shallower.map(it => it.depth.units).min()
