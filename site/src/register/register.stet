@@ -1,22 +1,19 @@
 // All that the office has issued, and the ways in which that can change.
 import json { Json }
 import time { Date }
-import ../rules/amendments { Amendment, Number, Replaced }
+import ../rules/amendments { Amendment, Number }
 import ../rules/charts { Chart }
 import ../rules/decisions
-import ../rules/depth { Depth }
+import ../rules/entries { Entry }
 import ../rules/issuing
 import ../rules/position { Position }
-import ../rules/replacing
 import ../rules/report { Feature, Report, exact_depth }
-import ../rules/rounding
-import ../words/notices
+import ../words/notices { Draft }
 import ../words/phrases
 
 // A Notice, a warning or a bulletin, as it went out. The day is in UTC.
 pub data Paper { number: Number, day: Date, text: Text }
 
-pub data Entry { chart: Chart, depth: Depth, replaces: Replaced? }
 pub type State = waiting | published(bulletin: Number) | withdrawn
 
 // A warning has no state of its own, since it's in force just while its Notice waits.
@@ -69,7 +66,6 @@ pub Register is Json { is_saved = true }
 Notice is Json
 Bulletin is Json
 Paper is Json
-Entry is Json
 State is Json
 
 pub fn Register.new() -> Register { Register { notices: [], bulletins: [] } }
@@ -182,11 +178,12 @@ pub fn Register.issue(edit self, report: Report, day: Date) -> Notice {
       and (result.warning is not none) == drafted.any(it => it.action == :warning)
   }
 
-  // Only the first lines of the drafts change.
+  // Only the first lines of the drafts change, and the charts get the entries that were drafted.
   claim if succeeds {
     (any draft in drafted {
       draft.action == :correction
         and is_issued_as(result.paper, draft.text, "Notice to Mariners", day)
+        and result.entries == draft.entries
     })
       and if result.warning is some(warning) {
         any draft in drafted {
@@ -210,8 +207,8 @@ pub fn Register.issue(edit self, report: Report, day: Date) -> Notice {
   issued = @amendments()
   drafts = notices.draft(report, issued)
   written = drafts.first_where(it => it.action == :correction) else fail Refusal.nothing_to_issue
-  broadcast = drafts.first_where(it => it.action == :warning)
-  notice = @record(written.text, broadcast?.text, report, entries_for(report, issued), day)
+  broadcast: read Draft? = drafts.first_where(it => it.action == :warning)
+  notice = @record(written.text, broadcast?.text, report, written.entries, day)
   proof {
     if @amendments() returns after { entries_deal_with_the_report(report, issued, notice, after) }
     entries_rub_out_no_danger(report, issued, notice)
@@ -237,7 +234,7 @@ proof fn entries_deal_with_the_report(
   after: [Amendment],
 ) {
   require after == before + notice.amendments()
-  require notice.entries == entries_for(report, before)
+  require notice.entries == entries.of(report, decisions.decide(report, before), before)
   require notice.position == report.position and notice.feature == report.feature
   require notice.state == :waiting
   require notice.warning is not none
@@ -258,14 +255,14 @@ proof fn entries_deal_with_the_report(
 }
 
 proof fn entries_rub_out_no_danger(report: Report, before: [Amendment], notice: Notice) {
-  require notice.entries == entries_for(report, before)
+  require notice.entries == entries.of(report, decisions.decide(report, before), before)
   require notice.position == report.position and notice.feature == report.feature
   require notice.state == :waiting
   claim every amendment in notice.amendments() { amendments.rubs_out_no_danger(amendment, before) }
 }
 
 proof fn new_notice_accounts_for_its_report(report: Report, before: [Amendment], notice: Notice) {
-  require notice.entries == entries_for(report, before)
+  require notice.entries == entries.of(report, decisions.decide(report, before), before)
   require notice.position == report.position and notice.feature == report.feature
   require notice.state == :waiting
   claim notice.accounts_for(report)
@@ -317,15 +314,6 @@ fn numbered(draft: Str, title: Str, number: Number, day: Date) -> Paper {
 
   body = draft.cut('\n').1 else panic("a draft has several lines")
   Paper { number, day, text: "{title} {number.text()}\n{body}" }
-}
-
-fn entries_for(report: Report, issued: [Amendment]) -> List<Entry> {
-  corrected = decisions.decide(report, issued).filter(it => it.action() != :next_edition)
-  corrected.map(decision => Entry {
-    chart: decision.chart,
-    depth: rounding.round_down(report.depth(), decision.chart.style),
-    replaces: replacing.target(decision, report, issued),
-  })
 }
 
 pub fn Register.waiting(self) -> List<Notice> {

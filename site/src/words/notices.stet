@@ -1,11 +1,12 @@
 // Drafts the notices. There's one for each action, and it names the charts that need that action.
 import time
 import ../rules/amendments { Amendment }
+import ../rules/charts { Chart }
 import ../rules/decisions { Decision }
 import ../rules/depth { Depth }
+import ../rules/entries { Entry }
 import ../rules/outcomes
 import ../rules/policy { Action }
-import ../rules/replacing
 import ../rules/report { Report, exact_depth }
 import ../rules/rounding { Figure, Style }
 import ../sea/layers
@@ -14,7 +15,8 @@ import ../sea/plane { point_of }
 import ./phrases
 import ./reasons
 
-pub data Draft { key action: Action, text: Text }
+// Only the Notice to Mariners has entries, and its text is written from them.
+pub data Draft { key action: Action, text: Text, entries: List<Entry> = [] }
 
 pub table title(action: Action) -> Str {
   :warning      => "Radio warning"
@@ -64,11 +66,19 @@ pub fn draft(report: Report, issued: [Amendment]) -> List<Draft> {
       }
   }
 
+  // The register records these entries. Its proofs can only use a call that's known to return.
+  claim every drafted in result {
+    if drafted.action == :correction {
+      entries.of(report, decisions.decide(report, issued), issued) returns _
+        and drafted.entries == entries.of(report, decisions.decide(report, issued), issued)
+    }
+  }
+
   claim every drafted in result {
     named = decisions.decide(report, issued).filter(decision => needs(decision, drafted.action))
     drafted.text == match drafted.action {
       :warning => warning(report, named, issued).join("\n")
-      :correction => correction(report, named, issued).join("\n")
+      :correction => correction(report, drafted.entries).join("\n")
       :next_edition => file_note(report, named, issued).join("\n")
     }
   }
@@ -81,29 +91,24 @@ pub fn draft(report: Report, issued: [Amendment]) -> List<Draft> {
   if outcomes.chart_showing_land(report.position) is not none { return [] }
   decided = decisions.decide(report, issued)
   warned = decided.filter(decision => decision.action() == :warning)
-  corrected = decided.filter(decision => decision.action() != :next_edition)
+  listed = entries.of(report, decided, issued)
   filed = decided.filter(decision => decision.action() == :next_edition)
+
+  // The claims go by `needs`, which the code doesn't share. These steps tie each list to it.
   prove warned == decided.filter(decision => needs(decision, :warning))
-  prove corrected == decided.filter(decision => needs(decision, :correction))
   prove filed == decided.filter(decision => needs(decision, :next_edition))
   prove warned.is_empty() == not decided.any(decision => needs(decision, :warning))
-  prove corrected.is_empty() == not decided.any(decision => needs(decision, :correction))
+  prove listed.is_empty() == not decided.any(decision => needs(decision, :correction))
   prove filed.is_empty() == not decided.any(decision => needs(decision, :next_edition))
-  prove warned.is_empty() or not corrected.is_empty()
-  prove every action: Action {
-    are_for(report, decided.filter(it => needs(it, action)), issued)
-  }
 
   var drafts = List<Draft>()
   if not warned.is_empty() {
     drafts.push(Draft { action: :warning, text: warning(report, warned, issued).join("\n") })
   }
 
-  if not corrected.is_empty() {
-    drafts.push(Draft {
-      action: :correction,
-      text: correction(report, corrected, issued).join("\n"),
-    })
+  if not listed.is_empty() {
+    text = correction(report, listed).join("\n")
+    drafts.push(Draft { action: :correction, text, entries: listed })
   }
 
   if not filed.is_empty() {
@@ -237,61 +242,55 @@ fn date_time_group(report: Report) -> Text {
   "{report.day.day.zero_pad(2)}{phrases.clock(report.time).replace(":", "")} UTC {month} {report.day.year}"
 }
 
-fn correction(report: Report, named: [Decision], issued: [Amendment]) -> List<Text> {
-  proved require are_for(report, named, issued)
+// A written draft is a heading, and then a paragraph for each chart with its instruction.
+fn in_writing(name: Str, report: Report, instructions: [(Chart, Text)]) -> List<Text> {
   claim result
-    == heading("Draft Notice to Mariners", report)
-      + named.flat_map(decision => entry(decision, insertion(decision, report, issued)))
+    == heading(name, report) + instructions.flat_map(((chart, text)) => paragraph(chart, text))
 
-  var lines = heading("Draft Notice to Mariners", report)
-  for decision in named {
-    lines.append(entry(decision, insertion(decision, report, issued)))
-  }
-
+  var lines = heading(name, report)
+  for (chart, text) in instructions { lines.append(paragraph(chart, text)) }
   lines
 }
 
-fn insertion(decision: Decision, report: Report, issued: [Amendment]) -> Text {
-  proved require decision == decisions.decide_for(decision.chart, report, issued)
+fn correction(report: Report, listed: [Entry]) -> List<Text> {
+  spec inserted = listed.map(entry => (entry.chart, insertion(entry, report)))
+  claim result == in_writing("Draft Notice to Mariners", report, inserted)
+
+  instructions = listed.map(entry => (entry.chart, insertion(entry, report)))
+  in_writing("Draft Notice to Mariners", report, instructions)
+}
+
+fn insertion(entry: Entry, report: Report) -> Text {
   claim never panics
   claim terminates
-  spec style = decision.chart.style
-  spec found = legend(found_in(style, report), report)
-  claim match replacing.target(decision, report, issued) {
-    none => result == "Insert {found}."
-    some(:sounding(sounding)) => result
-        == "Insert {found}, replacing {rounding.figure(sounding.depth, style).text()} close by."
-      and sounding == decision.charted.sounding
-      and sounding.depth.units > exact_depth(report)
-    some(:figure(notice, depth)) => result
-        == "Insert {found}, replacing {rounding.figure(depth, style).text()} from Notice {notice.text()}."
-      and depth.units > rounding.meaning(decision.figure)
+  spec style = entry.chart.style
+  spec found = legend(rounding.figure(entry.depth, style), report)
+  claim result == match entry.replaces {
+    none => "Insert {found}."
+    some(:sounding(sounding)) =>
+      "Insert {found}, replacing {rounding.figure(sounding.depth, style).text()} close by."
+    some(:figure(notice, depth)) => "Insert {found}, replacing {rounding.figure(depth, style).text()} from Notice {notice.text()}."
   }
 
-  ending = match replacing.target(decision, report, issued) {
+  ending = match entry.replaces {
     none => ""
     some(:sounding(sounding)) =>
-      ", replacing {reasons.printed(sounding.depth, decision.chart)} close by"
+      ", replacing {reasons.printed(sounding.depth, entry.chart)} close by"
     some(:figure(notice, depth)) =>
-      ", replacing {reasons.printed(depth, decision.chart)} from Notice {notice.text()}"
+      ", replacing {reasons.printed(depth, entry.chart)} from Notice {notice.text()}"
   }
 
-  "Insert {legend(decision.figure, report)}{ending}."
+  "Insert {legend(rounding.figure(entry.depth, entry.chart.style), report)}{ending}."
 }
 
 fn file_note(report: Report, named: [Decision], issued: [Amendment]) -> List<Text> {
   proved require are_for(report, named, issued)
   proved require every decision in named { decision.action() == :next_edition }
-  claim result
-    == heading("Note for the next edition", report)
-      + named.flat_map(decision => entry(decision, advice(decision, report, issued)))
+  spec advised = named.map(decision => (decision.chart, advice(decision, report, issued)))
+  claim result == in_writing("Note for the next edition", report, advised)
 
-  var lines = heading("Note for the next edition", report)
-  for decision in named {
-    lines.append(entry(decision, advice(decision, report, issued)))
-  }
-
-  lines
+  instructions = named.map(decision => (decision.chart, advice(decision, report, issued)))
+  in_writing("Note for the next edition", report, instructions)
 }
 
 fn advice(decision: Decision, report: Report, issued: [Amendment]) -> Text {
@@ -340,11 +339,11 @@ fn heading(name: Str, report: Report) -> List<Text> {
   ]
 }
 
-fn entry(decision: Decision, instruction: Str) -> List<Text> {
+fn paragraph(chart: Chart, instruction: Str) -> List<Text> {
   claim result.size == 3 and result[2] == instruction
-  claim result[1] == "Chart {decision.chart.number}, {decision.chart.title}"
+  claim result[1] == "Chart {chart.number}, {chart.title}"
 
-  ["", "Chart {decision.chart.number}, {decision.chart.title}", instruction]
+  ["", "Chart {chart.number}, {chart.title}", instruction]
 }
 
 // The new depth with the marks that a chart gives it, as in: depth 6.4 m marked “Wk Rep (2026)”.
