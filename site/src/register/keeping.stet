@@ -5,7 +5,8 @@ import storage
 import time
 import ../rules/report { Report }
 import ../words/notices
-import ./register { Notice, Paper, Refusal, Register }
+import ./papers { Notice, Paper }
+import ./register { Refusal, Register }
 
 const key = "register"
 

@@ -6,7 +6,8 @@ import ../copying { TakeAway }
 import ../words/phrases
 import ./keeping
 import ./listing { Item }
-import ./register { Notice, Refusal }
+import ./papers { Notice }
+import ./register { Refusal }
 
 const page_size = 12
 

@@ -1,5 +1,6 @@
 // The register as it's listed: every Notice, warning and bulletin, from the newest.
-import ./register { Bulletin, Notice, Paper, Register }
+import ./papers { Notice, Paper }
+import ./register { Register }
 
 pub table Kind | label: Str {
   notice       | "Notice"

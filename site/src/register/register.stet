@@ -2,33 +2,17 @@
 import json { Json }
 import time { Date }
 import ../rules/amendments { Amendment, Number }
-import ../rules/charts { Chart }
-import ../rules/decisions
 import ../rules/entries { Entry }
 import ../rules/issuing
-import ../rules/position { Position }
-import ../rules/report { Feature, Report, exact_depth }
+import ../rules/report { Report }
 import ../words/notices { Draft }
-import ../words/phrases
-
-// A Notice, a warning or a bulletin, as it went out. The day is in UTC.
-pub data Paper { number: Number, day: Date, text: Text }
-
-pub type State = waiting | published(bulletin: Number) | withdrawn
-
-// A warning has no state of its own, since it's in force just while its Notice waits.
-pub data Notice {
-  paper: Paper,
-  warning: Paper?,
-  position: Position,
-  // It's none if the Notice was saved before this was recorded.
-  feature: Feature?,
-  entries: List<Entry>,
-  state: State,
+import ./bulletins { bulletin_text }
+import ./issue_proofs
+import ./numbering {
+  bulletin_numbers, is_in_sequence, is_issued_as, next_number, next_number_is_in_sequence,
+  notice_numbers, numbered, warning_numbers,
 }
-
-// `notices_before` is how many Notices had ever been issued by then, which places it in the list.
-pub data Bulletin { paper: Paper, notices_before: Int }
+import ./papers { Bulletin, Notice, Paper, State }
 
 pub table Refusal    | advice: Str {
   nothing_to_issue   | "There's nothing to issue."
@@ -63,92 +47,11 @@ spec fn is_kept(before: Register, after: Register) -> Bool {
 
 // Saved text that breaks one of those claims can't be read.
 pub Register is Json { is_saved = true }
-Notice is Json
-Bulletin is Json
-Paper is Json
-State is Json
 
 pub fn Register.new() -> Register { Register { notices: [], bulletins: [] } }
 
-fn notice_numbers(listed: [Notice]) -> List<Number> { listed.map(notice => notice.paper.number) }
-
-fn warning_numbers(listed: [Notice]) -> List<Number> {
-  listed.filter_map(notice => notice.warning?.number)
-}
-
-fn bulletin_numbers(listed: [Bulletin]) -> List<Number> {
-  listed.map(bulletin => bulletin.paper.number)
-}
-
-// Each year's numbers count up from 1, so none is skipped or used twice.
-fn is_in_sequence(numbers: [Number]) -> Bool {
-  every i, number in numbers {
-    number.serial == numbers[..i].count(earlier => earlier.year == number.year) + 1
-  }
-}
-
-// This counts the whole year, and doesn't go by the last number, since a clock can be set back.
-fn next_number(numbers: [Number], day: Date) -> Number {
-  Number { serial: numbers.count(earlier => earlier.year == day.year) + 1, year: day.year }
-}
-
-proof fn next_number_is_in_sequence(before: [Number], after: [Number], day: Date) {
-  require is_in_sequence(before) and after == before + [next_number(before, day)]
-  claim is_in_sequence(after)
-}
-
-// What the Notice's entries mark. An older one has that only in its text, at the start of the
-// second line.
-fn Notice.known_feature(self) -> Feature? {
-  if @feature is not none { return @feature }
-  body = try @paper.text.cut('\n').1
-  Feature.all.first_where(feature => body.starts_with(feature.label))
-}
-
-fn Notice.amendments(self) -> List<Amendment> {
-  claim result.size == if @state == :withdrawn { 0 } else { @entries.size }
-  claim every amendment in result {
-    amendment.is_told == (@state is :published(_) or @warning is not none)
-  }
-
-  if @state == :withdrawn { return [] }
-  feature = @known_feature()
-  @entries.map(entry => Amendment {
-    chart: entry.chart,
-    position: @position,
-    depth: entry.depth,
-    feature,
-    notice: @paper.number,
-    is_told: @state != :waiting or @warning is not none,
-    replaces: entry.replaces,
-  })
-}
-
 pub fn Register.amendments(self) -> List<Amendment> {
   @notices.flat_map(notice => notice.amendments())
-}
-
-// Whether the headline may say that this Notice "already covers" the report.
-fn Notice.accounts_for(self, report: Report) -> Bool {
-  // What it put on the charts tells mariners of this spot, of no more water, and of any wreck or
-  // obstruction by name.
-  claim if result {
-    @state != :withdrawn and every amendment in @amendments() {
-      amendments.are_within_100_m(report.position, amendment.position)
-        and amendment.depth.units <= exact_depth(report)
-        and if report.feature is :shoal | :rock {
-          amendment.feature is some(:shoal | :rock)
-        } else {
-          amendment.feature == report.feature
-        }
-    }
-  }
-
-  @state != :withdrawn
-    and amendments.is_in_reach(report.position, @position)
-    and @known_feature() is some(feature)
-    and feature.is_same_kind(report.feature)
-    and @entries.all(entry => entry.depth <= report.depth())
 }
 
 // The Notice that a verdict of no names, which is the newest that accounts for the report.
@@ -210,62 +113,15 @@ pub fn Register.issue(edit self, report: Report, day: Date) -> Notice {
   broadcast: read Draft? = drafts.first_where(it => it.action == :warning)
   notice = @record(written.text, broadcast?.text, report, written.entries, day)
   proof {
-    if @amendments() returns after { entries_deal_with_the_report(report, issued, notice, after) }
-    entries_rub_out_no_danger(report, issued, notice)
-    new_notice_accounts_for_its_report(report, issued, notice)
+    if @amendments() returns after {
+      issue_proofs.entries_deal_with_the_report(report, issued, notice, after)
+    }
+
+    issue_proofs.entries_rub_out_no_danger(report, issued, notice)
+    issue_proofs.new_notice_accounts_for_its_report(report, issued, notice)
   }
 
   notice
-}
-
-spec fn is_issued_as(paper: Paper, draft: Str, title: Str, day: Date) -> Bool {
-  opaque
-
-  paper.day == day
-    and paper.number.year == day.year
-    and draft.cut('\n').1 is some(body)
-    and paper.text == "{title} {paper.number.serial}/{day.year}\n{body}"
-}
-
-proof fn entries_deal_with_the_report(
-  report: Report,
-  before: [Amendment],
-  notice: Notice,
-  after: [Amendment],
-) {
-  require after == before + notice.amendments()
-  require notice.entries == entries.of(report, decisions.decide(report, before), before)
-  require notice.position == report.position and notice.feature == report.feature
-  require notice.state == :waiting
-  require notice.warning is not none
-    or not decisions.decide(report, before).any(it => it.action() == :warning)
-  claim issuing.is_dealt_with(report, before, after)
-
-  added = notice.amendments()
-  corrected = decisions.decide(report, before).filter(it => it.action() != :next_edition)
-  prove added.size == corrected.size
-  prove every i, decision in corrected {
-    after[before.size + i] == added[i]
-      and added[i].chart == decision.chart
-      and added[i].feature == report.feature
-      and added[i].depth <= report.depth()
-  }
-
-  issuing.issuing_deals_with_a_report(report, before, after)
-}
-
-proof fn entries_rub_out_no_danger(report: Report, before: [Amendment], notice: Notice) {
-  require notice.entries == entries.of(report, decisions.decide(report, before), before)
-  require notice.position == report.position and notice.feature == report.feature
-  require notice.state == :waiting
-  claim every amendment in notice.amendments() { amendments.rubs_out_no_danger(amendment, before) }
-}
-
-proof fn new_notice_accounts_for_its_report(report: Report, before: [Amendment], notice: Notice) {
-  require notice.entries == entries.of(report, decisions.decide(report, before), before)
-  require notice.position == report.position and notice.feature == report.feature
-  require notice.state == :waiting
-  claim notice.accounts_for(report)
 }
 
 fn Register.record(
@@ -307,15 +163,6 @@ fn Register.record(
   notice
 }
 
-// A draft with a new first line.
-fn numbered(draft: Str, title: Str, number: Number, day: Date) -> Paper {
-  claim result.number == number
-  claim if number.year == day.year { is_issued_as(result, draft, title, day) }
-
-  body = draft.cut('\n').1 else panic("a draft has several lines")
-  Paper { number, day, text: "{title} {number.text()}\n{body}" }
-}
-
 pub fn Register.waiting(self) -> List<Notice> {
   @notices.filter(notice => notice.state == :waiting)
 }
@@ -348,19 +195,6 @@ pub fn Register.publish(edit self, day: Date) -> Paper {
   }
 
   paper
-}
-
-fn bulletin_text(number: Number, day: Date, held: [Notice]) -> Text {
-  heading = "Weekly Notices {number.text()}\n{phrases.date(day)}"
-  index = Chart.all.filter_map(chart => index_line(chart, held)).join("\n")
-  "{heading}\n\n{index}\n\n{held.map(notice => notice.paper.text).join("\n\n")}"
-}
-
-// As in "Chart 701: 1/2027, 2/2027". It's none if the chart isn't affected.
-fn index_line(chart: Chart, held: [Notice]) -> Text? {
-  affecting = held.filter(notice => notice.entries.any(entry => entry.chart == chart))
-  if affecting.is_empty() { return none }
-  "Chart {chart.number}: {affecting.map(notice => notice.paper.number.text()).join(", ")}"
 }
 
 spec fn is_newest_waiting(listed: [Notice], at: Int) -> Bool {

@@ -1,4 +1,6 @@
 import ../rules/fixtures { in_the_channel }
+import ../rules/position { Position }
+import ../rules/report { Feature }
 
 const today = Date { year: 2027, month: 1, day: 8 }
 

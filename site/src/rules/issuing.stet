@@ -66,7 +66,7 @@ pub spec fn is_dealt_with(report: Report, before: [Amendment], after: [Amendment
     }
 }
 
-pub proof fn issuing_deals_with_a_report(report: Report, before: [Amendment], after: [Amendment]) {
+pub proof fn deals_with_a_report(report: Report, before: [Amendment], after: [Amendment]) {
   require is_issue_of(report, before, after)
   claim is_dealt_with(report, before, after)
 
